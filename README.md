@@ -1,0 +1,3 @@
+# genko
+
+A terminal editor for Japanese manuscript paper (原稿用紙).
