@@ -66,7 +66,10 @@ pub fn Paragraph.replaced(self, from: Size, to: Size, added: [Char]) -> Paragrap
   claim result.chars == @chars[..from] + added + @chars[to..]
 
   // A word that the edit doesn't touch keeps its guide, wherever the word has moved to.
-  claim every guide in @guides { if guide.end <= from { result.guides.has(guide) } }
+  claim every guide in @guides {
+    if guide.end <= from { result.guides.has(guide) }
+  }
+
   claim every guide in @guides {
     if to <= guide.start {
       any kept in result.guides {
