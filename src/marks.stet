@@ -1,0 +1,26 @@
+// The tables of marks that may not start or end a column (禁則), after JIS X 4051.
+
+pub type Edge = start | end
+
+pub table Group  | edge: Edge | title: Str           | marks: Str {
+  stops          | :start     | "Commas and stops"   | "、。，．､｡,."
+  closing        | :start     | "Closing brackets"   | "」』）〕］\u{ff5d}〉》】〙〗\u{301f}’”｠｣)]\}"
+  dividing       | :start     | "Dividing marks"     | "！？‼⁇⁈⁉・：；･!?:;"
+  dashes         | :start     | "Long vowel, dashes" | "ーｰ‐゠–〜～"
+  repeating      | :start     | "Repeat marks"       | "々〻ゝゞヽヾ"
+  small_hiragana | :start     | "Small hiragana"     | "ぁぃぅぇぉっゃゅょゎゕゖ"
+  small_katakana | :start     | "Small katakana"     | "ァィゥェォッャュョヮヵヶｧｨｩｪｫｯｬｭｮ"
+  opening        | :end       | "Opening brackets"   | "「『（〔［\u{ff5b}〈《【〘〖\u{301d}‘“｟｢([\{"
+}
+
+pub data Tables { no_start: Set<Char>, no_end: Set<Char> }
+
+pub fn set_of(marks: Str) -> Set<Char> { Set.of(marks.char_list()) }
+
+fn usual_marks(edge: Edge) -> Set<Char> {
+  set_of(Group.all.filter(group => group.edge == edge).map(group => group.marks).join(""))
+}
+
+pub fn Tables.usual() -> Tables {
+  Tables { no_start: usual_marks(:start), no_end: usual_marks(:end) }
+}
