@@ -1,0 +1,118 @@
+// The text as a whole, and the file that holds it. Nothing here knows about the paper.
+import ./notation
+import ./paragraph { Paragraph }
+
+const byte_order_mark = "\u{feff}"
+
+// A place between two characters.
+pub data Position { line: Size = 0, offset: Size = 0 }
+
+pub Position is Ordered
+
+// A paragraph and its spelling in the file. One that isn't edited is saved just as it was read.
+pub type Line { pub readonly paragraph: Paragraph, spelling: Text }
+
+fn line_of(take source: Paragraph) -> Frozen<Line> {
+  spelling = notation.write(source)
+  Frozen.of(Line { paragraph: source, spelling })
+}
+
+// Puts `lines` in place of the lines `first..end`. Every edit is one of these, and so is its undo.
+pub data Change { first: Size, end: Size, lines: List<Frozen<Line>> }
+  where first < end and lines.size > 0
+
+pub type Document {
+  pub readonly lines: List<Frozen<Line>>,
+  line_break: Text,
+  has_byte_order_mark: Bool,
+}
+  claim @lines.size > 0
+
+// Terminals send a paste's line breaks as CR, so that counts as one too.
+fn split_lines(text: Str) -> List<Text> {
+  text.replace("\r\n", "\n").replace("\r", "\n").split('\n').map(line => Text(line))
+}
+
+pub fn read_paragraphs(text: Str) -> List<Paragraph> {
+  split_lines(text).map(line => notation.read(line))
+}
+
+pub fn Document.read(file: Str) -> Document {
+  spellings = split_lines(file.trim_prefix(byte_order_mark))
+  lines =
+    spellings.map(spelling => Frozen.of(Line { paragraph: notation.read(spelling), spelling }))
+  if lines.is_empty() { panic("even an empty text has one line") }
+
+  Document {
+    lines,
+    line_break: if file.contains("\r\n") { "\r\n" } else { "\n" },
+    has_byte_order_mark: file.starts_with(byte_order_mark),
+  }
+}
+
+pub fn Document.file_text(self) -> Text {
+  text = @lines.map(line => line.spelling).join(@line_break)
+
+  // If the text itself begins with that character, reading would otherwise drop it.
+  if @has_byte_order_mark or text.starts_with(byte_order_mark) {
+    "{byte_order_mark}{text}"
+  } else {
+    text
+  }
+}
+
+pub fn Document.end_of_line(self, line: Size) -> Position {
+  Position { line, offset: @lines[line].paragraph.chars.size }
+}
+
+pub fn Document.end(self) -> Position { @end_of_line(@lines.size - 1) }
+
+// Makes the change, and returns the one that undoes it.
+pub fn Document.apply(edit self, change: Change) -> Change {
+  require change.end <= @lines.size
+  claim @lines == (old @lines)[..change.first] + change.lines + (old @lines)[change.end..]
+
+  removed = copy @lines[change.first..change.end]
+  after = @lines.split_off(change.end)
+  @lines.truncate(change.first)
+  @lines.extend(change.lines)
+  @lines.append(after)
+  Change { first: change.first, end: change.first + change.lines.size, lines: removed }
+}
+
+pub fn change_of_line(line: Size, take source: Paragraph) -> Change {
+  Change { first: line, end: line + 1, lines: [line_of(source)] }
+}
+
+// Returns the change that puts these paragraphs in place of `from..to`, and where they would end.
+pub fn Document.replacement(
+  self,
+  from: Position,
+  to: Position,
+  added: [Paragraph],
+) -> (Change, Position) {
+  require from <= to, added.size > 0
+
+  first = @lines[from.line].paragraph
+  if from.line == to.line and added is [only] and only.guides.is_empty() {
+    // Plain text may go inside a guided word, and become a part of it.
+    change = change_of_line(from.line, first.replaced(from.offset, to.offset, only.chars))
+    return (change, Position { ..from, offset: from.offset + only.chars.size })
+  }
+
+  (before, after) = if from.line == to.line {
+    first.replaced(from.offset, to.offset, []).split(from.offset)
+  } else {
+    (first.split(from.offset).0, @lines[to.line].paragraph.replaced(0, to.offset, []))
+  }
+
+  var paragraphs = copy added
+  paragraphs[0] = before.followed_by(added[0])
+  edit last = paragraphs[added.size - 1]
+  end = Position { line: from.line + added.size - 1, offset: last.chars.size }
+  last = last.followed_by(after)
+  (
+    Change { first: from.line, end: to.line + 1, lines: paragraphs.map(source => line_of(source)) },
+    end,
+  )
+}
