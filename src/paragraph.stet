@@ -116,8 +116,8 @@ pub fn Paragraph.split(self, at: Size) -> (Paragraph, Paragraph) {
   (@replaced(at, @chars.size, []), @part(at, @chars.size))
 }
 
-pub fn Paragraph.followed_by(self, next: Paragraph) -> Paragraph {
-  claim result.chars == @chars + next.chars
+pub fn Paragraph.followed_by(take self, next: Paragraph) -> Paragraph {
+  claim result.chars == old @chars + next.chars
 
   shift = @chars.size
   moved =

@@ -1,0 +1,110 @@
+// A document laid out on paper. Columns are numbered from 0 at the right of the first sheet.
+import ./columns { Column, break_into_columns }
+import ./document { Change, Document, Line, Position }
+import ./paper { Paper }
+import ./squares { Square }
+
+// One paragraph's layout.
+pub type Flow { pub readonly squares: List<Square>, pub readonly columns: List<Column> }
+
+fn flow_of(line: Line, on: Paper) -> Frozen<Flow> {
+  filled = squares.fill(line.paragraph, on.tables)
+  broken = break_into_columns(filled, on.height, on.rule)
+  Frozen.of(Flow { squares: filled, columns: broken })
+}
+
+pub type Manuscript {
+  pub readonly document: Document,
+  pub readonly paper: Paper,
+  pub readonly flows: List<Frozen<Flow>>,
+  // The number of columns up to the end of each paragraph.
+  column_ends: List<Size>,
+}
+  // An edit lays out only its own paragraphs, and yet the layout is never out of date.
+  claim @flows.size == @document.lines.size
+  claim every i in 0..@flows.size { @flows[i] == flow_of(@document.lines[i].value, @paper) }
+
+fn column_ends_of(flows: [Frozen<Flow>]) -> List<Size> {
+  var ends = List<Size>(), count: Size = 0
+  for flow in flows {
+    count += flow.columns.size
+    ends.push(count)
+  }
+
+  ends
+}
+
+pub fn Manuscript.new(take text: Document, take on: Paper) -> Manuscript {
+  claim result.document == text and identical(result.paper, on)
+
+  flows = text.lines.map(line => flow_of(line.value, on))
+  column_ends = column_ends_of(flows)
+  Manuscript { document: text, paper: on, flows, column_ends }
+}
+
+// Makes the change, and returns the one that undoes it.
+pub fn Manuscript.apply(edit self, change: Change) -> Change {
+  undo = @document.apply(change)
+  after = @flows.split_off(change.end)
+  @flows.truncate(change.first)
+  @flows.append(change.lines.map(line => flow_of(line.value, @paper)))
+  @flows.append(after)
+  @column_ends = column_ends_of(@flows)
+  undo
+}
+
+pub fn Manuscript.column_count(self) -> Size { @column_ends[@column_ends.size - 1] }
+
+// Empty lines at the end of the text don't use paper.
+pub fn Manuscript.columns_used(self) -> Size {
+  last = @flows.find_last_where(flow => not flow.squares.is_empty()) else return 0
+  @column_ends[last]
+}
+
+pub fn Manuscript.sheets_used(self) -> Size {
+  // The sheets have room for every column, and the last of them isn't blank.
+  claim (result - 1) * @paper.width < @columns_used() <= result * @paper.width
+
+  @columns_used().ceil_div(@paper.width)
+}
+
+// What's written in one column. `squares` go down from `first_row`, and refer to `chars`.
+pub data Written {
+  line: Size,
+  chars: [Char],
+  squares: [Square],
+  first_row: Size,
+  ends_paragraph: Bool,
+}
+
+pub fn Written.depth(self) -> Size { @first_row + @squares.size }
+
+pub fn Manuscript.written_in(self, number: Size) -> Written {
+  require number < @column_count()
+
+  line = @column_ends.partition_point(end => end <= number)
+  flow = @flows[line]
+  column = flow.columns[flow.columns.size - (@column_ends[line] - number)]
+  Written {
+    line,
+    chars: @document.lines[line].paragraph.chars,
+    squares: @flows[line].squares[column.start..column.end],
+    first_row: column.first_row,
+    ends_paragraph: number + 1 == @column_ends[line],
+  }
+}
+
+pub data Place { column: Size, row: Size }
+
+// Returns the place of the character after this position. The end of a paragraph is just below its
+// last square, even if that's in the margin.
+pub fn Manuscript.place_of(self, position: Position) -> Place {
+  flow = @flows[position.line]
+  square = flow.squares.partition_point(each => each.end <= position.offset)
+  index = min(flow.columns.partition_point(column => column.end <= square), flow.columns.size - 1)
+  column = flow.columns[index]
+  Place {
+    column: @column_ends[position.line] - flow.columns.size + index,
+    row: column.first_row + square - column.start,
+  }
+}

@@ -1,0 +1,89 @@
+import ./paper { Rule }
+import ./paragraph { text_of }
+
+fn on_small_paper(file: Str) -> Manuscript {
+  Manuscript.new(Document.read(file), Paper { height: 3, width: 2 })
+}
+
+fn Manuscript.column_texts(self) -> List<Text> {
+  List.filled_by(@column_count(), number => {
+    written = @written_in(number)
+    written.squares.map(square => text_of(written.chars[square.start..square.end])).join("")
+  })
+}
+
+test "each paragraph starts a column" {
+  expect on_small_paper("あいうえ\n\nお").column_texts() == ["あいう", "え", "", "お"]
+}
+
+test "a sheet is used once anything is written on it or after it" {
+  expect on_small_paper("").sheets_used() == 0
+  expect on_small_paper("あ").sheets_used() == 1
+  expect on_small_paper("あいうえおか。\n\n\n").sheets_used() == 1
+  expect on_small_paper("あいうえおかき").sheets_used() == 2
+  expect on_small_paper("\n\n\n\nあ").sheets_used() == 3
+}
+
+test "a position is in the square of the character after it" {
+  laid_out = on_small_paper("あ12いう\nえおか。")
+  expect laid_out.place_of(Position { offset: each(1, 2) }) == Place { column: 0, row: 1 }
+  expect laid_out.place_of(Position { offset: 4 }) == Place { column: 1, row: 0 }
+  expect laid_out.place_of(Position { offset: 5 }) == Place { column: 1, row: 1 }
+  expect laid_out.place_of(Position { line: 1, offset: 4 }) == Place { column: 2, row: 4 }
+}
+
+// The model is for text without guides, and follows the rules as a writer would by hand.
+table Letter | text: Str {
+  kana       | "あ"
+  stop       | "。"
+  closing    | "」"
+  opening    | "「"
+}
+
+fn may_not_start(letter: Letter) -> Bool { letter is :stop | :closing }
+
+// Returns none if some column has no allowed break.
+fn by_hand(letters: [Letter], height: Int, rule: Rule) -> List<Text>? {
+  var found = List<Text>(), rest = copy letters
+  while not rest.is_empty() {
+    if may_not_start(rest[0]) { return none }
+    var count = min(height, rest.size), waiting = 0
+    while rest.get(count + waiting) is some(next) and may_not_start(next) { waiting += 1 }
+
+    if count == height and rest[count - 1] is :opening {
+      count -= 1
+    } else if rule is :hang and waiting <= 2 {
+      count += waiting
+    }
+
+    while 0 < count < rest.size and (may_not_start(rest[count]) or rest[count - 1] is :opening) {
+      count -= 1
+    }
+
+    if count == 0 { return none }
+    found.push(rest[..count].map(letter => letter.text).join(""))
+    rest.remove_range(0, count)
+  }
+
+  found
+}
+
+test "every text of seven letters is laid out as it would be by hand" {
+  on = Paper { height: each(3, 4), rule: each(Rule.all) }
+  for number in 0..4.pow(7) {
+    letters = List.filled_by(7, digit => Letter.all[number / 4.pow(digit) % 4])
+    expected = by_hand(letters, on.height, on.rule) else continue
+    text = letters.map(letter => letter.text).join("")
+    expect Manuscript.new(Document.read(text), on).column_texts() == expected
+  }
+}
+
+test "any text is on any paper once and in order" (
+  letters: List<Letter?>,
+  height: paper.Height,
+  rule: Rule,
+) {
+  text = letters.map(letter => letter?.text else "\n").join("")
+  laid_out = Manuscript.new(Document.read(text), Paper { height, rule })
+  expect laid_out.column_texts().join("") == text.replace("\n", "")
+}
