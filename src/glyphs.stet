@@ -1,0 +1,80 @@
+// What's drawn in a square. A terminal has no vertical fonts, so upright forms stand in for the
+// marks that turn. The text itself keeps the ordinary characters.
+import unicode
+import extra/tui
+import ./paragraph { text_of }
+import ./squares { Square }
+
+// The printer's sign for a character that can't be shown.
+const missing = "〓"
+
+table upright(char: Char) -> Char {
+  '、' or '､'        => '︑'
+  '。' or '｡'        => '︒'
+  '，'               => '︐'
+  '「' or '｢'        => '﹁'
+  '」' or '｣'        => '﹂'
+  '『'               => '﹃'
+  '』'               => '﹄'
+  '（'               => '︵'
+  '）'               => '︶'
+  '\u{ff5b}'         => '︷'
+  '\u{ff5d}'         => '︸'
+  '〔'               => '︹'
+  '〕'               => '︺'
+  '【'               => '︻'
+  '】'               => '︼'
+  '《'               => '︽'
+  '》'               => '︾'
+  '〈'               => '︿'
+  '〉'               => '﹀'
+  '〖'               => '︗'
+  '〗'               => '︘'
+  '［'               => '﹇'
+  '］'               => '﹈'
+  '…'                => '︙'
+  '‥'                => '︰'
+  'ー' or 'ｰ'        => '｜'
+  '—' or '―' or '─'  => '︱'
+  '–' or '‐' or '－' => '︲'
+  '〜' or '～'       => '︴'
+  else               => char
+}
+
+const full_width_offset = 0xfee0
+
+fn shifted(char: Char, by: Int) -> Char {
+  Char.of(u32(Int(char) + by)) else panic("both forms exist")
+}
+
+fn full_width(char: Char) -> Char {
+  if char is '!'..='~' { shifted(char, full_width_offset) } else { char }
+}
+
+fn half_width(digit: Char) -> Char {
+  if digit is '０'..='９' { shifted(digit, -full_width_offset) } else { digit }
+}
+
+// Returns one letter as exactly two cells of the terminal.
+pub fn of_letter(letter: Str) -> Text {
+  if letter == "\t" { return "  " }
+  shown: Text = if letter.char_list() is [char] { "{upright(full_width(char))}" } else { letter }
+  if shown.has_controls() { return missing }
+
+  match tui.display_width(shown) {
+    1 => "{shown} "
+    2 => shown
+    else => missing
+  }
+}
+
+pub fn of_square(square: Square, chars: [Char]) -> Text {
+  held = chars[square.start..square.end]
+  if square.is_spacer() { return "  " }
+  if square.is_pair { return text_of(held.map(digit => half_width(digit))) }
+  of_letter(text_of(held))
+}
+
+pub fn of_guide(square: Square) -> List<Text> {
+  unicode.graphemes(square.guide).map(letter => of_letter(letter))
+}

@@ -1,0 +1,16 @@
+test "marks are turned upright, and Latin letters fill a square" {
+  expect ["「", "。", "ー", "(", "A", "7", "漢", "ｱ"].map(letter => of_letter(letter))
+    == ["﹁", "︒", "｜", "︵", "Ａ", "７", "漢", "ｱ "]
+}
+
+test "a pair of digits is drawn at half width" {
+  expect of_square(Square { start: 0, end: 2, is_pair: true }, ['２', '5']) == "25"
+}
+
+test "what a terminal can't show is drawn as 〓" {
+  expect of_letter(each("\x1b", "\u{9b}", "\u{3099}", "\u{202e}", "\u{200b}")) == "〓"
+}
+
+test "every letter takes two cells" (text: Text) {
+  for letter in unicode.graphemes(text) { expect tui.display_width(of_letter(letter)) == 2 }
+}
