@@ -1,36 +1,83 @@
-// genko
+// genko FILE
 //
-// Shows a screen on the terminal until the user quits.
+// Edits FILE on vertical manuscript paper, or prints its sheets.
 import cli
 import io
 import screen_io { ScreenIo }
 import terminal
 import extra/term_ui as ui
+import ./app { App }
+import ./editor { Editor }
+import ./export
+import ./marks { Tables }
+import ./paper { Height, Paper, Rule, Width }
 import ./view
 
 // Edits Japanese text on vertical manuscript paper.
-data Options is cli.Cli {}
+data Options {
+  file: cli.File,        // UTF-8 text, with guides written as 漢字《かんじ》
+  squares: Height = 20,  // squares in a column
+  columns: Width = 20,   // columns on a sheet
+  rule: Rule = :hang,    // what happens to a mark that may not start a column
+  no_start: Text?,       // the marks that may not start a column, in place of the usual table
+  no_end: Text?,         // the marks that may not end one
+  print: Bool,           // print the sheets, and don't open the editor
+}
+
+Options is cli.Cli {
+  file as "FILE", rule as "--rule", no_start as "--no-start MARKS", no_end as "--no-end MARKS"
+}
 
 // How long the program has to finish after a signal such as SIGTERM.
 const time_to_stop = 5s
 
+type Failure { message: LogLine }
+
+fn Options.paper(self) -> Paper {
+  var tables = Tables.usual()
+  if @no_start is some(given) { tables.no_start = marks.set_of(given) }
+  if @no_end is some(given) { tables.no_end = marks.set_of(given) }
+  Paper { height: @squares, width: @columns, rule: @rule, tables }
+}
+
 // Takes over the terminal, runs the view until it ends, and then puts the terminal back.
-fn run_on_screen() -> ui.Ending {
+fn run_on_screen(edit state: App) -> ui.Ending {
+  // With the mouse left alone, the terminal's own selection and paste work as usual.
+  options = ui.Options { uses_mouse: false }
   (ending, received) = terminal.full_screen(time_to_stop, screen => with ScreenIo = screen.io() {
-    ui.run_without_undo((edit provider) => with ui.View = edit provider { view.show() })
-  })
+    ui.run(edit state, options, (edit draft, edit provider) => with ui.View = edit provider {
+      view.show(edit draft)
+    })
+  }) catch e {
+    fail Failure { message: "can't use the terminal: {e}" }
+  }
 
   // If a signal stopped the program, it exits by that signal once main has returned.
   if received is some(signal) { Signals.exit_with_signal(signal) }
   ending
 }
 
-fn main() -> u8 {
-  _ = cli.read<Options>("genko") catch e { return cli.report(e) }
-  ending = run_on_screen() catch e { return io.report(1, "genko: can't use the terminal: {e}") }
+fn run(options: Options) -> u8 {
+  text = io.read_text(options.file.path())
+  opened = Editor.new(text, options.paper())
+  if options.print {
+    io.write_stdout(export.text(opened.sheets))
+    return 0
+  }
 
-  match ending {
+  var state = App { name: options.file.text(), editor: opened }
+  match run_on_screen(edit state) {
     :quit => 0
     :interrupted => 130  // as a shell reports Ctrl-C
+  }
+}
+
+fn main() -> u8 {
+  options = cli.read<Options>("genko") catch e { return cli.report(e) }
+  run(options) catch e {
+    match e {
+      Failure(failure) => io.report(1, "genko: {failure.message}")
+      io.Error(reason) => io.report(1, "genko: {reason}")
+    }
   }
 }

@@ -1,37 +1,69 @@
-// These tests run the real main on a fake terminal. Time is simulated, so waiting takes no time.
-import sockets { FakeSignals }
-import system { FakeEnv, FakeLog, FakeStdin, FakeStdout }
-import unix { FakeTerminal }
+// These tests run the real main on a simulated machine, so waiting takes no time.
+import extra/tui
+import server/scenarios { HostProcess, becomes_true, run_command, start_command, write_file }
 
-with Env = FakeEnv.new(),
-  Log = FakeLog.new(),
-  Signals = FakeSignals.new(),
-  Stdin = FakeStdin { input: [], stays_open: true },
-  Stdout, Console = FakeStdout.new(),
-  Terminal = FakeTerminal.new()
+const essay = "あいう。漢字《かんじ》\n"
 
-test "Ctrl-Q quits, and the terminal is put back" {
-  // If the key were lost, the program would rightly keep running.
-  run_as_written()
-  Stdin.after(2s, "\x11")
-  expect main() == 0 and Terminal.mode is :normal
-  expect Stdout.out.contains("原稿用紙")
+fn with_essay(scene: fn()) {
+  scenarios.run(main, autostart: false, files: [("essay.txt", essay)], scene)
 }
 
-test "Ctrl-C isn't a success" {
-  run_as_written()
-  Stdin.after(1s, "\x03")
-  expect main() == 130
+fn screen(process: HostProcess) -> Text {
+  var pane = tui.Pane.new(80, 24, 0)
+  _ = pane.push(process.terminal_output().bytes)
+  pane.frame(0).text()
 }
 
-test "the terminal is put back after SIGTERM" {
-  run_as_written()  // If the signal were lost, the program would rightly keep running.
-  Signals.after(1s, :term)
-  _ = main()
-  expect Terminal.mode is :normal and Signals.exit_signal == :term
+// Types the keys, and waits for the screen to show the text.
+fn press(process: HostProcess, keys: Str, expected: Str) {
+  process.type_text(keys)
+  expect becomes_true(5s, () => screen(process).contains(expected))
 }
 
-test "it says so if there's no terminal" {
-  Terminal.attached = false
-  expect main() == 1 and Log.lines.any(line => line.contains("can't use the terminal"))
+fn open(arguments: Str) -> HostProcess {
+  process = start_command(arguments, has_terminal: true)
+  press(process, "", "枚")
+  process
+}
+
+test "a file is shown, and Ctrl-Q quits" with scenarios {
+  with_essay(() => {
+    process = open("essay.txt")
+    press(process, "", "│漢│かん")
+    process.type_text("\x11")
+    expect process.wait_for_exit(1s) == 0
+  })
+}
+
+test "--print prints the sheets of the paper that the options describe" with scenarios {
+  with_essay(() => {
+    print = "essay.txt --print --squares 3 --columns 1"
+    expect run_command(print).stdout.starts_with("Sheets used: 2\nPaper: 3 squares x 1 columns")
+    expect run_command("{print} --rule push").stdout.starts_with("Sheets used: 3\n")
+    expect run_command("{print} --no-start ！").stdout.contains("margin: 0\n")
+    expect run_command("{print} --no-end う").stdout.starts_with("Sheets used: 3\n")
+  })
+}
+
+test "a grid that's out of range is refused" with scenarios {
+  with_essay(() => {
+    for option in ["--squares 2", "--squares 100", "--columns 0", "--rule squeeze"] {
+      expect run_command("essay.txt --print {option}").exit_code == 2
+    }
+  })
+}
+
+test "a file that isn't UTF-8 is refused" with scenarios {
+  with_essay(() => {
+    write_file("old.txt", [0x82, 0xa0])
+    result = run_command("old.txt", has_terminal: true)
+    expect result.exit_code == 1
+  })
+}
+
+test "it says so if there's no terminal" with scenarios {
+  with_essay(() => {
+    result = run_command("essay.txt")
+    expect result.exit_code == 1 and result.stderr.contains("can't use the terminal")
+  })
 }

@@ -1,0 +1,129 @@
+import extra/tui { Frame }
+import ./editor { Editor }
+import ./paper { Paper }
+import ./paragraph
+
+const up = "\x1b[A"
+const down = "\x1b[B"
+const right = "\x1b[C"
+const left = "\x1b[D"
+const to_end = "\x1b[1;5F"
+
+// The view, running with no terminal.
+type Screen { state: App, session: ui.Session }
+
+fn Screen.new(
+  file: Str,
+  size: (Int, Int) = (80, 24),
+  on: Paper = Paper { height: 4, width: 3 },
+) -> Screen {
+  Screen {
+    state: App { name: "essay.txt", editor: Editor.new(file, on) },
+    session: ui.Session.new(size),
+  }
+}
+
+fn Screen.press(edit self, keys: Str) -> Frame {
+  @session.send_keys(keys)
+  @session.render((edit provider) => with ui.View = edit provider { show(edit @state) })
+}
+
+// Returns the letter that the terminal's cursor is on.
+fn under_cursor(frame: Frame) -> Text {
+  (x, y) = frame.cursor else panic("the caret isn't on the screen")
+  expect 0 <= x < frame.columns and 0 <= y < frame.rows
+  var at = 0
+  for char in frame.text().split('\n').list()[y].chars {
+    if at == x { return "{char}" }
+    at += tui.display_width("{char}")
+  }
+
+  " "
+}
+
+const sample = "「漢字《かんじ》は。」\n12月に「あ」"
+
+// Returns the first rows of the screen, from the left edge of the paper.
+fn paper_rows(frame: Frame, count: Size) -> List<Text> {
+  text = frame.text()
+  lines = text.lines()
+  margin = lines[0].size - lines[0].trim_start().size
+  lines[..count].map(line => Text(line.trim_prefix(" ".repeat(margin))))
+}
+
+test "with room, a guide runs down its lane at two letters to a square" {
+  var screen = Screen.new(sample)
+  expect paper_rows(screen.press(""), 12) == [
+    "┌──┐  ┌──┐  ┌──┐",
+    "│﹁│  │12│  │﹁│   １",
+    "├──┤  ├──┤  ├──┤   枚",
+    "│あ│  │月│  │漢│か 目",
+    "├──┤  ├──┤  ├──┤ん",
+    "│﹂│  │に│  │字│じ",
+    "├──┤  ├──┤  ├──┤",
+    "│  │  │∙ │  │は│",
+    "└──┘  └──┘  └──┘",
+    "             ︒",
+    "",
+    "             ﹂",
+  ]
+}
+
+test "on a short screen, each square takes one row" {
+  var screen = Screen.new(sample, (80, 8))
+  expect paper_rows(screen.press(""), 7) == [
+    "┌──┐    ┌──┐    ┌──┐",
+    "│﹁│    │12│    │﹁│     １",
+    "│あ│    │月│    │漢│かん 枚",
+    "│﹂│    │に│    │字│じ   目",
+    "│  │    │∙ │    │は│",
+    "└──┘    └──┘     ︒",
+    "                 ﹂",
+  ]
+}
+
+test "a screen that grows shows the columns that had scrolled away" {
+  var screen = Screen.new(sample, (12, 24))
+  expect not screen.press(to_end).text().contains("漢")
+  screen.session.resize((80, 24))
+  expect screen.press("").text().contains("漢")
+}
+
+test "the arrows move the cursor over the paper" {
+  var screen = Screen.new(sample)
+  expect under_cursor(screen.press(down + down)) == "字"
+  expect under_cursor(screen.press(left)) == "に"
+  expect under_cursor(screen.press(up + right)) == "漢"
+  expect screen.press("").text().contains("sheet 1 col 1 sq 2 | 4x3 hang | 1 sheet")
+}
+
+table Move   | keys: Str {
+  up         | "\x1b[A"
+  down       | "\x1b[B"
+  right      | "\x1b[C"
+  left       | "\x1b[D"
+  foot       | "\x1b[F"
+  next_sheet | "\x1b[6~"
+  start      | "\x1b[1;5H"
+}
+
+type Columns = Int where 12 <= it <= 60
+type Rows = Int where 2 <= it <= 30
+
+test "the cursor is on the caret's letter, at any size of screen" (
+  moves: List<(Move, Columns, Rows)>,
+) {
+  letters = List.filled_by(60, index => Char.of(u32(0x4e00 + index)) else panic("it's a kanji"))
+  var screen = Screen.new(paragraph.text_of(letters), on: Paper { height: 7, width: 2 })
+  for (move, columns, rows) in moves.first_items(30) {
+    screen.session.resize((columns, rows))
+    frame = screen.press(move.keys)
+    expect under_cursor(frame)
+      == "{letters.get(screen.state.editor.caret.position.offset) else ' '}"
+  }
+}
+
+test "a caret below two hanging marks is scrolled into view" {
+  var screen = Screen.new("あ".repeat(20) + "。」", on: Paper {})
+  expect screen.press(to_end).cursor == (70, 22)
+}
