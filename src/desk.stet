@@ -66,7 +66,10 @@ pub fn draw(edit frame: Frame, state: Editor, scroll: Scroll) {
 
     grid.draw_column(edit frame, x, y, sheets, column, look)
     if column < sheets.column_count() { draw_blanks(edit frame, x, y, sheets, column, look) }
-    if column == caret.column { frame.cursor = (x + 1, y + look.offset_of(caret.row)) }
+    if column == caret.column {
+      frame.cursor =
+        (x + (if state.is_caret_in_pair() { 2 } else { 1 }), y + look.offset_of(caret.row))
+    }
   }
 }
 

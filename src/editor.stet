@@ -1,10 +1,25 @@
 // The manuscript that's being written, and what the writer can do to it. There are no ports here.
 import ./caret { Caret, Motion }
-import ./document { Document }
+import ./document { Change, Document, Position }
 import ./manuscript { Manuscript, Place }
 import ./paper { Paper }
+import ./paragraph { Paragraph }
 
-pub type Editor { pub readonly sheets: Manuscript, pub readonly caret: Caret = Caret {} }
+// What takes the text back to another version, and where the caret was then.
+type Step { change: Change, caret: Position, version: Int }
+
+pub type Editor {
+  pub readonly sheets: Manuscript,
+  pub readonly caret: Caret = Caret {},
+  // Names the text as it is now. Undo brings back an earlier number, and an edit takes a new one.
+  pub readonly version: Int = 0,
+  newest_version: Int = 0,
+  // These are shared, since the screen's loop copies the editor for each key.
+  undo_steps: List<Frozen<Step>> = [],
+  redo_steps: List<Frozen<Step>> = [],
+  // Whether the next letter that's typed belongs to the last undo step.
+  is_typing: Bool = false,
+}
 
 pub fn Editor.new(file: Str, take on: Paper) -> Editor {
   Editor { sheets: Manuscript.new(Document.read(file), on) }
@@ -12,4 +27,98 @@ pub fn Editor.new(file: Str, take on: Paper) -> Editor {
 
 pub fn Editor.place(self) -> Place { @sheets.place_of(@caret.position) }
 
-pub fn Editor.move(edit self, motion: Motion) { @caret = @caret.moved(@sheets, motion) }
+pub fn Editor.is_caret_in_pair(self) -> Bool {
+  at = @caret.position
+  @sheets.flows[at.line].squares.any(square => square.is_pair and square.start + 1 == at.offset)
+}
+
+fn Editor.put_caret(edit self, caret: Caret) {
+  @caret = caret
+  @is_typing = false
+}
+
+pub fn Editor.move(edit self, motion: Motion) { @put_caret(@caret.moved(@sheets, motion)) }
+
+// Every edit comes through here. One that `joins_last` must change the same one line as the last.
+fn Editor.commit(edit self, change: Change, caret: Position, joins_last: Bool = false) {
+  undo = Step { change: @sheets.apply(change), caret: @caret.position, version: @version }
+  if not joins_last { @undo_steps.push(Frozen.of(undo)) }
+  @redo_steps.clear()
+  @newest_version += 1
+  @version = @newest_version
+  @put_caret(Caret { position: caret })
+}
+
+fn Editor.replace(
+  edit self,
+  from: Position,
+  to: Position,
+  added: [Paragraph],
+  joins_last: Bool = false,
+) {
+  (change, end) = @sheets.document.replacement(from, to, added)
+  @commit(change, end, joins_last)
+}
+
+// Undo takes back typing a phrase at a time.
+pub fn Editor.type_char(edit self, char: Char) {
+  @replace(@caret.position, @caret.position, [Paragraph.plain("{char}")], joins_last: @is_typing)
+  @is_typing = char is not '、' | '。'
+}
+
+// Inserts text that may have line breaks, and guides in the file's notation.
+pub fn Editor.paste(edit self, text: Str) {
+  if text.is_empty() { return }
+  @replace(@caret.position, @caret.position, document.read_paragraphs(text))
+}
+
+// Returns the start of the letter before the caret, or the end of the line before.
+fn Editor.before_caret(self) -> Position? {
+  at = @caret.position
+  if at.offset == 0 {
+    return if at.line == 0 { none } else { @sheets.document.end_of_line(at.line - 1) }
+  }
+
+  square = @sheets.flows[at.line].squares.last_where(
+    each => not each.is_spacer() and each.start < at.offset
+  ) else panic("every character is in a square")
+  Position { ..at, offset: if square.is_pair { at.offset - 1 } else { square.start } }
+}
+
+// Returns the end of the letter after the caret, or the start of the next line.
+fn Editor.after_caret(self) -> Position? {
+  at = @caret.position
+  if at == @sheets.document.end() { return none }
+
+  square = @sheets.flows[at.line].squares.first_where(each => each.end > at.offset)
+    else return Position { line: at.line + 1 }
+  Position { ..at, offset: if square.is_pair { at.offset + 1 } else { square.end } }
+}
+
+pub fn Editor.delete_back(edit self) {
+  if @before_caret() is some(from) { @replace(from, @caret.position, [Paragraph.plain("")]) }
+}
+
+pub fn Editor.delete_forward(edit self) {
+  if @after_caret() is some(to) { @replace(@caret.position, to, [Paragraph.plain("")]) }
+}
+
+// Goes to a step's version, and returns the step that comes back.
+fn Editor.travel(edit self, step: Step) -> Frozen<Step> {
+  back = Step { change: @sheets.apply(step.change), caret: @caret.position, version: @version }
+  @version = step.version
+  @put_caret(Caret { position: step.caret })
+  Frozen.of(back)
+}
+
+pub fn Editor.undo(edit self) {
+  step = @undo_steps.pop() else return
+  back = @travel(step.value)
+  @redo_steps.push(back)
+}
+
+pub fn Editor.redo(edit self) {
+  step = @redo_steps.pop() else return
+  back = @travel(step.value)
+  @undo_steps.push(back)
+}

@@ -46,6 +46,11 @@ table motion_for(key: Key, has_ctrl: Bool) -> Motion? {
 
 // Returns false for an event that the editor has no use for.
 fn handle(edit state: App, event: tui.Event) -> Bool {
+  if event is :paste(text) {
+    state.editor.paste(text)
+    return true
+  }
+
   :key(key, mods) = event else return false
   if motion_for(key, mods.has_ctrl) is some(motion) {
     state.editor.move(motion)
@@ -53,6 +58,13 @@ fn handle(edit state: App, event: tui.Event) -> Bool {
   }
 
   match (key, mods) {
+    (:char(char), :plain) => state.editor.type_char(char)
+    // A paste that the terminal doesn't mark as one may end its lines with LF, which is Ctrl-J.
+    (:enter, _) | (:char('j'), :ctrl) => state.editor.paste("\n")
+    (:backspace, _) | (:char('h'), :ctrl) => state.editor.delete_back()
+    (:delete, _) => state.editor.delete_forward()
+    (:char('z'), :ctrl) => state.editor.undo()
+    (:char('y'), :ctrl) => state.editor.redo()
     (:char('q'), :ctrl) => ui.quit()
     else => return false
   }

@@ -127,3 +127,18 @@ test "a caret below two hanging marks is scrolled into view" {
   var screen = Screen.new("あ".repeat(20) + "。」", on: Paper {})
   expect screen.press(to_end).cursor == (70, 22)
 }
+
+fn Screen.file(self) -> Text { @state.editor.sheets.document.file_text() }
+
+test "keys and pastes edit the text" {
+  var screen = Screen.new("")
+  _ = screen.press("あいx\x7f\r\x1b[200~山《やま》\rう\x1b[201~\nえ{up}\x1b[3~")
+  expect screen.file() == "あい\n｜山《やま》\nう\n"
+  _ = screen.press("\x1a\x1a\x19")
+  expect screen.file() == "あい\n｜山《やま》\nう\nえ"
+}
+
+test "the cursor is on the second digit of a pair when the caret is between them" {
+  var screen = Screen.new("2")
+  expect under_cursor(screen.press("1")) == "2"
+}
