@@ -2,4 +2,19 @@
 import ./desk { Scroll }
 import ./editor { Editor }
 
-pub data App { name: Text, editor: Editor, scroll: Scroll = Scroll {} }
+// What the keys do at the moment.
+pub type Mode = writing | confirming_quit | confirming_overwrite
+
+pub data App {
+  name: Text,
+  editor: Editor,
+  // What the file held when it was last read or saved, which is none if it was missing.
+  on_disk: Frozen<List<u8>?>,
+  saved_version: Int = 0,
+  mode: Mode = :writing,
+  // This is shown until the next key.
+  notice: Text = "",
+  scroll: Scroll = Scroll {},
+}
+
+pub fn App.is_modified(self) -> Bool { @editor.version != @saved_version }

@@ -7,10 +7,12 @@ import screen_io { ScreenIo }
 import terminal
 import extra/term_ui as ui
 import ./app { App }
-import ./editor { Editor }
+import ./document { Document }
 import ./export
+import ./manuscript { Manuscript }
 import ./marks { Tables }
 import ./paper { Height, Paper, Rule, Width }
+import ./storage
 import ./view
 
 // Edits Japanese text on vertical manuscript paper.
@@ -41,12 +43,12 @@ fn Options.paper(self) -> Paper {
 }
 
 // Takes over the terminal, runs the view until it ends, and then puts the terminal back.
-fn run_on_screen(edit state: App) -> ui.Ending {
+fn run_on_screen(edit state: App, path: Path) -> ui.Ending {
   // With the mouse left alone, the terminal's own selection and paste work as usual.
   options = ui.Options { uses_mouse: false }
   (ending, received) = terminal.full_screen(time_to_stop, screen => with ScreenIo = screen.io() {
     ui.run(edit state, options, (edit draft, edit provider) => with ui.View = edit provider {
-      view.show(edit draft)
+      view.show(edit draft, path)
     })
   }) catch e {
     fail Failure { message: "can't use the terminal: {e}" }
@@ -57,19 +59,33 @@ fn run_on_screen(edit state: App) -> ui.Ending {
   ending
 }
 
+// Keeps the text when the editor has ended without asking what to do with it.
+fn rescue(state: App) {
+  if not state.is_modified() { return }
+  name = storage.rescue(state) catch e {
+    Console.print(state.editor.sheets.document.file_text())
+    fail Failure { message: "can't save your changes, so the text is printed above: {e}" }
+  }
+
+  Log.line("genko: your unsaved text is in {name}")
+}
+
 fn run(options: Options) -> u8 {
-  text = io.read_text(options.file.path())
-  opened = Editor.new(text, options.paper())
+  path = options.file.path()
   if options.print {
-    io.write_stdout(export.text(opened.sheets))
+    io.write_stdout(export.text(Manuscript.new(Document.read(io.read_text(path)), options.paper())))
     return 0
   }
 
-  var state = App { name: options.file.text(), editor: opened }
-  match run_on_screen(edit state) {
-    :quit => 0
-    :interrupted => 130  // as a shell reports Ctrl-C
+  var state = storage.open(path, options.file.text(), options.paper())
+  ending = run_on_screen(edit state, path) catch failure {
+    rescue(state)
+    fail failure
   }
+
+  if ending is :quit { return 0 }
+  rescue(state)
+  1
 }
 
 fn main() -> u8 {

@@ -1,6 +1,11 @@
 // These tests run the real main on a simulated machine, so waiting takes no time.
 import extra/tui
-import server/scenarios { HostProcess, becomes_true, run_command, start_command, write_file }
+import server/scenarios {
+  HostProcess, becomes_true, read_file, run_command, set_disk_fault, start_command, write_file,
+}
+
+const save = "\x13"
+const quit = "\x11"
 
 const essay = "あいう。漢字《かんじ》\n"
 
@@ -30,7 +35,7 @@ test "a file is shown, and Ctrl-Q quits" with scenarios {
   with_essay(() => {
     process = open("essay.txt")
     press(process, "", "│漢│かん")
-    process.type_text("\x11")
+    process.type_text(quit)
     expect process.wait_for_exit(1s) == 0
   })
 }
@@ -57,7 +62,7 @@ test "a file that isn't UTF-8 is refused" with scenarios {
   with_essay(() => {
     write_file("old.txt", [0x82, 0xa0])
     result = run_command("old.txt", has_terminal: true)
-    expect result.exit_code == 1
+    expect result.exit_code == 1 and scenarios.read_file_bytes("old.txt") == [0x82, 0xa0]
   })
 }
 
@@ -65,5 +70,85 @@ test "it says so if there's no terminal" with scenarios {
   with_essay(() => {
     result = run_command("essay.txt")
     expect result.exit_code == 1 and result.stderr.contains("can't use the terminal")
+  })
+}
+
+test "a new file is made by the first save, and opens again" with scenarios {
+  with_essay(() => {
+    process = open("new.txt")
+    press(process, "山", "*new.txt")
+    expect read_file("new.txt") is none
+    press(process, save, "Saved")
+    press(process, "川{save}{quit}", "")
+    expect process.wait_for_exit(1s) == 0 and read_file("new.txt") == "山川"
+    press(open("new.txt"), "", "│川│")
+  })
+}
+
+test "quitting with unsaved changes asks first" with scenarios {
+  with_essay(() => {
+    process = open("essay.txt")
+    press(process, "新{quit}", "Unsaved changes")
+    press(process, "\x1b", "*essay.txt")
+    press(process, "\x03", "Unsaved changes")
+    process.type_text("\x04")
+    expect process.wait_for_exit(1s) == 0 and read_file("essay.txt") == essay
+
+    again = open("essay.txt")
+    again.type_text("新{quit}{save}")
+    expect again.wait_for_exit(1s) == 0 and read_file("essay.txt") == "新あいう。｜漢字《かんじ》\n"
+  })
+}
+
+test "a save that fails says so, and doesn't quit" with scenarios {
+  with_essay(() => {
+    process = open("essay.txt")
+    set_disk_fault(:full)
+    press(process, "新{quit}{save}", "Not saved")
+    expect process.exit_code() is none and read_file("essay.txt") == essay
+    set_disk_fault(:ok)
+    press(process, save, "Saved")
+  })
+}
+
+test "of two editors that save at once, one wins and the other is asked" with scenarios {
+  with_essay(() => {
+    (first, second) = (open("new.txt"), open("new.txt"))
+    first.type_text("一{save}")
+    second.type_text("二{save}")
+    expect becomes_true(
+      5s,
+      () => [first, second].all(process => screen(process).lower_ascii().contains("saved")),
+    )
+
+    first_won = screen(first).contains("Saved")
+    expect read_file("new.txt") == (if first_won { "一" } else { "二" })
+    loser = if first_won { second } else { first }
+    press(loser, "", "changed elsewhere")
+    press(loser, "\x0f", "Saved")
+    expect read_file("new.txt") == (if first_won { "二" } else { "一" })
+  })
+}
+
+test "a signal rescues unsaved text in a new file" with scenarios {
+  with_essay(() => {
+    write_file("essay.rescued-1.txt", "earlier")
+    process = open("essay.txt")
+    press(process, "新", "*essay.txt")
+    process.signal(each(:term, :hup))
+    expect process.wait_for_exit(10s) is not none
+    expect read_file("essay.rescued-2.txt") == "新あいう。｜漢字《かんじ》\n"
+    expect read_file("essay.txt") == essay and read_file("essay.rescued-1.txt") == "earlier"
+  })
+}
+
+test "text that can't be rescued is printed" with scenarios {
+  with_essay(() => {
+    process = open("essay.txt")
+    press(process, "新", "*essay.txt")
+    set_disk_fault(:full)
+    process.signal(:term)
+    expect process.wait_for_exit(10s) is not none
+    expect process.terminal_output().contains("新あいう。｜漢字《かんじ》")
   })
 }

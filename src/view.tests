@@ -1,7 +1,10 @@
+import system { FakeDisk }
 import extra/tui { Frame }
 import ./editor { Editor }
 import ./paper { Paper }
 import ./paragraph
+
+with Fs, Disk, FileInfo, FileControl = FakeDisk.new()
 
 const up = "\x1b[A"
 const down = "\x1b[B"
@@ -18,14 +21,16 @@ fn Screen.new(
   on: Paper = Paper { height: 4, width: 3 },
 ) -> Screen {
   Screen {
-    state: App { name: "essay.txt", editor: Editor.new(file, on) },
+    state: App { name: "essay.txt", editor: Editor.new(file, on), on_disk: Frozen.of(none) },
     session: ui.Session.new(size),
   }
 }
 
 fn Screen.press(edit self, keys: Str) -> Frame {
   @session.send_keys(keys)
-  @session.render((edit provider) => with ui.View = edit provider { show(edit @state) })
+  @session.render((edit provider) => with ui.View = edit provider {
+    show(edit @state, "essay.txt")
+  })
 }
 
 // Returns the letter that the terminal's cursor is on.

@@ -1,0 +1,56 @@
+// Reads and writes the user's files.
+import file_changes { Snapshot }
+import io
+import ./app { App }
+import ./editor { Editor }
+import ./paper { Paper }
+
+// A file that's missing is a new essay, and is made by the first save.
+pub fn open(path: Path, name: Str, take on: Paper) -> App {
+  bytes = file_changes.snapshot(path).bytes
+  text: Text = if bytes is some(found) {
+    found.utf8() else fail io.error(path, :not_utf8)
+  } else {
+    ""
+  }
+
+  App { name, editor: Editor.new(text, on), on_disk: Frozen.of(bytes) }
+}
+
+// Fails with `changed` if someone else has written the file since it was read, unless `overwrites`.
+pub fn save(edit state: App, path: Path, overwrites: Bool) {
+  // A save that fails never counts as done, so quitting still asks first.
+  claim if fails { state.saved_version == old state.saved_version }
+
+  bytes = state.editor.sheets.document.file_text().into_bytes()
+  expected = if overwrites {
+    file_changes.snapshot(path)
+  } else {
+    Snapshot { bytes: state.on_disk.value }
+  }
+
+  expected.replace_if_unchanged(path, bytes)
+  state.on_disk = Frozen.of(bytes)
+  state.saved_version = state.editor.version
+}
+
+// Returns essay for notes/essay.txt.
+fn stem(name: Str) -> Text { (name.cut_last('/').1 else name).trim_suffix(".txt") }
+
+// Saves the text in a new file of the working folder, and returns its name. This is for when the
+// user can't be asked, so it replaces nothing.
+pub fn rescue(state: App) -> Text {
+  var number = 1
+  loop {
+    name = "{stem(state.name)}.rescued-{number}.txt"
+    io.save_new(
+      "./{name}",
+      state.editor.sheets.document.file_text(),
+    ) catch io.Error { reason: :exists, .. } {
+      number += 1
+      continue
+    }
+
+    return name
+  }
+}
