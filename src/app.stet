@@ -3,7 +3,7 @@ import ./desk { Scroll }
 import ./editor { Editor }
 
 // What the keys do at the moment.
-pub type Mode = writing | confirming_quit | confirming_overwrite
+pub type Mode = writing | choosing_paper | confirming_quit | confirming_overwrite
 
 pub data App {
   name: Text,

@@ -39,6 +39,17 @@ fn Editor.put_caret(edit self, caret: Caret) {
 
 pub fn Editor.move(edit self, motion: Motion) { @put_caret(@caret.moved(@sheets, motion)) }
 
+pub fn Editor.set_paper(edit self, take on: Paper) {
+  // Changing the grid never changes the text, its guides, the caret's place in it or its history.
+  claim @sheets.document == old @sheets.document and @version == old @version
+  claim @caret.position == old @caret.position
+  claim @undo_steps == old @undo_steps and @redo_steps == old @redo_steps
+  claim identical(@sheets.paper, on)
+
+  @sheets = Manuscript.new(@sheets.document, on)
+  @put_caret(Caret { position: @caret.position })
+}
+
 // Every edit comes through here. One that `joins_last` must change the same one line as the last.
 fn Editor.commit(edit self, change: Change, caret: Position, joins_last: Bool = false) {
   undo = Step { change: @sheets.apply(change), caret: @caret.position, version: @version }

@@ -3,6 +3,7 @@ import extra/term_ui as ui
 import extra/tui { Event, Key, Mods }
 import ./app { App }
 import ./caret { Motion }
+import ./paper { Height, Width }
 import ./storage
 
 table motion_for(key: Key, has_ctrl: Bool) -> Motion? {
@@ -31,6 +32,7 @@ pub fn handle(edit state: App, event: Event, path: Path) -> Bool {
   state.notice.clear()
   match state.mode {
     :writing => return write(edit state, key, mods, path)
+    :choosing_paper => choose_paper(edit state, key, mods)
     :confirming_quit => confirm_quit(edit state, key, mods, path)
     :confirming_overwrite => confirm_overwrite(edit state, key, mods, path)
   }
@@ -52,6 +54,7 @@ fn write(edit state: App, key: Key, mods: Mods, path: Path) -> Bool {
     (:delete, _) => state.editor.delete_forward()
     (:char('z'), :ctrl) => state.editor.undo()
     (:char('y'), :ctrl) => state.editor.redo()
+    (:char('p'), :ctrl) => state.mode = :choosing_paper
     (:char('s'), :ctrl) => _ = save(edit state, path)
     (:char('q' | 'c'), :ctrl) => if state.is_modified() {
       state.mode = :confirming_quit
@@ -62,6 +65,25 @@ fn write(edit state: App, key: Key, mods: Mods, path: Path) -> Bool {
   }
 
   true
+}
+
+// The arrows pull the sheet's bottom and left edges, and the text flows again at each step.
+fn choose_paper(edit state: App, key: Key, mods: Mods) {
+  var on = state.editor.sheets.paper
+  match (key, mods) {
+    (:down, _) => on.height = Height.of(on.height + 1) else return
+    (:up, _) => on.height = Height.of(on.height - 1) else return
+    (:left, _) => on.width = Width.of(on.width + 1) else return
+    (:right, _) => on.width = Width.of(on.width - 1) else return
+    (:tab, _) => on.rule = if on.rule is :hang { :push } else { :hang }
+    (:enter | :escape, _) | (:char('p' | 'c' | 'q'), :ctrl) => {
+      state.mode = :writing
+      return
+    }
+    else => return
+  }
+
+  state.editor.set_paper(on)
 }
 
 // Returns whether the text was saved.

@@ -4,6 +4,7 @@ import extra/tui { Style }
 import ./app { App }
 import ./desk
 import ./keys
+import ./manuscript { Manuscript }
 
 const bar_style = Style { reverse: true }
 const prompt_style = Style { color: :yellow, reverse: true }
@@ -17,6 +18,7 @@ pub fn show(edit state: App, path: Path) {
 
   match state.mode {
     :writing => if state.notice.is_empty() { status_line(state) } else { bar(state.notice) }
+    :choosing_paper => bar(paper_prompt(state.editor.sheets))
     :confirming_quit => bar("Unsaved changes.  ^S save and quit  ^D discard and quit  Esc go back")
     :confirming_overwrite =>
       bar("Not saved: the file was changed elsewhere.  ^O overwrite it  Esc go back")
@@ -27,6 +29,12 @@ pub fn show(edit state: App, path: Path) {
 
 fn bar(message: Str) {
   ui.row(style: prompt_style, () => ui.label(" {message}", width: :fill))
+}
+
+fn paper_prompt(sheets: Manuscript) -> Text {
+  on = sheets.paper
+  used = sheets.sheets_used().with_noun("sheet", "sheets")
+  "↑↓ {on.height} squares  ←→ {on.width} columns  Tab {on.rule.name}  Enter done | {used}"
 }
 
 fn status_line(state: App) {

@@ -147,3 +147,22 @@ test "the cursor is on the second digit of a pair when the caret is between them
   var screen = Screen.new("2")
   expect under_cursor(screen.press("1")) == "2"
 }
+
+test "the paper can be changed while the text flows again" {
+  var screen = Screen.new("あいう。えお")
+  expect screen.press("\x10{up}{up}{right}")
+    .text()
+    .contains("3 squares  ←→ 2 columns  Tab hang  Enter done | 1 sheet")
+  expect screen.press("\t").text().contains("Tab push  Enter done | 2 sheets")
+  expect under_cursor(screen.press("\r{left}")) == "う"
+}
+
+test "no key changes the text or the caret while the paper is being chosen" (choices: List<u8>) {
+  var screen = Screen.new(sample)
+  _ = screen.press("{down}{down}\x10")
+  presses: List<Text> = [up, down, left, right, "\t", "あ", "\x7f", "\x1a", "\x1b[200~貼\x1b[201~"]
+  for choice in choices.first_items(30) {
+    expect under_cursor(screen.press(presses[choice % presses.size])) == "字"
+    expect screen.file() == sample and not screen.state.is_modified()
+  }
+}
