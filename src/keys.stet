@@ -1,10 +1,11 @@
 // What each key does. An input method may be taking the plain letters, so no command uses one.
+import io
 import extra/term_ui as ui
 import extra/tui { Event, Key, Mods }
 import ./app { App }
 import ./caret { Motion }
 import ./paper { Height, Width }
-import ./storage
+import ./storage { Files }
 
 table motion_for(key: Key, has_ctrl: Bool) -> Motion? {
   :up        | _     => :up
@@ -21,7 +22,7 @@ table motion_for(key: Key, has_ctrl: Bool) -> Motion? {
 }
 
 // Returns false for an event that the editor has no use for.
-pub fn handle(edit state: App, event: Event, path: Path) -> Bool {
+pub fn handle(edit state: App, event: Event, files: Files) -> Bool {
   if event is :paste(text) and state.mode is :writing {
     state.notice.clear()
     state.editor.paste(text)
@@ -31,16 +32,16 @@ pub fn handle(edit state: App, event: Event, path: Path) -> Bool {
   :key(key, mods) = event else return false
   state.notice.clear()
   match state.mode {
-    :writing => return write(edit state, key, mods, path)
+    :writing => return write(edit state, key, mods, files)
     :choosing_paper => choose_paper(edit state, key, mods)
-    :confirming_quit => confirm_quit(edit state, key, mods, path)
-    :confirming_overwrite => confirm_overwrite(edit state, key, mods, path)
+    :confirming_quit => confirm_quit(edit state, key, mods, files)
+    :confirming_overwrite => confirm_overwrite(edit state, key, mods, files)
   }
 
   true
 }
 
-fn write(edit state: App, key: Key, mods: Mods, path: Path) -> Bool {
+fn write(edit state: App, key: Key, mods: Mods, files: Files) -> Bool {
   if motion_for(key, mods.has_ctrl) is some(motion) {
     state.editor.move(motion)
     return true
@@ -55,7 +56,8 @@ fn write(edit state: App, key: Key, mods: Mods, path: Path) -> Bool {
     (:char('z'), :ctrl) => state.editor.undo()
     (:char('y'), :ctrl) => state.editor.redo()
     (:char('p'), :ctrl) => state.mode = :choosing_paper
-    (:char('s'), :ctrl) => _ = save(edit state, path)
+    (:char('e'), :ctrl) => export(edit state, files)
+    (:char('s'), :ctrl) => _ = save(edit state, files)
     (:char('q' | 'c'), :ctrl) => if state.is_modified() {
       state.mode = :confirming_quit
     } else {
@@ -87,8 +89,8 @@ fn choose_paper(edit state: App, key: Key, mods: Mods) {
 }
 
 // Returns whether the text was saved.
-fn save(edit state: App, path: Path, overwrites: Bool = false) -> Bool {
-  storage.save(edit state, path, overwrites) catch e {
+fn save(edit state: App, files: Files, overwrites: Bool = false) -> Bool {
+  storage.save(edit state, files.text, overwrites) catch e {
     if e.reason is :changed {
       state.mode = :confirming_overwrite
     } else {
@@ -102,17 +104,31 @@ fn save(edit state: App, path: Path, overwrites: Bool = false) -> Bool {
   true
 }
 
+fn export(edit state: App, files: Files) {
+  storage.export_sheets(state, files) catch e {
+    state.notice = match e {
+      storage.WouldReplaceText(_) => "Not exported: that would replace the text itself"
+      io.Error(problem) => "Not exported: {problem}"
+    }
+
+    return
+  }
+
+  used = state.editor.sheets.sheets_used().with_noun("sheet", "sheets")
+  state.notice = "Exported {used} to {files.sheets.display()}"
+}
+
 // In both questions, any other key goes back to the text.
-fn confirm_quit(edit state: App, key: Key, mods: Mods, path: Path) {
+fn confirm_quit(edit state: App, key: Key, mods: Mods, files: Files) {
   state.mode = :writing
   match (key, mods) {
-    (:char('s'), :ctrl) => if save(edit state, path) { ui.quit() }
+    (:char('s'), :ctrl) => if save(edit state, files) { ui.quit() }
     (:char('d'), :ctrl) => ui.quit()
     else => {}
   }
 }
 
-fn confirm_overwrite(edit state: App, key: Key, mods: Mods, path: Path) {
+fn confirm_overwrite(edit state: App, key: Key, mods: Mods, files: Files) {
   state.mode = :writing
-  if (key, mods) is (:char('o'), :ctrl) { _ = save(edit state, path, overwrites: true) }
+  if (key, mods) is (:char('o'), :ctrl) { _ = save(edit state, files, overwrites: true) }
 }

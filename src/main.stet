@@ -12,7 +12,7 @@ import ./export
 import ./manuscript { Manuscript }
 import ./marks { Tables }
 import ./paper { Height, Paper, Rule, Width }
-import ./storage
+import ./storage { Files }
 import ./view
 
 // Edits Japanese text on vertical manuscript paper.
@@ -23,8 +23,11 @@ data Options {
   rule: Rule = :hang,    // what happens to a mark that may not start a column
   no_start: Text?,       // the marks that may not start a column, in place of the usual table
   no_end: Text?,         // the marks that may not end one
+  out: cli.File?,        // where Ctrl-E exports the sheets, if not to NAME.sheets.txt
   print: Bool,           // print the sheets, and don't open the editor
 }
+  where not (print and out is not none),
+    "--print writes to standard output, so it doesn't take --out"
 
 Options is cli.Cli {
   file as "FILE", rule as "--rule", no_start as "--no-start MARKS", no_end as "--no-end MARKS"
@@ -43,12 +46,12 @@ fn Options.paper(self) -> Paper {
 }
 
 // Takes over the terminal, runs the view until it ends, and then puts the terminal back.
-fn run_on_screen(edit state: App, path: Path) -> ui.Ending {
+fn run_on_screen(edit state: App, files: Files) -> ui.Ending {
   // With the mouse left alone, the terminal's own selection and paste work as usual.
   options = ui.Options { uses_mouse: false }
   (ending, received) = terminal.full_screen(time_to_stop, screen => with ScreenIo = screen.io() {
     ui.run(edit state, options, (edit draft, edit provider) => with ui.View = edit provider {
-      view.show(edit draft, path)
+      view.show(edit draft, files)
     })
   }) catch e {
     fail Failure { message: "can't use the terminal: {e}" }
@@ -78,7 +81,13 @@ fn run(options: Options) -> u8 {
   }
 
   var state = storage.open(path, options.file.text(), options.paper())
-  ending = run_on_screen(edit state, path) catch failure {
+  sheets: Path = if options.out is some(out) {
+    out.path()
+  } else {
+    "./{storage.stem(state.name)}.sheets.txt"
+  }
+
+  ending = run_on_screen(edit state, Files { text: path, sheets }) catch failure {
     rescue(state)
     fail failure
   }

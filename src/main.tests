@@ -152,3 +152,24 @@ test "text that can't be rescued is printed" with scenarios {
     expect process.terminal_output().contains("新あいう。｜漢字《かんじ》")
   })
 }
+
+test "Ctrl-E exports what's on the screen, and reports the sheets used" with scenarios {
+  with_essay(() => {
+    paper = "--squares 3 --columns 1"
+    process = open("essay.txt {paper}")
+    press(process, "新\x05", "Exported 3 sheets to ./essay.sheets.txt")
+    expect read_file("essay.txt") == essay
+    press(process, save, "Saved")
+    expect read_file("essay.sheets.txt") == run_command("essay.txt --print {paper}").stdout
+  })
+}
+
+test "--out names the export, but never the text's own file" with scenarios {
+  with_essay(() => {
+    press(open("essay.txt --out final.txt"), "\x05", "Exported 1 sheet to final.txt")
+    expect read_file("final.txt") is some(sheets) and sheets.starts_with("Sheets used: 1\n")
+    press(open("essay.txt --out ./essay.txt"), "\x05", "Not exported")
+    expect read_file("essay.txt") == essay
+    expect run_command("essay.txt --print --out final.txt").exit_code == 2
+  })
+}

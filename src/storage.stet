@@ -3,7 +3,11 @@ import file_changes { Snapshot }
 import io
 import ./app { App }
 import ./editor { Editor }
+import ./export
 import ./paper { Paper }
+
+// The essay's file, and the one that its sheets are exported to.
+pub data Files { text: Path, sheets: Path }
 
 // A file that's missing is a new essay, and is made by the first save.
 pub fn open(path: Path, name: Str, take on: Paper) -> App {
@@ -34,8 +38,16 @@ pub fn save(edit state: App, path: Path, overwrites: Bool) {
   state.saved_version = state.editor.version
 }
 
+pub type WouldReplaceText {}
+
+pub fn export_sheets(state: App, files: Files) {
+  // An essay that hasn't been saved yet has no file to compare, but saving it would then ask first.
+  if io.is_same_file(files.text, files.sheets) { fail WouldReplaceText {} }
+  io.save(files.sheets, export.text(state.editor.sheets))
+}
+
 // Returns essay for notes/essay.txt.
-fn stem(name: Str) -> Text { (name.cut_last('/').1 else name).trim_suffix(".txt") }
+pub fn stem(name: Str) -> Text { (name.cut_last('/').1 else name).trim_suffix(".txt") }
 
 // Saves the text in a new file of the working folder, and returns its name. This is for when the
 // user can't be asked, so it replaces nothing.

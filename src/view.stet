@@ -5,12 +5,13 @@ import ./app { App }
 import ./desk
 import ./keys
 import ./manuscript { Manuscript }
+import ./storage { Files }
 
 const bar_style = Style { reverse: true }
 const prompt_style = Style { color: :yellow, reverse: true }
 
 // This runs again after every key, so the text changes only inside a handler.
-pub fn show(edit state: App, path: Path) {
+pub fn show(edit state: App, files: Files) {
   ui.with_size((columns, rows) => {
     state.scroll = state.scroll.following(state.editor, columns, rows)
     ui.canvas((edit frame) => desk.draw(edit frame, state.editor, state.scroll))
@@ -24,7 +25,7 @@ pub fn show(edit state: App, path: Path) {
       bar("Not saved: the file was changed elsewhere.  ^O overwrite it  Esc go back")
   }
 
-  ui.intercept_keys(event => keys.handle(edit state, event, path))
+  ui.intercept_keys(event => keys.handle(edit state, event, files))
 }
 
 fn bar(message: Str) {

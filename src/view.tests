@@ -29,7 +29,7 @@ fn Screen.new(
 fn Screen.press(edit self, keys: Str) -> Frame {
   @session.send_keys(keys)
   @session.render((edit provider) => with ui.View = edit provider {
-    show(edit @state, "essay.txt")
+    show(edit @state, Files { text: "essay.txt", sheets: "sheets.txt" })
   })
 }
 
