@@ -1,9 +1,10 @@
 // The part of the screen that shows the paper. It scrolls to keep the caret in view.
 import extra/tui { Frame, Style }
+import ./document { Position, Range }
 import ./editor { Editor }
 import ./glyphs
 import ./grid { Look }
-import ./manuscript { Manuscript }
+import ./manuscript { Manuscript, Written }
 
 // The cells to the right of each sheet, where its number is written.
 const sheet_gap = 3
@@ -49,7 +50,7 @@ pub fn Scroll.following(self, state: Editor, columns: Size, rows: Size) -> Scrol
   Scroll { column: first, rows: hidden }
 }
 
-pub fn draw(edit frame: Frame, state: Editor, scroll: Scroll) {
+pub fn draw(edit frame: Frame, state: Editor, scroll: Scroll, selection: Range?) {
   sheets = state.sheets
   width = sheets.paper.width
   look = look_for(sheets.paper.height, frame.rows)
@@ -66,6 +67,10 @@ pub fn draw(edit frame: Frame, state: Editor, scroll: Scroll) {
 
     grid.draw_column(edit frame, x, y, sheets, column, look)
     if column < sheets.column_count() { draw_blanks(edit frame, x, y, sheets, column, look) }
+    if column < sheets.column_count() and selection is some(range) {
+      draw_selection(edit frame, x, y, sheets.written_in(column), range, look)
+    }
+
     if column == caret.column {
       frame.cursor =
         (x + (if state.is_caret_in_pair() { 2 } else { 1 }), y + look.offset_of(caret.row))
@@ -76,6 +81,18 @@ pub fn draw(edit frame: Frame, state: Editor, scroll: Scroll) {
 fn draw_sheet_number(edit frame: Frame, x: Int, number: Int) {
   for row, char in "{number}枚目".char_list() {
     frame.put(x, 1 + row, glyphs.of_letter("{char}"), grid.rule_style)
+  }
+}
+
+fn draw_selection(edit frame: Frame, x: Int, y: Int, written: Written, range: Range, look: Look) {
+  for index, square in written.squares {
+    start = Position { line: written.line, offset: square.start }
+    if start < range.to and range.from < Position { ..start, offset: square.end } {
+      glyph = glyphs.of_square(square, written.chars)
+      frame.put(x + 1, y + look.offset_of(written.first_row + index), glyph, Style {
+        reverse: true,
+      })
+    }
   }
 }
 

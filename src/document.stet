@@ -9,6 +9,8 @@ pub data Position { line: Size = 0, offset: Size = 0 }
 
 pub Position is Ordered
 
+pub data Range { from: Position, to: Position } where from < to
+
 // A paragraph and its spelling in the file. One that isn't edited is saved just as it was read.
 pub type Line { pub readonly paragraph: Paragraph, spelling: Text }
 
@@ -66,6 +68,15 @@ pub fn Document.end_of_line(self, line: Size) -> Position {
 }
 
 pub fn Document.end(self) -> Position { @end_of_line(@lines.size - 1) }
+
+pub fn Document.paragraphs_in(self, range: Range) -> List<Paragraph> {
+  List.filled_by(range.to.line - range.from.line + 1, index => {
+    line = range.from.line + index
+    from = max(range.from, Position { line })
+    to = min(range.to, @end_of_line(line))
+    @lines[line].paragraph.part(from.offset, to.offset)
+  })
+}
 
 // Makes the change, and returns the one that undoes it.
 pub fn Document.apply(edit self, change: Change) -> Change {

@@ -1,6 +1,6 @@
 // The manuscript that's being written, and what the writer can do to it. There are no ports here.
 import ./caret { Caret, Motion }
-import ./document { Change, Document, Position }
+import ./document { Change, Document, Position, Range }
 import ./manuscript { Manuscript, Place }
 import ./paper { Paper }
 import ./paragraph { Paragraph }
@@ -11,6 +11,9 @@ type Step { change: Change, caret: Position, version: Int }
 pub type Editor {
   pub readonly sheets: Manuscript,
   pub readonly caret: Caret = Caret {},
+  // The other end of the selection.
+  anchor: Position? = none,
+  clipboard: Frozen<List<Paragraph>> = Frozen.of([]),
   // Names the text as it is now. Undo brings back an earlier number, and an edit takes a new one.
   pub readonly version: Int = 0,
   newest_version: Int = 0,
@@ -34,10 +37,25 @@ pub fn Editor.is_caret_in_pair(self) -> Bool {
 
 fn Editor.put_caret(edit self, caret: Caret) {
   @caret = caret
+  @anchor = none
   @is_typing = false
 }
 
 pub fn Editor.move(edit self, motion: Motion) { @put_caret(@caret.moved(@sheets, motion)) }
+
+pub fn Editor.select(edit self, motion: Motion) {
+  anchor = @anchor else @caret.position
+  @move(motion)
+  @anchor = anchor
+}
+
+pub fn Editor.deselect(edit self) { @anchor = none }
+
+pub fn Editor.selection(self) -> Range? {
+  anchor = try @anchor
+  if anchor == @caret.position { return none }
+  Range { from: min(anchor, @caret.position), to: max(anchor, @caret.position) }
+}
 
 pub fn Editor.set_paper(edit self, take on: Paper) {
   // Changing the grid never changes the text, its guides, the caret's place in it or its history.
@@ -71,16 +89,41 @@ fn Editor.replace(
   @commit(change, end, joins_last)
 }
 
+// Puts the paragraphs in place of the selection, or else at the caret.
+fn Editor.insert(edit self, added: [Paragraph], joins_last: Bool = false) {
+  if @selection() is some(range) {
+    @replace(range.from, range.to, added)
+  } else {
+    @replace(@caret.position, @caret.position, added, joins_last)
+  }
+}
+
 // Undo takes back typing a phrase at a time.
 pub fn Editor.type_char(edit self, char: Char) {
-  @replace(@caret.position, @caret.position, [Paragraph.plain("{char}")], joins_last: @is_typing)
+  @insert([Paragraph.plain("{char}")], joins_last: @is_typing)
   @is_typing = char is not '、' | '。'
 }
 
 // Inserts text that may have line breaks, and guides in the file's notation.
 pub fn Editor.paste(edit self, text: Str) {
   if text.is_empty() { return }
-  @replace(@caret.position, @caret.position, document.read_paragraphs(text))
+  @insert(document.read_paragraphs(text))
+}
+
+pub fn Editor.copy_selection(edit self) {
+  if @selection() is some(range) {
+    @clipboard = Frozen.of(@sheets.document.paragraphs_in(range))
+  }
+}
+
+pub fn Editor.cut_selection(edit self) {
+  if @selection() is none { return }
+  @copy_selection()
+  @delete_back()
+}
+
+pub fn Editor.paste_copied(edit self) {
+  if not @clipboard.value.is_empty() { @insert(@clipboard.value) }
 }
 
 // Returns the start of the letter before the caret, or the end of the line before.
@@ -107,10 +150,12 @@ fn Editor.after_caret(self) -> Position? {
 }
 
 pub fn Editor.delete_back(edit self) {
+  if @selection() is not none { return @insert([Paragraph.plain("")]) }
   if @before_caret() is some(from) { @replace(from, @caret.position, [Paragraph.plain("")]) }
 }
 
 pub fn Editor.delete_forward(edit self) {
+  if @selection() is not none { return @insert([Paragraph.plain("")]) }
   if @after_caret() is some(to) { @replace(@caret.position, to, [Paragraph.plain("")]) }
 }
 

@@ -51,6 +51,27 @@ test "undo takes back a phrase, and redo returns it" {
   expect state.file() == "はい、あの｜山《やま》" and state.caret.position == Position { offset: 5 }
 }
 
+test "text that's cut and pasted takes its guides along" {
+  var state = editing("あ山《やま》\n川《かわ》い")
+  state.move(:down)
+  for _ in 0..3 { state.select(:down) }
+  state.cut_selection()
+  expect state.file() == "あい"
+  state.move(:end)
+  state.paste_copied()
+  expect state.file() == "あい｜山《やま》\n｜川《かわ》"
+}
+
+test "a copy of part of a word has no guide" {
+  var state = editing("東京《とうきょう》")
+  state.paste_copied()
+  state.select(:down)
+  state.copy_selection()
+  state.move(:end)
+  state.paste_copied()
+  expect state.file() == "｜東京《とうきょう》東"
+}
+
 table Letter  | char: Char {
   kana        | 'あ'
   kanji       | '山'
@@ -69,6 +90,7 @@ type Action =
   | delete_back
   | delete_forward
   | move(Motion)
+  | select(Motion)
   | undo
   | redo
 
@@ -80,6 +102,7 @@ fn Editor.act(edit self, action: Action) {
     :delete_back => @delete_back()
     :delete_forward => @delete_forward()
     :move(motion) => @move(motion)
+    :select(motion) => @select(motion)
     :undo => @undo()
     :redo => @redo()
   }
@@ -99,15 +122,18 @@ test "each edit changes the text as it would a plain list of characters" (action
   for action in actions {
     before = state.chars()
     at = state.index_of(state.caret.position)
+    other = state.index_of(state.anchor else state.caret.position)
+    (start, end) = (min(at, other), max(at, other))
     state.act(action)
 
     (from, to, added): (Int, Int, Text) = match action {
-      :type_letter(letter) => (at, at, "{letter.char}")
-      :paste_guided => (at, at, "承知")
-      :new_line => (at, at, "\n")
+      :type_letter(letter) => (start, end, "{letter.char}")
+      :paste_guided => (start, end, "承知")
+      :new_line => (start, end, "\n")
+      :delete_back | :delete_forward if start < end => (start, end, "")
       :delete_back => (max(at - 1, 0), at, "")
       :delete_forward => (at, min(at + 1, before.size), "")
-      :move(_) => {
+      :move(_) | :select(_) => {
         expect state.chars() == before
         continue
       }

@@ -43,7 +43,7 @@ pub fn handle(edit state: App, event: Event, files: Files) -> Bool {
 
 fn write(edit state: App, key: Key, mods: Mods, files: Files) -> Bool {
   if motion_for(key, mods.has_ctrl) is some(motion) {
-    state.editor.move(motion)
+    if mods.has_shift { state.editor.select(motion) } else { state.editor.move(motion) }
     return true
   }
 
@@ -53,6 +53,13 @@ fn write(edit state: App, key: Key, mods: Mods, files: Files) -> Bool {
     (:enter, _) | (:char('j'), :ctrl) => state.editor.paste("\n")
     (:backspace, _) | (:char('h'), :ctrl) => state.editor.delete_back()
     (:delete, _) => state.editor.delete_forward()
+    (:escape, _) => state.editor.deselect()
+    (:char('x'), :ctrl) => state.editor.cut_selection()
+    (:char('c'), :ctrl) if state.editor.selection() is not none => {
+      state.editor.copy_selection()
+      state.notice = "Copied"
+    }
+    (:char('v'), :ctrl) => state.editor.paste_copied()
     (:char('z'), :ctrl) => state.editor.undo()
     (:char('y'), :ctrl) => state.editor.redo()
     (:char('p'), :ctrl) => state.mode = :choosing_paper

@@ -14,7 +14,9 @@ const prompt_style = Style { color: :yellow, reverse: true }
 pub fn show(edit state: App, files: Files) {
   ui.with_size((columns, rows) => {
     state.scroll = state.scroll.following(state.editor, columns, rows)
-    ui.canvas((edit frame) => desk.draw(edit frame, state.editor, state.scroll))
+    ui.canvas(
+      (edit frame) => desk.draw(edit frame, state.editor, state.scroll, state.editor.selection())
+    )
   })
 
   match state.mode {

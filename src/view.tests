@@ -10,6 +10,7 @@ const up = "\x1b[A"
 const down = "\x1b[B"
 const right = "\x1b[C"
 const left = "\x1b[D"
+const shift_down = "\x1b[1;2B"
 const to_end = "\x1b[1;5F"
 
 // The view, running with no terminal.
@@ -165,4 +166,11 @@ test "no key changes the text or the caret while the paper is being chosen" (cho
     expect under_cursor(screen.press(presses[choice % presses.size])) == "字"
     expect screen.file() == sample and not screen.state.is_modified()
   }
+}
+
+test "Shift selects, and the selection can be copied, cut and pasted" {
+  var screen = Screen.new("あいう")
+  expect ui.highlighted_text(screen.press(shift_down + shift_down)).starts_with("あ\nい\n")
+  _ = screen.press("\x03{to_end}\x16{up}{up}{up}{shift_down}\x18{up}\x16")
+  expect screen.file() == "あういあい" and not screen.session.has_quit()
 }
