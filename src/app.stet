@@ -1,9 +1,15 @@
 // The state of the interface around the editor.
 import ./desk { Scroll }
+import ./document { Range }
 import ./editor { Editor }
 
 // What the keys do at the moment.
-pub type Mode = writing | choosing_paper | confirming_quit | confirming_overwrite
+pub type Mode =
+  | writing
+  | editing_guide(Range)
+  | choosing_paper
+  | confirming_quit
+  | confirming_overwrite
 
 pub data App {
   name: Text,
@@ -12,6 +18,7 @@ pub data App {
   on_disk: Frozen<List<u8>?>,
   saved_version: Int = 0,
   mode: Mode = :writing,
+  typed_reading: Text = "",
   // This is shown until the next key.
   notice: Text = "",
   scroll: Scroll = Scroll {},

@@ -2,8 +2,9 @@
 import ./caret { Caret, Motion }
 import ./document { Change, Document, Position, Range }
 import ./manuscript { Manuscript, Place }
+import ./notation { is_kanji }
 import ./paper { Paper }
-import ./paragraph { Paragraph }
+import ./paragraph { Guide, Paragraph }
 
 // What takes the text back to another version, and where the caret was then.
 type Step { change: Change, caret: Position, version: Int }
@@ -123,7 +124,8 @@ pub fn Editor.cut_selection(edit self) {
 }
 
 pub fn Editor.paste_copied(edit self) {
-  if not @clipboard.value.is_empty() { @insert(@clipboard.value) }
+  copied = copy @clipboard
+  if not copied.value.is_empty() { @insert(copied.value) }
 }
 
 // Returns the start of the letter before the caret, or the end of the line before.
@@ -157,6 +159,59 @@ pub fn Editor.delete_back(edit self) {
 pub fn Editor.delete_forward(edit self) {
   if @selection() is not none { return @insert([Paragraph.plain("")]) }
   if @after_caret() is some(to) { @replace(@caret.position, to, [Paragraph.plain("")]) }
+}
+
+// Returns the guided word that has this character, or else the run of kanji without guides.
+fn word_around(source: Paragraph, at: Int) -> (Size, Size)? {
+  if source.guides.first_where(each => each.start <= at < each.end) is some(guide) {
+    return (guide.start, guide.end)
+  }
+
+  if not is_kanji(try source.chars.get(at)) { return none }
+  earliest = source.guides.last_where(each => each.end <= at)?.end else 0
+  latest = source.guides.first_where(each => each.start > at)?.start else source.chars.size
+  var start = at, end = at + 1
+  while start > earliest and is_kanji(source.chars[start - 1]) { start -= 1 }
+  while end < latest and is_kanji(source.chars[end]) { end += 1 }
+  (start, end)
+}
+
+// Returns what a guide would go beside: the selection, or the word at the caret or just before it.
+pub fn Editor.word_to_guide(self) -> Range? {
+  if @selection() is some(range) {
+    return if range.from.line == range.to.line { range } else { none }
+  }
+
+  at = @caret.position
+  source = @sheets.document.lines[at.line].paragraph
+  (start, end) = try (word_around(source, at.offset) else word_around(source, at.offset - 1))
+  Range { from: Position { ..at, offset: start }, to: Position { ..at, offset: end } }
+}
+
+// Returns what the guides that overlap this word say now.
+pub fn Editor.reading_of(self, word: Range) -> Text {
+  guides = @sheets.document.lines[word.from.line].paragraph.guides
+  guides
+    .filter(guide => guide.start < word.to.offset and word.from.offset < guide.end)
+    .map(guide => guide.reading)
+    .join("")
+}
+
+// An empty reading removes the guide.
+pub fn Editor.set_guide(edit self, word: Range, reading: Str) {
+  require word.from.line == word.to.line
+  require not reading.has('\n') and not reading.has('\r')
+
+  source = @sheets.document.lines[word.from.line].paragraph
+  (start, end) = (word.from.offset, word.to.offset)
+  guided = if reading.is_empty() {
+    source.without_guides(start, end)
+  } else {
+    source.with_guide(Guide { start, end, reading })
+  }
+
+  if guided == source { return @deselect() }
+  @commit(document.change_of_line(word.from.line, guided), @caret.position)
 }
 
 // Goes to a step's version, and returns the step that comes back.

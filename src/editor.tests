@@ -72,6 +72,15 @@ test "a copy of part of a word has no guide" {
   expect state.file() == "｜東京《とうきょう》東"
 }
 
+test "a guide goes on the word at the caret, or the one just before it" {
+  expected: List<(Int, Int)?> = [none, (1, 3), (1, 3), (3, 4), (4, 6), (4, 6), (4, 6), none]
+  var state = editing("の東京｜駅《えき》前店の")
+  for word in expected {
+    expect state.word_to_guide().map(range => (range.from.offset, range.to.offset)) == word
+    state.move(:down)
+  }
+}
+
 table Letter  | char: Char {
   kana        | 'あ'
   kanji       | '山'
@@ -91,6 +100,7 @@ type Action =
   | delete_forward
   | move(Motion)
   | select(Motion)
+  | guide(Letter?)
   | undo
   | redo
 
@@ -103,6 +113,9 @@ fn Editor.act(edit self, action: Action) {
     :delete_forward => @delete_forward()
     :move(motion) => @move(motion)
     :select(motion) => @select(motion)
+    :guide(letter) => if @word_to_guide() is some(word) {
+      @set_guide(word, if letter is some(only) { "{only.char}" } else { "" })
+    }
     :undo => @undo()
     :redo => @redo()
   }
@@ -133,7 +146,7 @@ test "each edit changes the text as it would a plain list of characters" (action
       :delete_back | :delete_forward if start < end => (start, end, "")
       :delete_back => (max(at - 1, 0), at, "")
       :delete_forward => (at, min(at + 1, before.size), "")
-      :move(_) | :select(_) => {
+      :move(_) | :select(_) | :guide(_) => {
         expect state.chars() == before
         continue
       }

@@ -7,6 +7,9 @@ import ./caret { Motion }
 import ./paper { Height, Width }
 import ./storage { Files }
 
+// A paragraph is indented by one of these.
+const full_width_space = '\u{3000}'
+
 table motion_for(key: Key, has_ctrl: Bool) -> Motion? {
   :up        | _     => :up
   :down      | _     => :down
@@ -33,6 +36,7 @@ pub fn handle(edit state: App, event: Event, files: Files) -> Bool {
   state.notice.clear()
   match state.mode {
     :writing => return write(edit state, key, mods, files)
+    :editing_guide(_) => return cancel_guide(edit state, key, mods)
     :choosing_paper => choose_paper(edit state, key, mods)
     :confirming_quit => confirm_quit(edit state, key, mods, files)
     :confirming_overwrite => confirm_overwrite(edit state, key, mods, files)
@@ -51,6 +55,7 @@ fn write(edit state: App, key: Key, mods: Mods, files: Files) -> Bool {
     (:char(char), :plain) => state.editor.type_char(char)
     // A paste that the terminal doesn't mark as one may end its lines with LF, which is Ctrl-J.
     (:enter, _) | (:char('j'), :ctrl) => state.editor.paste("\n")
+    (:tab, :plain) => state.editor.type_char(full_width_space)
     (:backspace, _) | (:char('h'), :ctrl) => state.editor.delete_back()
     (:delete, _) => state.editor.delete_forward()
     (:escape, _) => state.editor.deselect()
@@ -62,6 +67,7 @@ fn write(edit state: App, key: Key, mods: Mods, files: Files) -> Bool {
     (:char('v'), :ctrl) => state.editor.paste_copied()
     (:char('z'), :ctrl) => state.editor.undo()
     (:char('y'), :ctrl) => state.editor.redo()
+    (:char('r'), :ctrl) => start_guide(edit state)
     (:char('p'), :ctrl) => state.mode = :choosing_paper
     (:char('e'), :ctrl) => export(edit state, files)
     (:char('s'), :ctrl) => _ = save(edit state, files)
@@ -73,6 +79,23 @@ fn write(edit state: App, key: Key, mods: Mods, files: Files) -> Bool {
     else => return false
   }
 
+  true
+}
+
+fn start_guide(edit state: App) {
+  word = state.editor.word_to_guide() else {
+    state.notice = "Put the caret on kanji, or select a word with Shift and the arrows"
+    return
+  }
+
+  state.typed_reading = state.editor.reading_of(word)
+  state.mode = :editing_guide(word)
+}
+
+// The guide's input gets every other key.
+fn cancel_guide(edit state: App, key: Key, mods: Mods) -> Bool {
+  if (key, mods) is not (:escape, _) | (:char('c' | 'q' | 'z'), :ctrl) { return false }
+  state.mode = :writing
   true
 }
 

@@ -13,13 +13,13 @@ table Escape | char: Char | note: Str {
 
 fn is_sign(char: Char) -> Bool { char is '《' | '》' | '｜' }
 
-fn is_kanji(char: Char) -> Bool {
+pub fn is_kanji(char: Char) -> Bool {
   is_variation_selector = char is '\u{fe00}'..='\u{fe02}' | '\u{e0100}'..='\u{e01ef}'
   unicode.script(char) is :han or char is '〆' | 'ヶ' or is_variation_selector
 }
 
 // Returns where the run of kanji at the end of `chars` starts, which is their size if there's none.
-pub fn kanji_run_start(chars: [Char]) -> Size {
+fn kanji_run_start(chars: [Char]) -> Size {
   claim result <= chars.size
 
   if chars.find_last_where(char => not is_kanji(char)) is some(other) { other + 1 } else { 0 }

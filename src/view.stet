@@ -1,8 +1,10 @@
 // What the screen shows: the paper, and one line below it.
+import unicode
 import extra/term_ui as ui
 import extra/tui { Style }
 import ./app { App }
 import ./desk
+import ./document { Range }
 import ./keys
 import ./manuscript { Manuscript }
 import ./storage { Files }
@@ -14,13 +16,13 @@ const prompt_style = Style { color: :yellow, reverse: true }
 pub fn show(edit state: App, files: Files) {
   ui.with_size((columns, rows) => {
     state.scroll = state.scroll.following(state.editor, columns, rows)
-    ui.canvas(
-      (edit frame) => desk.draw(edit frame, state.editor, state.scroll, state.editor.selection())
-    )
+    selection = if state.mode is :editing_guide(word) { word } else { state.editor.selection() }
+    ui.canvas((edit frame) => desk.draw(edit frame, state.editor, state.scroll, selection))
   })
 
   match state.mode {
     :writing => if state.notice.is_empty() { status_line(state) } else { bar(state.notice) }
+    :editing_guide(word) => guide_input(edit state, word)
     :choosing_paper => bar(paper_prompt(state.editor.sheets))
     :confirming_quit => bar("Unsaved changes.  ^S save and quit  ^D discard and quit  Esc go back")
     :confirming_overwrite =>
@@ -32,6 +34,20 @@ pub fn show(edit state: App, files: Files) {
 
 fn bar(message: Str) {
   ui.row(style: prompt_style, () => ui.label(" {message}", width: :fill))
+}
+
+fn guide_input(edit state: App, word: Range) {
+  ui.row(gap: 1, () => {
+    ui.label(" Guide ", style: prompt_style)
+    if ui.text_input(
+      "guide",
+      edit state.typed_reading,
+      placeholder: "type the reading and Enter. Empty removes it",
+    ) {
+      state.editor.set_guide(word, unicode.trim(state.typed_reading))
+      state.mode = :writing
+    }
+  })
 }
 
 fn paper_prompt(sheets: Manuscript) -> Text {

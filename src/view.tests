@@ -174,3 +174,24 @@ test "Shift selects, and the selection can be copied, cut and pasted" {
   _ = screen.press("\x03{to_end}\x16{up}{up}{up}{shift_down}\x18{up}\x16")
   expect screen.file() == "あういあい" and not screen.session.has_quit()
 }
+
+test "Ctrl-R adds a guide, changes it and removes it" {
+  var screen = Screen.new("")
+  asking = screen.press("\tの漢字\x12")
+  expect ui.highlighted_text(asking).starts_with("漢\n字\n") and asking.cursor == (8, 23)
+  expect screen.press("かんし\r").text().contains("│漢│か")
+  _ = screen.press("\x12\x7fじ\rだ")
+  expect screen.file() == "\u{3000}の｜漢字《かんじ》だ"
+  _ = screen.press("{up}\x12x\x1b")
+  expect screen.file() == "\u{3000}の｜漢字《かんじ》だ"
+  _ = screen.press("\x12\x15\r")
+  expect screen.file() == "\u{3000}の漢字だ"
+}
+
+test "a selection within one paragraph can have a guide" {
+  var screen = Screen.new("AI\nだ")
+  expect screen.press("\x12").text().contains("Put the caret on kanji")
+  _ = screen.press("{shift_down}{shift_down}\x12\x1b[200~エー\rアイ\n\x1b[201~\n\x1b\r\r")
+  expect screen.file() == "｜AI《エー アイ》\nだ"
+  expect screen.press("{shift_down}\x12").text().contains("Put the caret on kanji")
+}
