@@ -8,6 +8,7 @@ pub type Mode =
   | writing
   | editing_guide(Range)
   | choosing_paper
+  | reading_help
   | confirming_quit
   | confirming_overwrite
 

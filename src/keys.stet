@@ -36,7 +36,7 @@ pub fn handle(edit state: App, event: Event, files: Files) -> Bool {
   state.notice.clear()
   match state.mode {
     :writing => return write(edit state, key, mods, files)
-    :editing_guide(_) => return cancel_guide(edit state, key, mods)
+    :editing_guide(_) | :reading_help => return go_back(edit state, key, mods)
     :choosing_paper => choose_paper(edit state, key, mods)
     :confirming_quit => confirm_quit(edit state, key, mods, files)
     :confirming_overwrite => confirm_overwrite(edit state, key, mods, files)
@@ -67,6 +67,7 @@ fn write(edit state: App, key: Key, mods: Mods, files: Files) -> Bool {
     (:char('v'), :ctrl) => state.editor.paste_copied()
     (:char('z'), :ctrl) => state.editor.undo()
     (:char('y'), :ctrl) => state.editor.redo()
+    (:function(1), _) | (:char('g'), :ctrl) => state.mode = :reading_help
     (:char('r'), :ctrl) => start_guide(edit state)
     (:char('p'), :ctrl) => state.mode = :choosing_paper
     (:char('e'), :ctrl) => export(edit state, files)
@@ -92,9 +93,12 @@ fn start_guide(edit state: App) {
   state.mode = :editing_guide(word)
 }
 
-// The guide's input gets every other key.
-fn cancel_guide(edit state: App, key: Key, mods: Mods) -> Bool {
-  if (key, mods) is not (:escape, _) | (:char('c' | 'q' | 'z'), :ctrl) { return false }
+// The guide's input or the help page gets every other key.
+fn go_back(edit state: App, key: Key, mods: Mods) -> Bool {
+  if (key, mods) is not (:escape | :function(1), _) | (:char('c' | 'g' | 'q' | 'z'), :ctrl) {
+    return false
+  }
+
   state.mode = :writing
   true
 }

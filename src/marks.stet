@@ -2,15 +2,15 @@
 
 pub type Edge = start | end
 
-pub table Group  | edge: Edge | title: Str           | marks: Str {
-  stops          | :start     | "Commas and stops"   | "、。，．､｡,."
-  closing        | :start     | "Closing brackets"   | "」』）〕］\u{ff5d}〉》】〙〗\u{301f}’”｠｣)]\}"
-  dividing       | :start     | "Dividing marks"     | "！？‼⁇⁈⁉・：；･!?:;"
-  dashes         | :start     | "Long vowel, dashes" | "ーｰ‐゠–〜～"
-  repeating      | :start     | "Repeat marks"       | "々〻ゝゞヽヾ"
-  small_hiragana | :start     | "Small hiragana"     | "ぁぃぅぇぉっゃゅょゎゕゖ"
-  small_katakana | :start     | "Small katakana"     | "ァィゥェォッャュョヮヵヶｧｨｩｪｫｯｬｭｮ"
-  opening        | :end       | "Opening brackets"   | "「『（〔［\u{ff5b}〈《【〘〖\u{301d}‘“｟｢([\{"
+pub table Group  | edge: Edge | marks: Str {
+  stops          | :start     | "、。，．､｡,."
+  closing        | :start     | "」』）〕］\u{ff5d}〉》】〙〗\u{301f}’”｠｣)]\}"
+  dividing       | :start     | "！？‼⁇⁈⁉・：；･!?:;"
+  dashes         | :start     | "ーｰ‐゠–〜～"
+  repeating      | :start     | "々〻ゝゞヽヾ"
+  small_hiragana | :start     | "ぁぃぅぇぉっゃゅょゎゕゖ"
+  small_katakana | :start     | "ァィゥェォッャュョヮヵヶｧｨｩｪｫｯｬｭｮ"
+  opening        | :end       | "「『（〔［\u{ff5b}〈《【〘〖\u{301d}‘“｟｢([\{"
 }
 
 pub data Tables { no_start: Set<Char>, no_end: Set<Char> }

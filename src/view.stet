@@ -5,6 +5,7 @@ import extra/tui { Style }
 import ./app { App }
 import ./desk
 import ./document { Range }
+import ./help
 import ./keys
 import ./manuscript { Manuscript }
 import ./storage { Files }
@@ -14,15 +15,16 @@ const prompt_style = Style { color: :yellow, reverse: true }
 
 // This runs again after every key, so the text changes only inside a handler.
 pub fn show(edit state: App, files: Files) {
-  ui.with_size((columns, rows) => {
-    state.scroll = state.scroll.following(state.editor, columns, rows)
-    selection = if state.mode is :editing_guide(word) { word } else { state.editor.selection() }
-    ui.canvas((edit frame) => desk.draw(edit frame, state.editor, state.scroll, selection))
-  })
+  if state.mode is :reading_help {
+    help.show(state.editor.sheets.paper.tables)
+  } else {
+    show_paper(edit state)
+  }
 
   match state.mode {
     :writing => if state.notice.is_empty() { status_line(state) } else { bar(state.notice) }
     :editing_guide(word) => guide_input(edit state, word)
+    :reading_help => {}
     :choosing_paper => bar(paper_prompt(state.editor.sheets))
     :confirming_quit => bar("Unsaved changes.  ^S save and quit  ^D discard and quit  Esc go back")
     :confirming_overwrite =>
@@ -30,6 +32,14 @@ pub fn show(edit state: App, files: Files) {
   }
 
   ui.intercept_keys(event => keys.handle(edit state, event, files))
+}
+
+fn show_paper(edit state: App) {
+  ui.with_size((columns, rows) => {
+    state.scroll = state.scroll.following(state.editor, columns, rows)
+    selection = if state.mode is :editing_guide(word) { word } else { state.editor.selection() }
+    ui.canvas((edit frame) => desk.draw(edit frame, state.editor, state.scroll, selection))
+  })
 }
 
 fn bar(message: Str) {
@@ -64,6 +74,6 @@ fn status_line(state: App) {
   used = sheets.sheets_used().with_noun("sheet", "sheets")
   ui.row(style: bar_style, () => {
     ui.label(" {if state.is_modified() { "*" } else { "" }}{state.name}", width: :fill)
-    ui.label(" {place} | {on.height}x{on.width} {on.rule.name} | {used} ")
+    ui.label(" {place} | {on.height}x{on.width} {on.rule.name} | {used} | ^G help ")
   })
 }

@@ -195,3 +195,10 @@ test "a selection within one paragraph can have a guide" {
   expect screen.file() == "｜AI《エー アイ》\nだ"
   expect screen.press("{shift_down}\x12").text().contains("Put the caret on kanji")
 }
+
+test "the help lists the keys and both tables, and typing there changes nothing" {
+  var screen = Screen.new("あ")
+  page = screen.press("\x07い").text()
+  expect page.contains("export the sheets") and page.contains("、。") and page.contains("「『")
+  expect under_cursor(screen.press("\x1b")) == "あ" and screen.file() == "あ"
+}
