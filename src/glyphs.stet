@@ -56,9 +56,13 @@ fn half_width(digit: Char) -> Char {
 }
 
 // Returns one letter as exactly two cells of the terminal.
-pub fn of_letter(letter: Str) -> Text {
+pub fn of_letter(letter: Str, is_vertical: Bool = true) -> Text {
   if letter == "\t" { return "  " }
-  shown: Text = if letter.char_list() is [char] { "{upright(full_width(char))}" } else { letter }
+  var shown = Text(letter)
+  if letter.char_list() is [char] {
+    shown = "{if is_vertical { upright(full_width(char)) } else { full_width(char) }}"
+  }
+
   if shown.has_controls() { return missing }
 
   match tui.display_width(shown) {
@@ -75,6 +79,6 @@ pub fn of_square(square: Square, chars: [Char]) -> Text {
   of_letter(text_of(held))
 }
 
-pub fn of_guide(square: Square) -> List<Text> {
-  unicode.graphemes(square.guide).map(letter => of_letter(letter))
+pub fn of_guide(square: Square, is_vertical: Bool) -> List<Text> {
+  unicode.graphemes(square.guide).map(letter => of_letter(letter, is_vertical))
 }

@@ -68,7 +68,7 @@ fn draw_writing(edit frame: Frame, x: Int, y: Int, written: Written, height: Int
       frame.put(x, at, " {glyph} ", hanging_style)
     }
 
-    for slot, letter in glyphs.of_guide(square) {
+    for slot, letter in glyphs.of_guide(square, is_vertical: look is not :compact) {
       (right, down) = if look is :compact { (2 * slot, 0) } else { (0, slot) }
       frame.put(x + 4 + right, at + down, letter, guide_style)
     }

@@ -202,3 +202,8 @@ test "the help lists the keys and both tables, and typing there changes nothing"
   expect page.contains("export the sheets") and page.contains("、。") and page.contains("「『")
   expect under_cursor(screen.press("\x1b")) == "あ" and screen.file() == "あ"
 }
+
+test "a long vowel in a guide lies the way that the guide is read" {
+  var short = Screen.new("｜A《エー》", (80, 8)), tall = Screen.new("｜A《エー》")
+  expect short.press("").text().contains("│Ａ│エー") and tall.press("").text().contains("├──┤｜")
+}
