@@ -101,6 +101,8 @@ fn Editor.insert(edit self, added: [Paragraph], joins_last: Bool = false) {
 
 // Undo takes back typing a phrase at a time.
 pub fn Editor.type_char(edit self, char: Char) {
+  require char is not '\n' | '\r'
+
   @insert([Paragraph.plain("{char}")], joins_last: @is_typing)
   @is_typing = char is not '、' | '。'
 }

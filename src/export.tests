@@ -53,3 +53,80 @@ test "an empty text uses no sheets" {
   out = exported("\n", :hang)
   expect out.starts_with("Sheets used: 0\n") and not out.contains("+--+")
 }
+
+table Phrase       | spelled: Str {
+  kana             | "あ"
+  number           | "12"
+  stop             | "あ。"
+  quotation        | "「あっ」あ"
+  run_of_marks     | "あ！！！！！！！！あ"
+  line_break       | "\n"
+  stop_on_new_line | "\n。"
+  guided           | "｜漢字《かんじ》"
+  long_guide       | "｜私《わたし》は"
+}
+
+type Height = Int where 5 <= it <= 8
+type Width = Int where 1 <= it <= 3
+
+// Reads the exported sheets as a person would. Each column is its squares and margin from the top,
+// and each of those is what's written there followed by the guide beside it.
+fn read_columns(out: Str, height: Height, width: Width) -> List<List<Text>> {
+  var found = List<List<Text>>()
+  for page in out.split('\x0c').list()[1..] {
+    rows = page.lines()[2..]
+    for index in reverse 0..width {
+      found.push(List.filled_by(height + 2, row => {
+        x = index * 6
+        cell(rows, x + 1, 1 + 2 * row)
+          + cell(rows, x + 4, 1 + 2 * row)
+          + cell(rows, x + 4, 2 + 2 * row)
+      }))
+    }
+  }
+
+  found
+}
+
+fn cell(rows: [Str], x: Int, y: Int) -> Text {
+  var at = 0, found = ""
+  for char in (rows.get(y) else "").chars {
+    if x <= at < x + 2 and char != ' ' { found.push_char(char) }
+    at += if Int(char) < 128 { 1 } else { 2 }
+  }
+
+  found
+}
+
+test "the delivered sheets have all of the text, clear edges, and each guide beside its word" (
+  phrases: List<Phrase>,
+  height: Height,
+  width: Width,
+  rule: Rule,
+) {
+  file = phrases.map(phrase => phrase.spelled).join("あ")
+  out = text(Manuscript.new(Document.read(file), Paper { height, width, rule }))
+  read = read_columns(out, height, width)
+  expect out.starts_with("Sheets used: {read.size / width}\n")
+  expect read.is_empty() or read.last_items(width).any(column => column.join("") != "")
+
+  whole = read.map(column => column.join("")).join("")
+  expect whole
+    == file
+      .replace("\n", "")
+      .replace("。", "︒")
+      .replace("「", "﹁")
+      .replace("」", "﹂")
+      .replace("｜漢字《かんじ》", "漢かん字じ")
+      .replace("｜私《わたし》は", "私わたはし")
+
+  for column in read {
+    expect column[0] is not "︒" | "﹂" | "っ" | "！"
+    expect not column.join("").ends_with("﹁")
+    expect column[height..].all(
+      mark => mark == "" or (rule is :hang and mark is "︒" | "﹂" | "っ" | "！")
+    )
+    expect column.count(square => square == "漢かん") == column.count(square => square == "字じ")
+    expect column.count(square => square == "私わた") == column.count(square => square == "はし")
+  }
+}

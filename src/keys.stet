@@ -52,9 +52,9 @@ fn write(edit state: App, key: Key, mods: Mods, files: Files) -> Bool {
   }
 
   match (key, mods) {
-    (:char(char), :plain) => state.editor.type_char(char)
     // A paste that the terminal doesn't mark as one may end its lines with LF, which is Ctrl-J.
-    (:enter, _) | (:char('j'), :ctrl) => state.editor.paste("\n")
+    (:enter | :char('\n' | '\r'), _) | (:char('j'), :ctrl) => state.editor.paste("\n")
+    (:char(char), :plain) => state.editor.type_char(char)
     (:tab, :plain) => state.editor.type_char(full_width_space)
     (:backspace, _) | (:char('h'), :ctrl) => state.editor.delete_back()
     (:delete, _) => state.editor.delete_forward()

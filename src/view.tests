@@ -207,3 +207,49 @@ test "a long vowel in a guide lies the way that the guide is read" {
   var short = Screen.new("｜A《エー》", (80, 8)), tall = Screen.new("｜A《エー》")
   expect short.press("").text().contains("│Ａ│エー") and tall.press("").text().contains("├──┤｜")
 }
+
+test "a line break that arrives as a character starts a paragraph" {
+  var screen = Screen.new("あ")
+  screen.session.send_event(:key(:char(each('\n', '\r')), :plain))
+  _ = screen.press("")
+  expect screen.state.editor.sheets.document.lines.size == 2
+}
+
+table Stroke  | keys: Str {
+  kanji       | "山"
+  digit       | "1"
+  stop        | "。"
+  voicing     | "\u{3099}"
+  guided      | "\x1b[200~「志《こころざしたかく》」\r\x1b[201~"
+  enter       | "\r"
+  tab         | "\t"
+  escape      | "\x1b"
+  backspace   | "\x7f"
+  delete      | "\x1b[3~"
+  up          | "\x1b[A"
+  down        | "\x1b[B"
+  left        | "\x1b[D"
+  select_up   | "\x1b[1;2A"
+  select_left | "\x1b[1;2D"
+  guide       | "\x12"
+  paper       | "\x10"
+  help        | "\x07"
+  cut         | "\x18"
+  paste       | "\x16"
+  undo        | "\x1a"
+  redo        | "\x19"
+}
+
+test "whatever is pressed on any screen, the text would open again as it is" (
+  strokes: List<Stroke>,
+  columns: u8,
+  rows: u8,
+) {
+  var screen = Screen.new(sample, (columns % 60, rows % 20))
+  for stroke in strokes.first_items(40) {
+    _ = screen.press(stroke.keys)
+    expect Editor.new(screen.file(), Paper {}).sheets.document.lines.map(line => line.paragraph)
+      == screen.state.editor.sheets.document.lines.map(line => line.paragraph)
+    expect screen.state.is_modified() or screen.file() == sample
+  }
+}
