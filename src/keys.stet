@@ -128,7 +128,7 @@ fn save(edit state: App, files: Files, overwrites: Bool = false) -> Bool {
     if e.reason is :changed {
       state.mode = :confirming_overwrite
     } else {
-      state.notice = "Not saved: {e}"
+      state.notice = rescue_after(state, e)
     }
 
     return false
@@ -136,6 +136,13 @@ fn save(edit state: App, files: Files, overwrites: Bool = false) -> Bool {
 
   state.notice = "Saved"
   true
+}
+
+// There's no Save As, so a file that can't be written would otherwise leave no way to keep the
+// text.
+fn rescue_after(state: App, problem: io.Error) -> Text {
+  name = storage.rescue(state) catch _ { return "Not saved: {problem}" }
+  "Not saved, but copied to {name}: {problem}"
 }
 
 fn export(edit state: App, files: Files) {

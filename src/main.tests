@@ -173,3 +173,10 @@ test "--out names the export, but never the text's own file" with scenarios {
     expect run_command("essay.txt --print --out final.txt").exit_code == 2
   })
 }
+
+test "if only the essay's own file can't be written, a copy is kept" with scenarios {
+  with_essay(() => {
+    press(open("gone/new.txt"), "山{save}", "Not saved, but copied to new.rescued-1.txt")
+    expect read_file("new.rescued-1.txt") == "山"
+  })
+}

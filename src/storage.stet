@@ -49,8 +49,8 @@ pub fn export_sheets(state: App, files: Files) {
 // Returns essay for notes/essay.txt.
 pub fn stem(name: Str) -> Text { (name.cut_last('/').1 else name).trim_suffix(".txt") }
 
-// Saves the text in a new file of the working folder, and returns its name. This is for when the
-// user can't be asked, so it replaces nothing.
+// Saves the text in a new file of the working folder, and returns its name. The user hasn't
+// asked for this, so it replaces nothing.
 pub fn rescue(state: App) -> Text {
   var number = 1
   loop {
