@@ -9,14 +9,39 @@
 - **Which marks may hang?** Printers hang only commas and full stops. The spec says that each
   exception uses the chosen rule, so here any mark that may not start a column hangs, two at most,
   as in 。」. A longer run is pushed, and so is an opening bracket, which has nowhere to hang.
+- **Should the grid be remembered?** It isn't. The file holds only the text, so each run starts from
+  the options, or from 20 by 20 with hanging.
 
 ## Rules that must always hold
 1. A mark that may not start a column is never at the top of one, and a mark that may not end a
    column is never at the foot of one.
-2. Such a mark hangs if I chose hanging, and is pushed if I chose pushing. No square is wasted.
+2. Such a mark hangs if I chose hanging, and is pushed if I chose pushing. No column ends
+   earlier than it has to.
 3. A pronunciation guide stays beside its word, whatever I edit and wherever the column ends.
 4. Changing the grid never changes my text.
 5. Every character that I wrote is on the paper once and in order, and the export says how many
    sheets that takes.
 6. The caret goes the way that the arrow points.
 7. My writing isn't lost: what I save opens again as it was, and quitting doesn't discard it unasked.
+
+## Other rules
+- Only a number of exactly two digits is paired, at either width. The 14 of 3.14 isn't.
+- Every other letter takes a square, including a Latin one. A character that a terminal can't show
+  in two cells is drawn as 〓, and is saved as it was.
+- Two letters of a guide fit beside a square. A longer guide runs on beside one square of the plain
+  text that follows, and beyond that its word is spaced out with blank squares.
+- A guided word moves to the next column whole. It's split only if no column could hold it with the
+  marks that cling to it, and then each part of the guide goes with its own square.
+- Text typed inside a guided word joins the word, and text typed at either end doesn't. Enter inside
+  one leaves the guide on the first half. A copy of part of a word has no guide.
+- Typed 《, 》 and ｜ are ordinary characters. Where they would be misread as a guide, they're saved as
+  Aozora Bunko's notes, such as ※［＃縦線、1-1-35］.
+- Paragraphs that weren't edited are saved as they were read. In an edited one, every guide gets its
+  ｜. A byte-order mark is kept. Line breaks are saved as CR LF if the file had any, and otherwise LF.
+- Empty lines at the end use no paper, so an empty text uses no sheets.
+- A file that isn't UTF-8 is refused.
+- Saving asks before it replaces changes that were made elsewhere. An export replaces the last one,
+  but never the text's own file.
+- If a save fails, or a signal or a closed terminal ends the editor with unsaved changes, the text is
+  copied to a new NAME.rescued-N.txt in the working folder.
+- With nothing selected, Ctrl-C is the same as Ctrl-Q.
