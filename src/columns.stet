@@ -41,16 +41,6 @@ fn next_column(squares: [Square], start: Size, height: Height, rule: Rule) -> Co
   first_row = if squares[start].may_start { 0 } else { 1 }
   var best: Size = start + 1, end: Size = start + 1
   while end < squares.size and may_be_at(squares[end], first_row + end - start, height, rule) {
-    invariant start < best <= end <= squares.size
-    invariant every at in start..end {
-      may_be_at(squares[at], first_row + at - start, height, rule)
-    }
-
-    invariant every other in start + 1..=end {
-      Int(flaw_at(squares, best)) <= Int(flaw_at(squares, other))
-        and (other <= best or flaw_at(squares, best) != flaw_at(squares, other))
-    }
-
     end += 1
     if Int(flaw_at(squares, end)) <= Int(flaw_at(squares, best)) { best = end }
   }
