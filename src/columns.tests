@@ -50,6 +50,14 @@ test "an opening bracket is pushed under either rule" {
   expect broken("あいうえ「", rule) == "あいうえ/「"
 }
 
+test "so is one whose guide needs blank squares after it" {
+  rule = each(Rule.all)
+  expect broken("あいう｜「《かぎかっこ》お", rule) == "あいう/「_お"
+  expect broken("あいう｜「《かっこ》私《わた》", rule) == "あいう/「_私"
+  expect broken("あい｜「《かっこ》私《わた》お", rule) == "あい「_私/お"
+  expect broken("あいう｜「《かっこ》", rule) == "あいう/「_"
+}
+
 test "a guided word moves to the next column whole" {
   rule = each(Rule.all)
   expect broken("あいうえ漢字《かんじ》", rule) == "あいうえ/漢字"

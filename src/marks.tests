@@ -1,0 +1,46 @@
+import ./columns { break_into_columns }
+import ./paper { Rule }
+import ./paragraph { Paragraph }
+import ./squares
+
+// The usual tables are written out again here, by Unicode block, so that a mark can't join or leave
+// one unnoticed.
+const never_first = [
+  "!),.:;?]\}",
+  "‐–’”‼⁇⁈⁉",
+  "、。々〉》」』】〕〗〙〜\u{301f}〻",
+  "ぁぃぅぇぉっゃゅょゎゕゖゝゞ",
+  "゠ァィゥェォッャュョヮヵヶ・ーヽヾ",
+  "！），．：；？］\u{ff5d}～｠",
+  "｡｣､･ｧｨｩｪｫｬｭｮｯｰ",
+].join("")
+
+const never_last = ["([\{", "‘“", "〈《「『【〔〖〘\u{301d}", "（［\u{ff5b}｟｢"].join("")
+
+test "the usual tables have these marks and no others" {
+  usual = Tables.usual()
+  expect usual.no_start.keys().sorted() == never_first.char_list()
+  expect usual.no_end.keys().sorted() == never_last.char_list()
+}
+
+// Returns how many squares each column has, on paper that's three squares high.
+fn column_sizes(line: Str, rule: Rule) -> List<Int> {
+  filled = squares.fill(Paragraph.plain(line), Tables.usual())
+  break_into_columns(filled, 3, rule).map(column => column.end - column.start)
+}
+
+test "each mark that may not start a column hangs or is pushed, and may end one" {
+  for mark in never_first.chars {
+    expect column_sizes("あいう{mark}え", :hang) == [4, 1]
+    expect column_sizes("あいう{mark}え", :push) == [2, 3]
+    expect column_sizes("あい{mark}え", :push) == [3, 1]
+  }
+}
+
+test "each mark that may not end a column is pushed, and may start one" {
+  rule = each(Rule.all)
+  for mark in never_last.chars {
+    expect column_sizes("あい{mark}え", rule) == [2, 2]
+    expect column_sizes("あいう{mark}え", rule) == [3, 2]
+  }
+}
