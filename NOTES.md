@@ -26,6 +26,8 @@
 
 ## Other rules
 - Only a number of exactly two digits is paired, at either width. The 14 of 3.14 isn't.
+- A pair is kept off an edge if either of its digits is in that edge's table. A letter that's made of
+  several characters, as ｶﾞ is, goes by the first of them.
 - Every other letter takes a square, including a Latin one. A character that a terminal can't show
   in two cells is drawn as 〓, and is saved as it was.
 - Two letters of a guide fit beside a square. A longer guide runs on beside one square of the plain

@@ -52,13 +52,20 @@ fn letter_squares(chars: [Char], from: Size, to: Size, tables: Tables) -> List<S
   text = text_of(chars[from..to])
   for letter in unicode.graphemes(text) {
     end = start + letter.char_count()
+    may_start = not tables.no_start.has(chars[start])
+    may_end = not tables.no_end.has(chars[start])
     is_second_of_two = squares.last() is some(last) and last.start + 2 == end
     if is_second_of_two and is_short_number(chars, start - 1) {
-      edit first_digit = squares[squares.size - 1]
-      first_digit = Square { ..first_digit, end, is_pair: true }
+      edit pair = squares[squares.size - 1]
+      pair = Square {
+        ..pair,
+        end,
+        is_pair: true,
+        may_start: pair.may_start and may_start,
+        may_end: pair.may_end and may_end,
+      }
     } else {
-      may_start = not tables.no_start.has(chars[start])
-      squares.push(Square { start, end, may_start, may_end: not tables.no_end.has(chars[start]) })
+      squares.push(Square { start, end, may_start, may_end })
     }
 
     start = end

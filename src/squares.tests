@@ -51,6 +51,16 @@ test "the tables say which squares may be at an edge" {
   expect squares.map(square => square.may_end) == [false, true, true, true, true]
 }
 
+test "a pair is kept off an edge if either of its digits has to be" {
+  digit = marks.set_of(each("1", "2"))
+  [first] = fill(Paragraph.plain("12"), Tables { no_start: digit, no_end: Set() })
+    else panic("it's one square")
+  [last] = fill(Paragraph.plain("12"), Tables { no_start: Set(), no_end: digit })
+    else panic("it's one square")
+  expect not first.may_start and first.may_end
+  expect last.may_start and not last.may_end
+}
+
 table Piece       | spelled: Str {
   kana            | "あ"
   digit           | "1"
