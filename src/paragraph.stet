@@ -16,6 +16,8 @@ pub Paragraph is Equal
 pub fn Paragraph.plain(text: Str) -> Paragraph { Paragraph { chars: text.char_list() } }
 
 pub fn text_of(chars: [Char]) -> Text {
+  claim result.char_count() == chars.size
+
   var text = ""
   for char in chars { text.push_char(char) }
   text

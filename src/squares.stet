@@ -3,6 +3,10 @@
 import unicode
 import ./marks { Tables }
 import ./paragraph { Paragraph, text_of }
+import ./squares_spec {
+  are_letters, blanks_follow_letters, follows_tables, hold_in_order, is_blank_or_among,
+  is_same_letter,
+}
 
 // A guide is written at half size.
 const guide_letters_per_square = 2
@@ -48,9 +52,26 @@ fn is_short_number(chars: [Char], at: Size) -> Bool {
 // Returns a square for each letter or short number in `from..to`. A letter is what a reader sees as
 // one, so it includes its accents and variation selectors.
 fn letter_squares(chars: [Char], from: Size, to: Size, tables: Tables) -> List<Square> {
-  var squares = List<Square>(), start = from
+  claim hold_in_order(result, from, to)
+  claim every square in result {
+    square.start < square.end and follows_tables(square, chars, tables)
+  }
+
   text = text_of(chars[from..to])
-  for letter in unicode.graphemes(text) {
+  var squares = List<Square>(), start = from, rest: Str = text
+
+  // Nothing says that `unicode.graphemes` goes on to the end of a text, so a proof couldn't use it.
+  while not rest.is_empty() {
+    invariant start + rest.char_count() == to
+    invariant hold_in_order(squares, from, start)
+    invariant every square in squares {
+      square.start < square.end and follows_tables(square, chars, tables)
+    }
+
+    letter = unicode.first_graphemes(rest, 1)
+    prove letter.size > 0 and letter.bytes == rest.bytes[..letter.size]
+    proof char_counts_add_up(rest.bytes, letter.size)
+    rest = rest[letter.size..]
     end = start + letter.char_count()
     may_start = not tables.no_start.has(chars[start])
     may_end = not tables.no_end.has(chars[start])
@@ -74,12 +95,35 @@ fn letter_squares(chars: [Char], from: Size, to: Size, tables: Tables) -> List<S
   squares
 }
 
+proof fn char_counts_add_up(text: [u8], at: Int) {
+  require 0 <= at <= text.size
+  claim text.char_count() == text[..at].char_count() + text[at..].char_count()
+}
+
 // Ties a word's letters together, and spaces them out over `count` squares.
 fn spread(letters: [Square], count: Size) -> List<Square> {
+  proved require 0 < letters.size <= count and are_letters(letters)
+  claim hold_in_order(result, letters[0].start, letters[letters.size - 1].end)
+  claim blanks_follow_letters(result)
+  claim every square in result { is_blank_or_among(square, letters) }
+
   var squares = List<Square>()
   for index, letter in letters {
+    invariant hold_in_order(
+      squares,
+      letters[0].start,
+      if index == 0 { letters[0].start } else { letters[index - 1].end },
+    )
+    invariant blanks_follow_letters(squares)
+    invariant every square in squares { is_blank_or_among(square, letters) }
+
     squares.push(Square { ..letter, bond: if index == 0 { :free } else { :word } })
     while squares.size < (index + 1) * count / letters.size {
+      invariant squares.size > 0 and squares[squares.size - 1].may_end == letter.may_end
+      invariant hold_in_order(squares, letters[0].start, letter.end)
+      invariant blanks_follow_letters(squares)
+      invariant every square in squares { is_blank_or_among(square, letters) }
+
       squares.push(Square {
         start: letter.end,
         end: letter.end,
@@ -97,6 +141,15 @@ fn spread(letters: [Square], count: Size) -> List<Square> {
 // A guide that's too long for its word, as in 私《わたし》は, runs on beside one square of that
 // text. If that isn't enough, the word is spaced out.
 fn guided_squares(word: [Square], reading: Str, following: [Square]) -> List<Square> {
+  spec letters = word + following
+  proved require word.size > 0 and are_letters(word) and are_letters(following)
+  proved require following.size == 0 or following[0].start == word[word.size - 1].end
+  claim hold_in_order(result, word[0].start, letters[letters.size - 1].end)
+  claim blanks_follow_letters(result)
+  claim every square in result {
+    is_blank_or_among(square, word) or is_blank_or_among(square, following)
+  }
+
   guide_letters = unicode.graphemes(reading).list()
   needed = max(word.size, guide_letters.size.ceil_div(guide_letters_per_square))
   runs_on = needed > word.size and not following.is_empty()
@@ -104,7 +157,19 @@ fn guided_squares(word: [Square], reading: Str, following: [Square]) -> List<Squ
   var squares = spread(word, if runs_on { needed - 1 } else { needed })
   squares.extend(following)
   if runs_on { squares[needed - 1].bond = :guide }
+  spec bare = squares
+  prove hold_in_order(bare, word[0].start, letters[letters.size - 1].end)
+  prove blanks_follow_letters(bare)
+  prove every square in bare {
+    is_blank_or_among(square, word) or is_blank_or_among(square, following)
+  }
+
   for index, letter in guide_letters {
+    invariant squares.size == bare.size
+    invariant every i in 0..bare.size {
+      is_same_letter(squares[i], bare[i]) and squares[i].bond == bare[i].bond
+    }
+
     squares[index * needed / guide_letters.size].guide.add(letter)
   }
 
@@ -112,8 +177,16 @@ fn guided_squares(word: [Square], reading: Str, following: [Square]) -> List<Squ
 }
 
 pub fn fill(source: Paragraph, tables: Tables) -> List<Square> {
+  claim hold_in_order(result, 0, source.chars.size)
+  claim every square in result { follows_tables(square, source.chars, tables) }
+  claim blanks_follow_letters(result)
+
   var squares = letter_squares(source.chars, 0, plain_text_end(source, 0), tables)
   for index, guide in source.guides {
+    invariant hold_in_order(squares, 0, plain_text_end(source, index))
+    invariant every square in squares { follows_tables(square, source.chars, tables) }
+    invariant blanks_follow_letters(squares)
+
     word = letter_squares(source.chars, guide.start, guide.end, tables)
     following = letter_squares(source.chars, guide.end, plain_text_end(source, index + 1), tables)
     squares.append(guided_squares(word, guide.reading, following))

@@ -1,0 +1,54 @@
+// What a well-filled run of squares is, in terms that share no code with the squares module.
+import ./marks { Tables }
+import ./squares { Square }
+
+// The squares hold the characters `from..to`, each once and in order.
+pub spec fn hold_in_order(squares: [Square], from: Int, to: Int) -> Bool {
+  if squares.size == 0 { return from == to }
+  squares[0].start == from
+    and squares[squares.size - 1].end == to
+    and (every square in squares { from <= square.start <= square.end <= to })
+    and (every i in 1..squares.size { squares[i - 1].end == squares[i].start })
+}
+
+// Whether a square's letter is one of these marks. A letter goes by its first character, and a pair
+// by both of its digits.
+pub spec fn holds_one_of(marks: Set<Char>, square: Square, chars: [Char]) -> Bool {
+  square.start < square.end <= chars.size
+    and (marks.has(chars[square.start]) or (square.is_pair and marks.has(chars[square.end - 1])))
+}
+
+// A square may be at an edge unless that edge's table has its letter. A blank square may always
+// start a column.
+pub spec fn follows_tables(square: Square, chars: [Char], tables: Tables) -> Bool {
+  square.may_start != holds_one_of(tables.no_start, square, chars)
+    and (square.start == square.end or square.may_end != holds_one_of(tables.no_end, square, chars))
+}
+
+// Each blank square is tied to a letter before it, and may end a column just if that letter may.
+pub spec fn blanks_follow_letters(squares: [Square]) -> Bool {
+  every i, square in squares {
+    if square.start == square.end {
+      i > 0 and square.bond is :guide and square.may_end == squares[i - 1].may_end
+    }
+  }
+}
+
+// The squares are the same but for their bonds and guides.
+pub spec fn is_same_letter(a: Square, b: Square) -> Bool {
+  (a.start, a.end, a.is_pair, a.may_start, a.may_end)
+    == (b.start, b.end, b.is_pair, b.may_start, b.may_end)
+}
+
+// The square is one of these letters, or is a blank that may start a column.
+pub spec fn is_blank_or_among(square: Square, letters: [Square]) -> Bool {
+  (square.start == square.end and square.may_start)
+    or any letter in letters { is_same_letter(square, letter) }
+}
+
+// The squares hold one stretch of text in order, and none of them is blank.
+pub spec fn are_letters(squares: [Square]) -> Bool {
+  (every square in squares { square.start < square.end })
+    and (squares.size == 0
+      or hold_in_order(squares, squares[0].start, squares[squares.size - 1].end))
+}
