@@ -1,5 +1,6 @@
 // What a well-filled run of squares is, in terms that share no code with the squares module.
 import ./marks { Tables }
+import ./paragraph { Guide }
 import ./squares { Square }
 
 // The squares hold the characters `from..to`, each once and in order.
@@ -33,6 +34,29 @@ pub spec fn blanks_follow_letters(squares: [Square]) -> Bool {
     }
   }
 }
+
+// What's written in the lane beside these squares.
+pub spec fn lane_of(squares: [Square]) -> [u8] { squares.flat_map(square => square.guide.bytes) }
+
+// The squares `first..end` are tied together, and hold the guide's word and at most one square
+// more. Just its reading is beside them, and that begins at the first.
+pub spec fn carry_guide(squares: [Square], first: Int, end: Int, guide: Guide) -> Bool {
+  0 <= first < end <= squares.size
+    and guide.start == squares[first].start < squares[first].end
+    and squares[end - 1].start <= guide.end <= squares[end - 1].end
+    and (every i in first + 1..end { squares[i].bond is not :free })
+    and lane_of(squares[first..end]) == guide.reading.bytes
+    and squares[first].guide.size > 0
+}
+
+pub spec fn is_beside_its_word(guide: Guide, squares: [Square]) -> Bool {
+  any first in 0..squares.size {
+    any end in 0..=squares.size { carry_guide(squares, first, end, guide) }
+  }
+}
+
+// The square has no bond and no guide.
+pub spec fn is_bare(square: Square) -> Bool { square.bond is :free and square.guide.size == 0 }
 
 // The squares are the same but for their bonds and guides.
 pub spec fn is_same_letter(a: Square, b: Square) -> Bool {
