@@ -33,7 +33,10 @@
 - Two letters of a guide fit beside a square. A longer guide runs on beside one square of the plain
   text that follows, and beyond that its word is spaced out with blank squares.
 - A guided word moves to the next column whole. It's split only if no column could hold it with the
-  marks that cling to it, and then each part of the guide goes with its own square.
+  marks that cling to it, and then each part of the guide goes with its own square. Even a
+  word that has to be split begins a new column, and fills all that it can of each.
+- If no break is clean, splitting a guided word comes first, then a break beside a forbidden mark
+  (which still stays out of the edge square), and parting a letter from its own guide comes last.
 - Text typed inside a guided word joins the word, and text typed at either end doesn't. Enter inside
   one leaves the guide on the first half. A copy of part of a word has no guide.
 - Typed 《, 》 and ｜ are ordinary characters. Where they would be misread as a guide, they're saved as

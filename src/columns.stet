@@ -1,5 +1,5 @@
 // Breaks a paragraph's squares into columns. The claims use the terms in columns_spec.stet.
-import ./columns_spec { fits, has_best_break, keeps_edges_clear }
+import ./columns_spec { fits, has_best_break, keeps_edges_clear, wastes_no_square }
 import ./paper { Height, Rule, max_hanging }
 import ./squares { Square }
 
@@ -37,6 +37,7 @@ fn next_column(squares: [Square], start: Size, height: Height, rule: Rule) -> Co
   claim keeps_edges_clear(squares, result, height)
   claim fits(squares, result, result.end, height, rule)
   claim has_best_break(squares, result, height, rule)
+  claim wastes_no_square(squares, result, height)
 
   first_row = if squares[start].may_start { 0 } else { 1 }
   var best: Size = start + 1, end: Size = start + 1
@@ -60,6 +61,7 @@ pub fn break_into_columns(squares: [Square], height: Height, rule: Rule) -> List
   claim every column in result { keeps_edges_clear(squares, column, height) }
   claim every column in result { fits(squares, column, column.end, height, rule) }
   claim every column in result { has_best_break(squares, column, height, rule) }
+  claim every column in result { wastes_no_square(squares, column, height) }
 
   if squares.is_empty() { return [Column { start: 0, end: 0, first_row: 0 }] }
 

@@ -69,6 +69,14 @@ test "a word that's longer than a column is split where the tables allow" {
   expect broken("｜アイウエオーカ《あいうえおーか》", :push) == "アイウエ/オーカ"
 }
 
+test "such a word fills its columns, and a letter keeps its share of the guide if it can" {
+  rule = each(Rule.all)
+  expect broken("｜アイウエオカキ《あ》", rule) == "アイウエオ/カキ"
+  expect broken("｜アイウ《あいうえおかきくけこさし》", rule) == "ア_イ_/ウ_"
+  expect broken("寿《じゅげむじゅげむごこうのす》", rule) == "寿____/__"
+  expect broken("「志《こころざしをたかく》", rule) == "「/志____"
+}
+
 test "where no break can help, a blank square keeps the mark off the edge" {
   expect broken("。あ", :hang) == "□。あ"
   expect broken("あ！！！！！！！！！", :push) == "あ！！！！/□！！！！/□！"

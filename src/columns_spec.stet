@@ -26,28 +26,45 @@ pub spec fn fits(squares: [Square], column: Column, end: Int, height: Int, rule:
     }
 }
 
-// A break at `end` obeys the tables, and doesn't part a letter from the rest of its guide.
+// A break at `end` doesn't part a letter from the rest of its guide.
+spec fn keeps_guide_with_letter(squares: [Square], end: Int) -> Bool {
+  not 0 < end < squares.size or squares[end].bond is not :guide
+}
+
+// It obeys the tables too.
 spec fn obeys_tables(squares: [Square], end: Int) -> Bool {
   if not 0 < end < squares.size { return true }
-  squares[end - 1].may_end and squares[end].may_start and squares[end].bond is not :guide
+  squares[end - 1].may_end and squares[end].may_start and keeps_guide_with_letter(squares, end)
 }
 
-// A break at `end` isn't inside a guided word or its guide.
-spec fn keeps_word_whole(squares: [Square], end: Int) -> Bool {
-  not 0 < end < squares.size or squares[end].bond is :free
-}
-
+// It isn't inside a guided word, either.
 spec fn is_clean(squares: [Square], end: Int) -> Bool {
-  obeys_tables(squares, end) and keeps_word_whole(squares, end)
+  obeys_tables(squares, end) and (not 0 < end < squares.size or squares[end].bond is :free)
 }
 
-// If any break that fits is clean, the column ends at the last of those. So it hangs all that it
-// may, and pushes no more than it must. Failing that, it still obeys the tables if any break does.
+// The break at `end` has one of those three merits that the one at `other` lacks.
+spec fn is_better(squares: [Square], end: Int, other: Int) -> Bool {
+  (is_clean(squares, end) and not is_clean(squares, other))
+    or (obeys_tables(squares, end) and not obeys_tables(squares, other))
+    or (keeps_guide_with_letter(squares, end) and not keeps_guide_with_letter(squares, other))
+}
+
+// No break that fits is better than the column's, and every later one is worse. That leaves just
+// one place where it can end, so it hangs all that it may, and pushes no more than it must.
 pub spec fn has_best_break(squares: [Square], column: Column, height: Int, rule: Rule) -> Bool {
   every end in column.start + 1..=squares.size {
     if fits(squares, column, end, height, rule) {
-      (if is_clean(squares, end) { is_clean(squares, column.end) and end <= column.end })
-        and (if obeys_tables(squares, end) { obeys_tables(squares, column.end) })
+      not is_better(squares, end, column.end)
+        and (end <= column.end or is_better(squares, column.end, end))
     }
   }
+}
+
+// No paper is wasted: a column only stops short of its foot if its paragraph ends there, or for the
+// sake of a mark or a guide just where its foot would be.
+pub spec fn wastes_no_square(squares: [Square], column: Column, height: Int) -> Bool {
+  foot = column.start + height - 1 - column.first_row
+  if column.end > foot or column.end == squares.size { return true }
+  (squares.get(foot) is some(last) and not last.may_end)
+    or (squares.get(foot + 1) is some(next) and (not next.may_start or next.bond is not :free))
 }
