@@ -1,4 +1,5 @@
 // One paragraph of the text, with its pronunciation guides. Nothing here knows about the paper.
+import ./paragraph_spec { cut_at, inside, left_after, moved, spans_of, stretched }
 
 // What a guide says, such as かんじ.
 pub type Reading = Text where it.size > 0
@@ -38,6 +39,7 @@ pub fn Paragraph.add_plain(edit self, chars: [Char]) { @chars.extend(chars) }
 pub fn Paragraph.part(self, from: Size, to: Size) -> Paragraph {
   require from <= to <= @chars.size
   claim result.chars == @chars[from..to]
+  claim spans_of(result) == moved(inside(spans_of(self), from, to), -from)
 
   var guides = List<Guide>()
   for guide in @guides {
@@ -85,6 +87,11 @@ pub fn Paragraph.replaced(self, from: Size, to: Size, added: [Char]) -> Paragrap
   // No guide is lost while any of its word is left.
   claim result.guides.size == @guides.count(guide => guide.start < from or to < guide.end)
 
+  // Each is beside just what's left of its word, and what's been put strictly inside that.
+  spec by = added.size - (to - from)
+  claim spans_of(result)
+    == stretched(spans_of(self), from, to, by) + left_after(spans_of(self), from, to, by)
+
   var chars = copy @chars[..from]
   chars.extend(added)
   chars.extend(@chars[to..])
@@ -94,6 +101,9 @@ pub fn Paragraph.replaced(self, from: Size, to: Size, added: [Char]) -> Paragrap
 // Returns the paragraph with no guide on any of `from..to`.
 pub fn Paragraph.without_guides(self, from: Size, to: Size) -> Paragraph {
   claim result.chars == @chars
+  claim every guide: Guide {
+    result.guides.has(guide) == (@guides.has(guide) and (guide.end <= from or to <= guide.start))
+  }
 
   Paragraph { ..self, guides: @guides.filter(guide => guide.end <= from or to <= guide.start) }
 }
@@ -102,6 +112,12 @@ pub fn Paragraph.without_guides(self, from: Size, to: Size) -> Paragraph {
 pub fn Paragraph.with_guide(self, added: Guide) -> Paragraph {
   require added.end <= @chars.size
   claim result.chars == @chars and result.guides.has(added)
+  claim every guide: Guide {
+    if guide != added {
+      result.guides.has(guide)
+        == (@guides.has(guide) and (guide.end <= added.start or added.end <= guide.start))
+    }
+  }
 
   var guides = @guides.filter(guide => guide.end <= added.start)
   guides.push(added)
@@ -113,16 +129,19 @@ pub fn Paragraph.with_guide(self, added: Guide) -> Paragraph {
 // stays with the first half.
 pub fn Paragraph.split(self, at: Size) -> (Paragraph, Paragraph) {
   require at <= @chars.size
-  claim result.0.chars + result.1.chars == @chars
+  claim result.0.chars + result.1.chars == @chars and result.0.chars.size == at
+  claim spans_of(result.0) == cut_at(spans_of(self), at)
+  claim spans_of(result.1) == left_after(spans_of(self), at, at, -at)
 
   (@replaced(at, @chars.size, []), @part(at, @chars.size))
 }
 
 pub fn Paragraph.followed_by(take self, next: Paragraph) -> Paragraph {
   claim result.chars == old @chars + next.chars
+  claim spans_of(result) == spans_of(old self) + moved(spans_of(next), old @chars.size)
 
   shift = @chars.size
-  moved =
+  shifted =
     next.guides.map(guide => Guide { ..guide, start: guide.start + shift, end: guide.end + shift })
-  Paragraph { chars: @chars + next.chars, guides: @guides + moved }
+  Paragraph { chars: @chars + next.chars, guides: @guides + shifted }
 }
