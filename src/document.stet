@@ -1,6 +1,8 @@
 // The text as a whole, and the file that holds it. Nothing here knows about the paper.
+import ./document_spec { chars_after, end_of_added, guides_after }
 import ./notation
 import ./paragraph { Paragraph }
+import ./paragraph_spec { cut_at, inside, left_after, moved, spans_of, stretched }
 
 const byte_order_mark = "\u{feff}"
 
@@ -15,6 +17,8 @@ pub data Range { from: Position, to: Position } where from < to
 pub type Line { pub readonly paragraph: Paragraph, spelling: Text }
 
 fn line_of(take source: Paragraph) -> Frozen<Line> {
+  claim result.paragraph == old source
+
   spelling = notation.write(source)
   Frozen.of(Line { paragraph: source, spelling })
 }
@@ -70,6 +74,22 @@ pub fn Document.end_of_line(self, line: Size) -> Position {
 pub fn Document.end(self) -> Position { @end_of_line(@lines.size - 1) }
 
 pub fn Document.paragraphs_in(self, range: Range) -> List<Paragraph> {
+  // A copy has the characters in the range, and the guides of the words that are wholly there.
+  claim result.size == range.to.line - range.from.line + 1
+  claim range.to.line < @lines.size and every i, copied in result {
+    source = @lines[range.from.line + i].paragraph
+    from = if i == 0 { range.from.offset } else { 0 }
+    to = if i == result.size - 1 {
+      min(range.to.offset, source.chars.size)
+    } else {
+      source.chars.size
+    }
+
+    from <= to
+      and copied.chars == source.chars[from..to]
+      and spans_of(copied) == moved(inside(spans_of(source), from, to), -from)
+  }
+
   List.filled_by(range.to.line - range.from.line + 1, index => {
     line = range.from.line + index
     from = max(range.from, Position { line })
@@ -103,11 +123,19 @@ pub fn Document.replacement(
   added: [Paragraph],
 ) -> (Change, Position) {
   require from <= to, added.size > 0
+  claim result.0.first == from.line and result.0.end == to.line + 1
+  claim result.0.lines.size == added.size and result.1.line == from.line + added.size - 1
+  claim result.1.offset == end_of_added(from, added)
+  claim every i, line in result.0.lines {
+    line.paragraph.chars == chars_after(self, from, to, added, i)
+      and spans_of(line.paragraph) == guides_after(self, from, to, added, i)
+  }
 
   first = @lines[from.line].paragraph
   if from.line == to.line and added is [only] and only.guides.is_empty() {
     // Plain text may go inside a guided word, and become a part of it.
     change = change_of_line(from.line, first.replaced(from.offset, to.offset, only.chars))
+    prove spans_of(change.lines[0].paragraph) == guides_after(self, from, to, added, 0)
     return (change, Position { ..from, offset: from.offset + only.chars.size })
   }
 
@@ -117,11 +145,26 @@ pub fn Document.replacement(
     (first.split(from.offset).0, @lines[to.line].paragraph.replaced(0, to.offset, []))
   }
 
+  proof paragraph_spec.delete_then_split(spans_of(first), from.offset, to.offset)
+  spec rest = spans_of(@lines[to.line].paragraph)
+  spec since = if from.line == to.line { from.offset } else { 0 }
+  prove spans_of(before) == cut_at(spans_of(first), from.offset)
+  prove spans_of(after) == left_after(rest, since, to.offset, -to.offset)
+  proof paragraph_spec.moves_add_up(rest, since, to.offset, end_of_added(from, added))
+
   var paragraphs = copy added
   paragraphs[0] = before.followed_by(added[0])
   edit last = paragraphs[added.size - 1]
   end = Position { line: from.line + added.size - 1, offset: last.chars.size }
   last = last.followed_by(after)
+  prove every i in 0..added.size {
+    spans_of(paragraphs[i]) == guides_after(self, from, to, added, i)
+  } by {
+    cases i == 0
+    cases i == added.size - 1
+    prove moved(spans_of(added[i]), 0) == spans_of(added[i])
+  }
+
   (
     Change { first: from.line, end: to.line + 1, lines: paragraphs.map(source => line_of(source)) },
     end,

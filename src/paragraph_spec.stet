@@ -41,3 +41,28 @@ pub spec fn left_after(spans: [Span], from: Int, to: Int, by: Int) -> [Span] {
     .filter(span => from <= span.start and to < span.end)
     .map(span => Span { ..span, start: max(span.start, to) + by, end: span.end + by })
 }
+
+// Deleting `from..to` and splitting there leaves the guides that were on either side of it.
+pub proof fn delete_then_split(spans: [Span], from: Int, to: Int) {
+  spec left = stretched(spans, from, to, from - to) + left_after(spans, from, to, from - to)
+  claim if from <= to {
+    cut_at(left, from) == cut_at(spans, from)
+      and left_after(left, from, from, -from) == left_after(spans, from, to, -to)
+  }
+
+  if from <= to {
+    head = stretched(spans, from, to, from - to)
+    tail = left_after(spans, from, to, from - to)
+    prove cut_at(head + tail, from) == cut_at(head, from) + cut_at(tail, from)
+    prove cut_at(tail, from).size == 0
+    prove cut_at(head, from) == cut_at(spans, from)
+    prove left_after(head + tail, from, from, -from)
+      == left_after(head, from, from, -from) + left_after(tail, from, from, -from)
+    prove left_after(head, from, from, -from).size == 0
+    prove left_after(tail, from, from, -from) == left_after(spans, from, to, -to)
+  }
+}
+
+pub proof fn moves_add_up(spans: [Span], from: Int, to: Int, by: Int) {
+  claim moved(left_after(spans, from, to, -to), by) == left_after(spans, from, to, by - to)
+}

@@ -1,0 +1,59 @@
+// What the paragraphs are once `added` has replaced `from..to`. Typing, Enter, deleting, cutting
+// and pasting all come to that.
+import ./document { Document, Position }
+import ./paragraph { Paragraph }
+import ./paragraph_spec { Span, cut_at, left_after, moved, spans_of, stretched }
+
+// Where the added text ends, in the last of the new paragraphs.
+pub spec fn end_of_added(from: Position, added: [Paragraph]) -> Int {
+  (if added.size == 1 { from.offset } else { 0 }) + (added.last()?.chars.size else 0)
+}
+
+// The characters of the new paragraph with this index.
+pub spec fn chars_after(
+  text: Document,
+  from: Position,
+  to: Position,
+  added: [Paragraph],
+  index: Int,
+) -> [Char] {
+  require 0 <= index < added.size
+
+  head = if index == 0 { text.lines[from.line].paragraph.chars[..from.offset] } else { [] }
+  tail = if index == added.size - 1 { text.lines[to.line].paragraph.chars[to.offset..] } else { [] }
+  head + added[index].chars + tail
+}
+
+// Its guides. Those that were added come with their words, and the others stay with what's left of
+// theirs. A word that's cut in two has its guide on the first half, unless only plain text is put
+// inside it, which then joins the word.
+pub spec fn guides_after(
+  text: Document,
+  from: Position,
+  to: Position,
+  added: [Paragraph],
+  index: Int,
+) -> [Span] {
+  require 0 <= index < added.size
+
+  first = spans_of(text.lines[from.line].paragraph)
+  last = spans_of(text.lines[to.line].paragraph)
+  by = end_of_added(from, added) - to.offset
+  is_one_line = from.line == to.line
+
+  head = if index > 0 {
+    []
+  } else if is_one_line and added.size == 1 and added[0].guides.size == 0 {
+    stretched(first, from.offset, to.offset, by)
+  } else {
+    cut_at(first, from.offset)
+  }
+
+  tail = if index < added.size - 1 {
+    []
+  } else {
+    left_after(last, if is_one_line { from.offset } else { 0 }, to.offset, by)
+  }
+
+  head + moved(spans_of(added[index]), if index == 0 { from.offset } else { 0 }) + tail
+}
