@@ -95,12 +95,17 @@ table Letter  | char: Char {
 type Action =
   | type_letter(Letter)
   | paste_guided
+  | paste_paragraphs
   | new_line
   | delete_back
   | delete_forward
   | move(Motion)
   | select(Motion)
+  | cut
+  | copy_selection
+  | paste_copied
   | guide(Letter?)
+  | change_paper(paper.Rule)
   | undo
   | redo
 
@@ -108,6 +113,7 @@ fn Editor.act(edit self, action: Action) {
   match action {
     :type_letter(letter) => @type_char(letter.char)
     :paste_guided => @paste("｜承知《うけたまわりしる》")
+    :paste_paragraphs => @paste("海《うみ》\n\nと谷間《たにま》")
     :new_line => @paste("\n")
     :delete_back => @delete_back()
     :delete_forward => @delete_forward()
@@ -116,45 +122,186 @@ fn Editor.act(edit self, action: Action) {
     :guide(letter) => if @word_to_guide() is some(word) {
       @set_guide(word, if letter is some(only) { "{only.char}" } else { "" })
     }
+    :cut => @cut_selection()
+    :copy_selection => @copy_selection()
+    :paste_copied => @paste_copied()
+    :change_paper(rule) => @set_paper(Paper { height: 3 + Int(rule), rule })
     :undo => @undo()
     :redo => @redo()
   }
 }
 
-// Returns the text without its guides.
-fn Editor.chars(self) -> List<Char> {
-  @sheets.document.lines.map(line => text_of(line.paragraph.chars)).join("\n").char_list()
+// The model is a plain list of characters, with line breaks among them. Each character of a guided
+// word has that word's label, so there are no offsets to keep up to date.
+data Label { word: Int, reading: Text }
+data Cell { char: Char, label: Label? = none }
+
+fn plain(text: Str) -> List<Cell> { text.char_list().map(char => Cell { char }) }
+
+fn guided(text: Str, word: Int, reading: Str) -> List<Cell> {
+  text.char_list().map(char => Cell { char, label: Label { word, reading } })
+}
+
+// Numbers each word by where it begins, so that two lists can be compared.
+fn renumbered(cells: [Cell]) -> List<Cell> {
+  cells.map(cell => {
+    label = cell.label else return cell
+    word = cells.find_where(other => other.label == label) else panic("it has itself")
+    Cell { ..cell, label: Label { ..label, word } }
+  })
+}
+
+fn spliced(cells: [Cell], from: Size, to: Size, added: [Cell]) -> List<Cell> {
+  // This is the word that's on both sides of the edit.
+  around = if cells.get(from - 1)?.label == cells.get(to)?.label {
+    cells.get(to)?.label
+  } else {
+    none
+  }
+
+  joins_word = added.all(cell => cell.label is none and cell.char != '\n')
+  middle = added.map(cell => Cell {
+    ..cell,
+    label: if joins_word {
+      around
+    } else {
+      cell.label.map(label => Label { ..label, word: -1 - label.word })
+    },
+  })
+
+  tail = cells[to..].map(cell => if cell.label == around and not joins_word {
+    Cell { char: cell.char }
+  } else {
+    cell
+  })
+
+  renumbered(cells[..from] + middle + tail)
+}
+
+// Takes the label off every word that has a character in `touching`.
+fn unlabeled(cells: [Cell], touching: [Cell]) -> List<Cell> {
+  cells.map(cell => if touching.any(other => other.label == cell.label) {
+    Cell { char: cell.char }
+  } else {
+    cell
+  })
+}
+
+fn Editor.cells(self) -> List<Cell> {
+  var cells = List<Cell>()
+  for index, line in @sheets.document.lines {
+    if index > 0 { cells.push(Cell { char: '\n' }) }
+    top = cells.size
+    cells.append(plain(text_of(line.paragraph.chars)))
+    for guide in line.paragraph.guides {
+      for edit cell in cells[top + guide.start..top + guide.end] {
+        cell.label = Label { word: top + guide.start, reading: guide.reading }
+      }
+    }
+  }
+
+  cells
 }
 
 fn Editor.index_of(self, at: Position) -> Size {
   @sheets.document.lines[..at.line].sum(line => line.paragraph.chars.size + 1) + at.offset
 }
 
-test "each edit changes the text as it would a plain list of characters" (actions: List<Action>) {
-  var state = editing("私《わたし》は\n12")
+// Takes each action in the editor and in the model, and expects the same text and guides of both.
+fn follow_model(take editor: Editor, actions: [Action]) {
+  var clipboard = List<Cell>(), versions = Map<Int, List<Cell>>()
   for action in actions {
-    before = state.chars()
-    at = state.index_of(state.caret.position)
-    other = state.index_of(state.anchor else state.caret.position)
+    before = editor.cells()
+    versions[editor.version] = before
+    at = editor.index_of(editor.caret.position)
+    other = editor.index_of(editor.anchor else editor.caret.position)
     (start, end) = (min(at, other), max(at, other))
-    state.act(action)
-
-    (from, to, added): (Int, Int, Text) = match action {
-      :type_letter(letter) => (start, end, "{letter.char}")
-      :paste_guided => (start, end, "承知")
-      :new_line => (start, end, "\n")
-      :delete_back | :delete_forward if start < end => (start, end, "")
-      :delete_back => (max(at - 1, 0), at, "")
-      :delete_forward => (at, min(at + 1, before.size), "")
-      :move(_) | :select(_) | :guide(_) => {
-        expect state.chars() == before
-        continue
-      }
-      :undo | :redo => continue
+    word =
+      editor.word_to_guide().map(range => (editor.index_of(range.from), editor.index_of(range.to)))
+    if action is :cut | :copy_selection and start < end {
+      clipboard = unlabeled(before[start..end], before[..start] + before[end..])
     }
 
-    expect text_of(state.chars()) == text_of(before[..from]) + added + text_of(before[to..])
-    expect state.index_of(state.caret.position) == from + added.char_count()
+    editor.act(action)
+    (from, to, added): (Int, Int, List<Cell>) = match action {
+      :type_letter(letter) => (start, end, plain("{letter.char}"))
+      :paste_guided => (start, end, guided("承知", 0, "うけたまわりしる"))
+      :paste_paragraphs =>
+        (start, end, guided("海", 0, "うみ") + plain("\n\nと") + guided("谷間", 1, "たにま"))
+      :paste_copied if not clipboard.is_empty() => (start, end, clipboard)
+      :new_line => (start, end, plain("\n"))
+      :cut => (start, end, [])
+      :delete_back | :delete_forward if start < end => (start, end, [])
+      :delete_back => (max(at - 1, 0), at, [])
+      :delete_forward => (at, min(at + 1, before.size), [])
+      :guide(letter) if word is some((first, last)) => {
+        var expected = unlabeled(before, before[first..last])
+        for edit cell in expected[first..last] {
+          cell.label = letter.map(only => Label { word: first, reading: "{only.char}" })
+        }
+
+        expect editor.cells() == expected
+        continue
+      }
+      :move(_) | :select(_) | :copy_selection | :paste_copied | :guide(_) | :change_paper(_) => {
+        expect editor.cells() == before
+        continue
+      }
+      :undo | :redo => {
+        expect editor.cells() == versions.get(editor.version)
+        continue
+      }
+    }
+
+    expect editor.cells() == spliced(before, from, to, added)
+    expect editor.index_of(editor.caret.position) == from + added.size
+  }
+}
+
+const guided_lines = "私《わたし》は東京駅《とうきょうえき》\n12\n今日《きょう》山《やま》"
+
+test "each edit changes the text and its guides as it would a plain list" (actions: List<Action>) {
+  follow_model(editing(guided_lines), actions)
+}
+
+fn Editor.positions(self) -> List<Position> {
+  var positions = List<Position>()
+  for line, each in @sheets.document.lines {
+    for offset in 0..=each.paragraph.chars.size { positions.push(Position { line, offset }) }
+  }
+
+  positions
+}
+
+test "so does each edit of every selection" {
+  action: Action = each(
+    Action.type_letter(:kana),
+    Action.paste_guided,
+    Action.paste_paragraphs,
+    Action.new_line,
+    Action.delete_back,
+    Action.delete_forward,
+    Action.guide(Letter.kana),
+    Action.guide(none),
+  )
+  state = editing(guided_lines)
+  for anchor in state.positions() {
+    for position in state.positions() {
+      follow_model(Editor { ..state, anchor, caret: Caret { position } }, [action, :undo, :redo])
+    }
+  }
+}
+
+test "and so does every cut and copy, wherever it's pasted" {
+  taking = each(Action.cut, Action.copy_selection)
+  state = editing(guided_lines)
+  positions = state.positions()
+  for index, anchor in positions {
+    for position in positions[index + 1..] {
+      var actions: List<Action> = [taking, :move(:start)]
+      for _ in positions { actions.append([:paste_copied, :undo, :move(:down)]) }
+      follow_model(Editor { ..state, anchor, caret: Caret { position } }, actions)
+    }
   }
 }
 
