@@ -1,5 +1,5 @@
 // Breaks a paragraph's squares into columns. The claims use the terms in columns_spec.stet.
-import ./columns_spec { fits, has_best_break, keeps_edges_clear, wastes_no_square }
+import ./columns_spec { fits, has_best_break, keeps_edges_clear, share_out, wastes_no_square }
 import ./paper { Height, Rule, max_hanging }
 import ./squares { Square }
 
@@ -51,13 +51,7 @@ fn next_column(squares: [Square], start: Size, height: Height, rule: Rule) -> Co
 
 // An empty paragraph still takes a column.
 pub fn break_into_columns(squares: [Square], height: Height, rule: Rule) -> List<Column> {
-  // Every square is in exactly one column, in order.
-  claim result.size > 0 and result[0].start == 0 and result[result.size - 1].end == squares.size
-  claim every i in 1..result.size { result[i - 1].end == result[i].start }
-  claim every column in result {
-    column.end <= squares.size and (column.start < column.end or squares.is_empty())
-  }
-
+  claim share_out(squares, result)
   claim every column in result { keeps_edges_clear(squares, column, height) }
   claim every column in result { fits(squares, column, column.end, height, rule) }
   claim every column in result { has_best_break(squares, column, height, rule) }

@@ -68,3 +68,14 @@ pub spec fn wastes_no_square(squares: [Square], column: Column, height: Int) -> 
   (squares.get(foot) is some(last) and not last.may_end)
     or (squares.get(foot + 1) is some(next) and (not next.may_start or next.bond is not :free))
 }
+
+// Every square is in exactly one column, in order. An empty paragraph has one empty column.
+pub spec fn share_out(squares: [Square], columns: [Column]) -> Bool {
+  columns.size > 0
+    and columns[0].start == 0
+    and columns[columns.size - 1].end == squares.size
+    and (every i in 1..columns.size { columns[i - 1].end == columns[i].start })
+    and every column in columns {
+      column.end <= squares.size and (column.start < column.end or squares.size == 0)
+    }
+}

@@ -1,13 +1,35 @@
 // A document laid out on paper. Columns are numbered from 0 at the right of the first sheet.
+part proofs/manuscript
+
 import ./columns { Column, break_into_columns }
+import ./columns_spec { fits, has_best_break, keeps_edges_clear, share_out }
 import ./document { Change, Document, Line, Position }
 import ./paper { Paper }
+import ./paragraph { Paragraph }
 import ./squares { Square }
+import ./squares_spec {
+  blanks_follow_letters, follows_tables, hold_in_order, holds_one_of, is_beside_its_word,
+}
 
 // One paragraph's layout.
 pub type Flow { pub readonly squares: List<Square>, pub readonly columns: List<Column> }
 
+spec fn is_layout_of(flow: Flow, source: Paragraph, on: Paper) -> Bool {
+  hold_in_order(flow.squares, 0, source.chars.size)
+    and (every square in flow.squares { follows_tables(square, source.chars, on.tables) })
+    and blanks_follow_letters(flow.squares)
+    and (every guide in source.guides { is_beside_its_word(guide, flow.squares) })
+    and share_out(flow.squares, flow.columns)
+    and every column in flow.columns {
+      keeps_edges_clear(flow.squares, column, on.height)
+        and fits(flow.squares, column, column.end, on.height, on.rule)
+        and has_best_break(flow.squares, column, on.height, on.rule)
+    }
+}
+
 fn flow_of(line: Line, on: Paper) -> Frozen<Flow> {
+  claim is_layout_of(result.value, line.paragraph, on)
+
   filled = squares.fill(line.paragraph, on.tables)
   broken = break_into_columns(filled, on.height, on.rule)
   Frozen.of(Flow { squares: filled, columns: broken })
@@ -23,10 +45,27 @@ pub type Manuscript {
   // An edit lays out only its own paragraphs, and yet the layout is never out of date.
   claim @flows.size == @document.lines.size
   claim every i in 0..@flows.size { @flows[i] == flow_of(@document.lines[i].value, @paper) }
+  claim every i in 0..@flows.size {
+    is_layout_of(@flows[i].value, @document.lines[i].paragraph, @paper)
+  }
+  claim count_columns(@column_ends, @flows)
+
+// The number of the first column of a paragraph, given where each one ends.
+spec fn first_column(ends: [Size], line: Int) -> Int { ends.get(line - 1) else 0 }
+
+spec fn count_columns(ends: [Size], flows: [Frozen<Flow>]) -> Bool {
+  ends.size == flows.size
+    and ends.is_sorted()
+    and every i in 0..ends.size { ends[i] == first_column(ends, i) + flows[i].columns.size }
+}
 
 fn column_ends_of(flows: [Frozen<Flow>]) -> List<Size> {
+  claim count_columns(result, flows)
+
   var ends = List<Size>(), count: Size = 0
-  for flow in flows {
+  for at, flow in flows {
+    invariant count_columns(ends, flows[..at]) and count == first_column(ends, at)
+
     count += flow.columns.size
     ends.push(count)
   }
@@ -79,8 +118,25 @@ pub data Written {
 
 pub fn Written.depth(self) -> Size { @first_row + @squares.size }
 
+spec fn is_column_of(written: Written, flow: Flow, index: Int) -> Bool {
+  flow.columns.get(index) is some(column)
+    and column.end <= flow.squares.size
+    and written.squares == flow.squares[column.start..column.end]
+    and written.first_row == column.first_row
+}
+
 pub fn Manuscript.written_in(self, number: Size) -> Written {
   require number < @column_count()
+  claim never panics
+  claim result.line < @flows.size
+  claim first_column(@column_ends, result.line) <= number < @column_ends[result.line]
+  claim result.chars == @document.lines[result.line].paragraph.chars
+  claim result.ends_paragraph == (number + 1 == @column_ends[result.line])
+  claim is_column_of(
+    result,
+    @flows[result.line].value,
+    number - first_column(@column_ends, result.line),
+  )
 
   line = @column_ends.partition_point(end => end <= number)
   flow = @flows[line]

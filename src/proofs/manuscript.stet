@@ -1,0 +1,99 @@
+// The rules, for the columns that the screen and the export draw, in terms of the text's
+// characters.
+part of manuscript
+
+// Where a column's text begins and ends in its paragraph.
+spec fn text_start(written: Written) -> Int { written.squares.first()?.start else 0 }
+spec fn text_end(written: Written) -> Int { written.squares.last()?.end else 0 }
+
+// The offset in its paragraph at which a square begins, or the paragraph ends.
+spec fn offset_of(flow: Flow, square: Int) -> Int { flow.squares.get(square - 1)?.end else 0 }
+
+proof fn column_text(sheets: Manuscript, number: Size) {
+  require number < sheets.column_count()
+
+  spec here = sheets.written_in(number)
+  spec flow = sheets.flows[here.line].value
+  spec column = flow.columns[number - first_column(sheets.column_ends, here.line)]
+  claim text_start(here) == offset_of(flow, column.start)
+    and text_end(here) == offset_of(flow, column.end)
+}
+
+// Reading the columns in order gives every character of every paragraph, once and in order.
+pub proof fn every_character_is_written_once(sheets: Manuscript, number: Size) {
+  require number < sheets.column_count()
+
+  spec here = sheets.written_in(number)
+  claim sheets.document.lines.get(here.line) is some(line) and here.chars == line.paragraph.chars
+  claim hold_in_order(here.squares, text_start(here), text_end(here))
+  claim if number == 0 { here.line == 0 and text_start(here) == 0 }
+  claim if here.ends_paragraph { text_end(here) == here.chars.size }
+  claim if number + 1 == sheets.column_count() {
+    here.ends_paragraph and here.line + 1 == sheets.document.lines.size
+  } else {
+    next = sheets.written_in(number + 1)
+    (next.line, text_start(next))
+      == (if here.ends_paragraph { (here.line + 1, 0) } else { (here.line, text_end(here)) })
+  }
+
+  column_text(sheets, number)
+  if number + 1 < sheets.column_count() {
+    column_text(sheets, number + 1)
+    prove sheets.written_in(number + 1).line
+      == here.line + (if here.ends_paragraph { 1 } else { 0 })
+  }
+}
+
+// The columns that are counted as used end with the last one that has writing in it.
+pub proof fn used_columns_have_all_the_writing(sheets: Manuscript, number: Size) {
+  require number < sheets.column_count()
+  claim sheets.columns_used() <= sheets.column_count()
+  claim if number >= sheets.columns_used() { sheets.written_in(number).chars.size == 0 }
+  claim if number + 1 == sheets.columns_used() { sheets.written_in(number).squares.size > 0 }
+}
+
+// No mark is at an edge that its table forbids.
+pub proof fn edges_obey_tables(sheets: Manuscript, number: Size, index: Size) {
+  require number < sheets.column_count() and index < sheets.written_in(number).squares.size
+
+  spec here = sheets.written_in(number)
+  spec on = sheets.paper
+  spec square = here.squares[index]
+  spec row = here.first_row + index
+  spec may_not_start = holds_one_of(on.tables.no_start, square, here.chars)
+
+  // The top square is only left blank for such a mark.
+  claim if index == 0 {
+    here.first_row == (if may_not_start { 1 } else { 0 })
+  }
+
+  // A mark that may not end a column is above the foot, and so are any blank squares after it.
+  claim if holds_one_of(on.tables.no_end, square, here.chars) {
+    every i in index..here.squares.size {
+      if here.squares[i].end == square.end { here.first_row + i < on.height - 1 }
+    }
+  }
+
+  // Only marks that may not start a column hang, two at most, and only if that was chosen.
+  claim if row >= on.height { may_not_start and on.rule is :hang and row < on.height + 2 }
+
+  spec flow = sheets.flows[here.line].value
+  spec column = flow.columns[number - first_column(sheets.column_ends, here.line)]
+  prove every i in index..here.squares.size {
+    if here.squares[i].end == square.end { here.squares[i].may_end == square.may_end }
+  } by {
+    blanks_inherit(flow.squares, here.chars.size, column.start + index, column.start + i)
+  }
+}
+
+proof fn blanks_inherit(filled: [Square], size: Int, letter: Int, later: Int) {
+  require hold_in_order(filled, 0, size) and blanks_follow_letters(filled)
+  require 0 <= letter <= later < filled.size
+  decreases later
+  claim filled[letter].end <= filled[later].end
+  claim if filled[later].end == filled[letter].end {
+    filled[later].may_end == filled[letter].may_end
+  }
+
+  if letter < later { blanks_inherit(filled, size, letter, later - 1) }
+}
