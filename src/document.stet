@@ -102,6 +102,8 @@ pub fn Document.paragraphs_in(self, range: Range) -> List<Paragraph> {
 pub fn Document.apply(edit self, change: Change) -> Change {
   require change.end <= @lines.size
   claim @lines == (old @lines)[..change.first] + change.lines + (old @lines)[change.end..]
+  claim result.end <= @lines.size
+    and @lines[..result.first] + result.lines + @lines[result.end..] == old @lines
 
   removed = copy @lines[change.first..change.end]
   after = @lines.split_off(change.end)

@@ -4,6 +4,10 @@ import ./document { Document, Position }
 import ./paragraph { Paragraph }
 import ./paragraph_spec { Span, cut_at, left_after, moved, spans_of, stretched }
 
+spec fn is_in(text: Document, at: Position) -> Bool {
+  text.lines.get(at.line) is some(line) and at.offset <= line.paragraph.chars.size
+}
+
 // Where the added text ends, in the last of the new paragraphs.
 pub spec fn end_of_added(from: Position, added: [Paragraph]) -> Int {
   (if added.size == 1 { from.offset } else { 0 }) + (added.last()?.chars.size else 0)
@@ -17,7 +21,7 @@ pub spec fn chars_after(
   added: [Paragraph],
   index: Int,
 ) -> [Char] {
-  require 0 <= index < added.size
+  require 0 <= index < added.size and is_in(text, from) and is_in(text, to)
 
   head = if index == 0 { text.lines[from.line].paragraph.chars[..from.offset] } else { [] }
   tail = if index == added.size - 1 { text.lines[to.line].paragraph.chars[to.offset..] } else { [] }
@@ -34,7 +38,7 @@ pub spec fn guides_after(
   added: [Paragraph],
   index: Int,
 ) -> [Span] {
-  require 0 <= index < added.size
+  require 0 <= index < added.size and is_in(text, from) and is_in(text, to)
 
   first = spans_of(text.lines[from.line].paragraph)
   last = spans_of(text.lines[to.line].paragraph)
@@ -56,4 +60,24 @@ pub spec fn guides_after(
   }
 
   head + moved(spans_of(added[index]), if index == 0 { from.offset } else { 0 }) + tail
+}
+
+// The whole text after the edit has those paragraphs, and the others as they were.
+pub spec fn is_edit_of(
+  after: Document,
+  text: Document,
+  from: Position,
+  to: Position,
+  added: [Paragraph],
+) -> Bool {
+  end = from.line + added.size
+  end <= after.lines.size
+    and is_in(text, from)
+    and is_in(text, to)
+    and after.lines[..from.line] == text.lines[..from.line]
+    and after.lines[end..] == text.lines[to.line + 1..]
+    and every i in 0..added.size {
+      after.lines[from.line + i].paragraph.chars == chars_after(text, from, to, added, i)
+        and spans_of(after.lines[from.line + i].paragraph) == guides_after(text, from, to, added, i)
+    }
 }

@@ -1,6 +1,7 @@
 // The manuscript that's being written, and what the writer can do to it. There are no ports here.
 import ./caret { Caret, Motion }
 import ./document { Change, Document, Position, Range }
+import ./document_spec { is_edit_of }
 import ./manuscript { Manuscript, Place }
 import ./notation { is_kanji }
 import ./paper { Paper }
@@ -86,12 +87,24 @@ fn Editor.replace(
   added: [Paragraph],
   joins_last: Bool = false,
 ) {
+  claim is_edit_of(@sheets.document, old @sheets.document, from, to, added)
+
   (change, end) = @sheets.document.replacement(from, to, added)
   @commit(change, end, joins_last)
 }
 
 // Puts the paragraphs in place of the selection, or else at the caret.
 fn Editor.insert(edit self, added: [Paragraph], joins_last: Bool = false) {
+  spec caret = (old @caret).position
+  spec other = (old @anchor) else caret
+  claim is_edit_of(
+    @sheets.document,
+    old @sheets.document,
+    min(caret, other),
+    max(caret, other),
+    added,
+  )
+
   if @selection() is some(range) {
     @replace(range.from, range.to, added)
   } else {

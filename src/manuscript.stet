@@ -83,6 +83,12 @@ pub fn Manuscript.new(take text: Document, take on: Paper) -> Manuscript {
 
 // Makes the change, and returns the one that undoes it.
 pub fn Manuscript.apply(edit self, change: Change) -> Change {
+  spec before = (old @document).lines
+  claim change.end <= before.size
+    and @document.lines == before[..change.first] + change.lines + before[change.end..]
+  claim result.end <= @document.lines.size
+    and @document.lines[..result.first] + result.lines + @document.lines[result.end..] == before
+
   undo = @document.apply(change)
   after = @flows.split_off(change.end)
   @flows.truncate(change.first)
