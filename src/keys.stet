@@ -26,6 +26,30 @@ table motion_for(key: Key, has_ctrl: Bool) -> Motion? {
 
 // Returns false for an event that the editor has no use for.
 pub fn handle(edit state: App, event: Event, files: Files) -> Bool {
+  // Unsaved writing is only discarded by Ctrl-D, in answer to the question.
+  claim if ui.quit called {
+    not state.is_modified()
+      or (old state.mode is :confirming_quit and event is :key(:char('d'), :ctrl))
+  }
+
+  // Changes that were made elsewhere are only overwritten by Ctrl-O, in answer to theirs.
+  claim before storage.save(_, _, overwrites) {
+    if overwrites {
+      old state.mode is :confirming_overwrite and event is :key(:char('o'), :ctrl)
+    }
+  }
+
+  // The text only counts as saved once it has been.
+  claim state.saved_version == old state.saved_version or storage.save returned _
+
+  // No key changes the text while the grid is being chosen, or a question is being asked.
+  claim if old state.mode is not :writing {
+    state.editor.sheets.document == old state.editor.sheets.document
+  }
+
+  // No key changes the tables.
+  claim identical(state.editor.sheets.paper.tables, old state.editor.sheets.paper.tables)
+
   if event is :paste(text) and state.mode is :writing {
     state.notice.clear()
     state.editor.paste(text)

@@ -9,6 +9,7 @@ import extra/term_ui as ui
 import ./app { App }
 import ./document { Document }
 import ./export
+import ./keys
 import ./manuscript { Manuscript }
 import ./marks { Tables }
 import ./paper { Height, Paper, Rule, Width }
@@ -32,6 +33,10 @@ data Options {
 Options is cli.Cli {
   file as "FILE", rule as "--rule", no_start as "--no-start MARKS", no_end as "--no-end MARKS"
 }
+
+// Nothing quits or saves behind the back of the claims on `keys.handle`.
+claim never uses ui.quit except [keys.handle]
+claim never uses storage.save except [keys.handle]
 
 // How long the program has to finish after a signal such as SIGTERM.
 const time_to_stop = 5s

@@ -100,6 +100,31 @@ test "quitting with unsaved changes asks first" with scenarios {
   })
 }
 
+test "it asks too after an undo goes back past the last save" with scenarios {
+  with_essay(() => {
+    process = open("essay.txt")
+    press(process, "新{save}", "Saved")
+    press(process, "\x1a{quit}", "Unsaved changes")
+  })
+}
+
+test "a save survives a power cut, and one that's cut short leaves the file as it was"
+    with scenarios {
+  with_essay(() => {
+    process = open("essay.txt")
+    press(process, "新", "*essay.txt")
+    simulate(() => {
+      process.type_text(save)
+      _ = becomes_true(5s, () => screen(process).lower_ascii().contains("saved"))
+    })
+
+    was_saved = screen(process).contains("Saved")
+    scenarios.power_loss()
+    found = read_file("essay.txt")
+    expect found == "新あいう。｜漢字《かんじ》\n" or (not was_saved and found == essay)
+  })
+}
+
 test "a save that fails says so, and doesn't quit" with scenarios {
   with_essay(() => {
     process = open("essay.txt")
@@ -139,6 +164,16 @@ test "a signal rescues unsaved text in a new file" with scenarios {
     expect process.wait_for_exit(10s) is not none
     expect read_file("essay.rescued-2.txt") == "新あいう。｜漢字《かんじ》\n"
     expect read_file("essay.txt") == essay and read_file("essay.rescued-1.txt") == "earlier"
+  })
+}
+
+test "so does a terminal that closes" with scenarios {
+  with_essay(() => {
+    process = open("essay.txt")
+    press(process, "新", "*essay.txt")
+    process.close_input()
+    expect process.wait_for_exit(10s) == 1
+    expect read_file("essay.rescued-1.txt") == "新あいう。｜漢字《かんじ》\n"
   })
 }
 

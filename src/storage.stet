@@ -26,6 +26,20 @@ pub fn save(edit state: App, path: Path, overwrites: Bool) {
   // A save that fails never counts as done, so quitting still asks first.
   claim if fails { state.saved_version == old state.saved_version }
 
+  // One that succeeds has written the whole text to that file, in a single step.
+  claim if succeeds {
+    not state.is_modified()
+      and any Snapshot.replace_if_unchanged(_, to, bytes, _) returned _ {
+        to == path and bytes == state.editor.sheets.document.file_text().bytes
+      }
+  }
+
+  claim before Snapshot.replace_if_unchanged(expected, _, _, _) {
+    overwrites or expected.bytes == old state.on_disk.value
+  }
+
+  claim never uses files except [file_changes.snapshot, Snapshot.replace_if_unchanged]
+
   bytes = state.editor.sheets.document.file_text().into_bytes()
   expected = if overwrites {
     file_changes.snapshot(path)
