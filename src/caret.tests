@@ -42,6 +42,11 @@ test "it can move by sheets, and to either end" {
   expect after([:end, :start]) == (0, 0)
 }
 
+test "in a column whose top square is blank, it stops at the first letter" {
+  sheets = Manuscript.new(Document.read("あ\n。いう"), Paper {})
+  expect Caret {}.moved(sheets, :left).position == Position { line: 1 }
+}
+
 table Piece            | spelled: Str {
   kana                 | "あいう"
   stop                 | "。"

@@ -103,6 +103,36 @@ test "the arrows move the cursor over the paper" {
   expect screen.press("").text().contains("sheet 1 col 1 sq 2 | 4x3 hang | 1 sheet")
 }
 
+test "each key moves the cursor the way that it points on the screen" {
+  // The caret sets out from 五, on the second sheet:
+  //
+  //     な た | 七 四 一 | さ か あ
+  //     に ち | 八 五 二 | し き い
+  //     ぬ つ | 九 六 三 | す く う
+  (keys, letter, across, along) = each(
+    (up, "四", 0, -1),
+    (down, "六", 0, 1),
+    (left, "八", -1, 0),
+    (right, "二", 1, 0),
+    ("\x1b[H", "四", 0, -1),
+    ("\x1b[F", "六", 0, 1),
+    ("\x1b[5~", "き", 1, 0),
+    ("\x1b[6~", "に", -1, 0),
+    ("\x1b[1;5H", "あ", 1, -1),
+    (to_end, " ", -1, 1),
+  )
+  var screen = Screen.new("あいうかきくさしす一二三四五六七八九たちつなにぬ", on: Paper {
+    height: 3,
+    width: 3,
+  })
+
+  before = screen.press(down + left.repeat(4))
+  after = screen.press(keys)
+  expect under_cursor(before) == "五" and under_cursor(after) == letter
+  (some((x, y)), some((new_x, new_y))) = (before.cursor, after.cursor) else panic("no cursor")
+  expect ((new_x - x).sign(), (new_y - y).sign()) == (across, along)
+}
+
 table Move   | keys: Str {
   up         | "\x1b[A"
   down       | "\x1b[B"
@@ -156,6 +186,11 @@ test "the paper can be changed while the text flows again" {
     .contains("3 squares  ←→ 2 columns  Tab hang  Enter done | 1 sheet")
   expect screen.press("\t").text().contains("Tab push  Enter done | 2 sheets")
   expect under_cursor(screen.press("\r{left}")) == "う"
+}
+
+test "the arrows pull the sheet's bottom and left edges" {
+  var screen = Screen.new("あ")
+  expect screen.press("\x10{down}{left}{left}").text().contains("5 squares  ←→ 5 columns")
 }
 
 test "no key changes the text or the caret while the paper is being chosen" (choices: List<u8>) {
