@@ -73,6 +73,7 @@ test "such a word fills its columns, and a letter keeps its share of the guide i
   rule = each(Rule.all)
   expect broken("｜アイウエオカキ《あ》", rule) == "アイウエオ/カキ"
   expect broken("｜アイウ《あいうえおかきくけこさし》", rule) == "ア_イ_/ウ_"
+  expect broken("｜アイウエオ《あいうえおかきくけこさ》は", rule) == "アイウエ/オは"
   expect broken("寿《じゅげむじゅげむごこうのす》", rule) == "寿____/__"
   expect broken("「志《こころざしをたかく》", rule) == "「/志____"
 }

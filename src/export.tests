@@ -49,6 +49,12 @@ test "two hanging marks and their guides are all drawn" {
     .ends_with("|私|わ\n+--+  +--+た\n       ︒ く\n          し\n       ﹂\n")
 }
 
+test "the report counts every hanging mark and blank top, and no blank as a character" {
+  out = exported("あいう。」\n。\n。\n志《こころざし》", :hang)
+  expect out.contains("Characters: 8\n")
+  expect out.contains("margin: 2\n") and out.contains("help: 2\n")
+}
+
 test "an empty text uses no sheets" {
   out = exported("\n", :hang)
   expect out.starts_with("Sheets used: 0\n") and not out.contains("+--+")

@@ -14,3 +14,16 @@ test "what a terminal can't show is drawn as 〓" {
 test "every letter takes two cells" (text: Text) {
   for letter in unicode.graphemes(text) { expect tui.display_width(of_letter(letter)) == 2 }
 }
+
+// Unicode says which mark each upright form stands for, apart from the long strokes.
+test "no mark is drawn as another" {
+  for code in 0..0x10000 {
+    char = Char.of(u32(code)) else continue
+    drawn = upright(full_width(char))
+    if char is 'ー' | 'ｰ' | '―' | '─' | '‐' | '-' | '－' | '〜' | '~' | '～' {
+      expect drawn is '｜' | '︱' | '︲' | '︴'
+    } else {
+      expect unicode.nfkc("{drawn}") == unicode.nfkc("{char}")
+    }
+  }
+}

@@ -199,6 +199,18 @@ test "Ctrl-E exports what's on the screen, and reports the sheets used" with sce
   })
 }
 
+test "the editor uses the rule and the tables of the options, on a changed grid too"
+    with scenarios {
+  with_essay(() => {
+    option = each("--rule push", "--no-start い", "--no-end う")
+    process = open("essay.txt --squares 4 {option}")
+    press(process, "\x10\x1b[A\r\x05", "Exported")
+    expect read_file("essay.sheets.txt")
+      == run_command("essay.txt --print --squares 3 {option}").stdout
+    expect read_file("essay.sheets.txt") != run_command("essay.txt --print --squares 3").stdout
+  })
+}
+
 test "--out names the export, but never the text's own file" with scenarios {
   with_essay(() => {
     press(open("essay.txt --out final.txt"), "\x05", "Exported 1 sheet to final.txt")
