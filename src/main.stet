@@ -79,6 +79,10 @@ fn rescue(state: App) {
 }
 
 fn run(options: Options) -> u8 {
+  // However the editor ends, if the writer didn't quit it, it tries to rescue the text.
+  claim after run_on_screen(_, _) returned ending { ending is :quit or rescue called }
+  claim after run_on_screen(_, _) failed _ { rescue called }
+
   path = options.file.path()
   if options.print {
     io.write_stdout(export.text(Manuscript.new(Document.read(io.read_text(path)), options.paper())))
