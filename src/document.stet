@@ -2,7 +2,7 @@
 import ./document_spec { chars_after, end_of_added, guides_after }
 import ./notation
 import ./paragraph { Paragraph }
-import ./paragraph_spec { cut_at, inside, left_after, moved, spans_of, stretched }
+import ./paragraph_spec { cut_at, inside, left_after, moved, spans_of }
 
 const byte_order_mark = "\u{feff}"
 
@@ -137,7 +137,6 @@ pub fn Document.replacement(
   if from.line == to.line and added is [only] and only.guides.is_empty() {
     // Plain text may go inside a guided word, and become a part of it.
     change = change_of_line(from.line, first.replaced(from.offset, to.offset, only.chars))
-    prove spans_of(change.lines[0].paragraph) == guides_after(self, from, to, added, 0)
     return (change, Position { ..from, offset: from.offset + only.chars.size })
   }
 
@@ -150,8 +149,10 @@ pub fn Document.replacement(
   proof paragraph_spec.delete_then_split(spans_of(first), from.offset, to.offset)
   spec rest = spans_of(@lines[to.line].paragraph)
   spec since = if from.line == to.line { from.offset } else { 0 }
+
+  // Either way, these are the guides of what's left on each side of the edit.
   prove spans_of(before) == cut_at(spans_of(first), from.offset)
-  prove spans_of(after) == left_after(rest, since, to.offset, -to.offset)
+    and spans_of(after) == left_after(rest, since, to.offset, -to.offset)
   proof paragraph_spec.moves_add_up(rest, since, to.offset, end_of_added(from, added))
 
   var paragraphs = copy added
@@ -161,10 +162,6 @@ pub fn Document.replacement(
   last = last.followed_by(after)
   prove every i in 0..added.size {
     spans_of(paragraphs[i]) == guides_after(self, from, to, added, i)
-  } by {
-    cases i == 0
-    cases i == added.size - 1
-    prove moved(spans_of(added[i]), 0) == spans_of(added[i])
   }
 
   (

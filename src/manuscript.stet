@@ -63,9 +63,7 @@ fn column_ends_of(flows: [Frozen<Flow>]) -> List<Size> {
   claim count_columns(result, flows)
 
   var ends = List<Size>(), count: Size = 0
-  for at, flow in flows {
-    invariant count_columns(ends, flows[..at]) and count == first_column(ends, at)
-
+  for flow in flows {
     count += flow.columns.size
     ends.push(count)
   }

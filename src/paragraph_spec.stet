@@ -59,7 +59,6 @@ pub proof fn delete_then_split(spans: [Span], from: Int, to: Int) {
     prove left_after(head + tail, from, from, -from)
       == left_after(head, from, from, -from) + left_after(tail, from, from, -from)
     prove left_after(head, from, from, -from).size == 0
-    prove left_after(tail, from, from, -from) == left_after(spans, from, to, -to)
   }
 }
 

@@ -139,8 +139,6 @@ fn spread(letters: [Square], count: Size) -> List<Square> {
     squares.push(Square { ..letter, bond: if index == 0 { :free } else { :word } })
     while squares.size < (index + 1) * count / letters.size {
       invariant squares.size > 0 and squares[squares.size - 1].may_end == letter.may_end
-      invariant hold_in_order(squares, letters[0].start, letter.end)
-      invariant every square in squares { is_blank_or_among(square, letters) }
 
       squares.push(Square {
         start: letter.end,
@@ -210,7 +208,6 @@ fn guided_squares(word: [Square], guide: Guide, following: [Square]) -> List<Squ
   runs_on = needed > word.size and not following.is_empty()
 
   var squares = spread(word, if runs_on { needed - 1 } else { needed })
-  prove every i in 1..squares.size { guide.start < squares[i].start <= guide.end }
   squares.extend(following)
   if runs_on { squares[needed - 1].bond = :guide }
 

@@ -38,6 +38,7 @@ pub proof fn every_character_is_written_once(sheets: Manuscript, number: Size) {
 
   column_text(sheets, number)
   if number + 1 < sheets.column_count() {
+    // The next column begins at the square where this one ends, or in the next paragraph.
     column_text(sheets, number + 1)
     prove sheets.written_in(number + 1).line
       == here.line + (if here.ends_paragraph { 1 } else { 0 })
