@@ -30,6 +30,11 @@ test "a letter keeps its marks in its own square" {
   expect shown("12\u{fe0f}\u{20e3}") == "1 2\u{fe0f}\u{20e3}"
 }
 
+test "the letters are Unicode's graphemes" (text: Text) {
+  sample = "🇯🇵🇯🇵🇯👨\u{200d}👩\u{200d}👧\u{1112}\u{1161}\u{11ab}\u{3099}{text}"
+  expect letters_of(sample) == unicode.graphemes(sample).list()
+}
+
 test "a guide is shared among its word's squares" {
   expect shown("の漢字《かんじ》の") == "の 漢=かん 字=じ の"
   expect shown("東京《とうきょう》へ") == "東=とう 京=きょ へ=う"
