@@ -48,28 +48,58 @@ ambiguous width, such as │, one cell wide.
 
 ## What's proved
 
-These hold for any paragraph's squares on any grid:
-- No mark that may not start a column is in a top square, and none that may not end one is in a
-  bottom square or the margin. Where no break can help, as when a paragraph begins with 。, the
-  edge square is left blank.
-- Only marks that may not start a column hang, two at most, and only if hanging was chosen.
-- A column ends at the last break that fits, obeys the tables and keeps guided words whole,
-  whenever there is one.
-- Every square is in exactly one column, in order.
+The numbers are those of the rules in NOTES.md. Each of these holds for any text, grid and tables,
+whenever the code returns: it isn't proved that nothing panics.
 
-And these for any text:
-- Changing the grid or the rule doesn't change the text, its guides or the caret's place in it.
-- Each paragraph's columns are always those of its current text on the current paper.
-- When a part of one paragraph is replaced by plain text, the words outside that part keep their
-  guides, and no guide is lost while any of its word is left. No two guides share a character.
-- The sheets counted are the fewest that hold the columns used.
+**Marks at the edges (1).** No mark of the table for starts is in a top square. No mark of the table
+for ends is in a bottom square or the margin, and nor is a blank square that makes room for its
+guide. Where no break can help, as when a paragraph begins with 。, the edge square is left blank.
+No key changes the tables. *What's in the usual tables, and reading the options, are only tested.*
+
+**Where a column ends (2).** Only marks that may not start a column hang, two at most, and only if
+hanging was chosen. A column ends at the last of the best breaks that fit. Best is one that obeys
+the tables and keeps guided words whole, then one that obeys the tables, then one that keeps a
+letter with its own part of a guide, and then any. So a column is only short at the end of a
+paragraph, or for a mark or a guide at its foot.
+
+**Guides (3).** When text replaces a selection or goes in at the caret, in one paragraph or over
+several, the characters and guides afterward are exactly those that NOTES.md describes, and other
+paragraphs are untouched. That covers typing, Enter, joining lines, deleting, cutting and pasting.
+A copy has the guides of just the words that are wholly in it. Adding or removing a guide leaves
+those that it doesn't overlap, and no two guides share a character. On the paper, each guide begins
+beside its word's first square, and is written whole beside that word and at most one square more.
+Those squares count as one word when columns are broken. *What a key or a paste puts in, what
+Backspace and Delete take, and which word Ctrl-R picks are only tested. So is how a guide is shared
+among its squares, and whether it runs on or spaces its word out.*
+
+**The grid (4).** Changing the grid or the rule doesn't change the text, its guides or the caret's
+place in it, and no key changes the text while the grid is being chosen. Each paragraph's columns
+are always those of its current text on the current paper.
+
+**Every character, and the sheets used (5).** Read in order, the columns hold every character of
+every paragraph once and in order. The columns counted end with the last one that's written in, and
+the sheets counted are the fewest that hold them. *Which characters share a square, as a letter and
+its accents or a pair of digits do, is only tested. So is drawing the columns and the count, on the
+screen and in the export.*
+
+**Keeping your writing (7).** A key only quits with unsaved changes if it's Ctrl-D at the question,
+and only overwrites changes made elsewhere if it's Ctrl-O at theirs. The text only counts as saved
+once the whole of it has been written to its file. If the editor ends without being quit, a rescue
+is tried. Each change to the text returns the one that undoes it. *Knowing that there are unsaved
+changes, the undo history, the rescue's copy, and that a file's notation reads back as it was
+written are only tested.*
 
 ## What's only tested
 
-Filling the squares is only tested: looking marks up in the tables, pairing digits, and sharing a
-guide among its word's squares. So are counting the columns, turning each edit into such
-replacements, splits and joins, the caret, undo, the keys, the screen, the export, and reading and saving files.
+Besides what's named above, all of the caret (6) is only tested, and so are the screen and the keys'
+other effects.
 
-The tests compare the layout with a by-hand model, read generated exports back square by square,
-and run the program on a simulated machine with a full disk, signals and a second editor.
-test/run.stet edits a million characters in the built program.
+- The usual tables are written out a second time, and each of their marks is tried at both edges.
+- The layout is compared with a by-hand model, and generated exports are read back square by square.
+- Edits are compared with a plain list of characters that are labeled with their guides, for
+  generated actions, and for every selection of a three-paragraph text.
+- The caret's direction is checked on generated texts, and each moving key against the cursor on
+  the screen.
+- The program runs on a simulated machine with a full or failing disk, a power cut, signals, a closed
+  terminal and a second editor.
+- test/run.stet edits a million characters in the built program.
