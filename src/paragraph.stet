@@ -20,6 +20,7 @@ pub fn text_of(chars: [Char]) -> Text {
   claim result.char_count() == chars.size
 
   var text = ""
+  text.reserve(3 * chars.size)  // A Japanese character takes three bytes.
   for char in chars { text.push_char(char) }
   text
 }
