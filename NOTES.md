@@ -38,7 +38,8 @@
 - If no break is clean, splitting a guided word comes first, then a break beside a forbidden mark
   (which still stays out of the edge square), and parting a letter from its own guide comes last.
 - Text typed inside a guided word joins the word, and text typed at either end doesn't. Enter inside
-  one leaves the guide on the first half. A copy of part of a word has no guide.
+  one leaves the guide on the first half, and so does a paste that has a line break or a guide.
+  Deleting part of a word leaves its whole guide on the rest. A copy of part of a word has no guide.
 - Typed 《, 》 and ｜ are ordinary characters. Where they would be misread as a guide, they're saved as
   Aozora Bunko's notes, such as ※［＃縦線、1-1-35］.
 - Paragraphs that weren't edited are saved as they were read. In an edited one, every guide gets its
