@@ -227,3 +227,17 @@ test "if only the essay's own file can't be written, a copy is kept" with scenar
     expect read_file("new.rescued-1.txt") == "山"
   })
 }
+
+test "once a save has found the file replaced, the text is unsaved even if it wasn't edited"
+    with scenarios {
+  with_essay(() => {
+    process = open("essay.txt")
+    write_file("essay.txt", "an older draft")
+    press(process, save, "changed elsewhere")
+    press(process, "\x1b", "^G help")
+    press(process, quit, "Unsaved changes")
+    process.signal(:hup)
+    expect process.wait_for_exit(10s) is not none
+    expect read_file("essay.rescued-1.txt") == essay and read_file("essay.txt") == "an older draft"
+  })
+}
