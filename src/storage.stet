@@ -23,8 +23,8 @@ pub fn open(path: Path, name: Str, take on: Paper) -> App {
 
 // Fails with `changed` if someone else has written the file since it was read, unless `overwrites`.
 pub fn save(edit state: App, path: Path, overwrites: Bool) {
-  // A save that fails never counts as done, so quitting still asks first.
-  claim if fails { state.saved_version == old state.saved_version }
+  // After a save that fails, nobody knows what the file holds, so quitting asks first.
+  claim if fails { state.is_modified() }
 
   // One that succeeds has written the whole text to that file, in a single step.
   claim if succeeds {
