@@ -48,6 +48,8 @@
 - A file that isn't UTF-8 is refused.
 - Saving asks before it replaces changes that were made elsewhere. An export replaces the last one,
   but never the text's own file.
+- After any save that fails or is refused, the text counts as unsaved until one succeeds, even if it
+  wasn't edited.
 - If a save fails, or a signal or a closed terminal ends the editor with unsaved changes, the text is
   copied to a new NAME.rescued-N.txt in the working folder.
 - With nothing selected, Ctrl-C is the same as Ctrl-Q.

@@ -17,7 +17,8 @@ pub data App {
   editor: Editor,
   // What the file held when it was last read or saved, which is none if it was missing.
   on_disk: Frozen<List<u8>?>,
-  saved_version: Int = 0,
+  // The version of the text that the file holds, which is none after a save that failed.
+  saved_version: Int? = 0,
   mode: Mode = :writing,
   typed_reading: Text = "",
   // This is shown until the next key.

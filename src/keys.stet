@@ -40,7 +40,9 @@ pub fn handle(edit state: App, event: Event, files: Files) -> Bool {
   }
 
   // The text only counts as saved once it has been.
-  claim state.saved_version == old state.saved_version or storage.save returned _
+  claim if state.saved_version is not none {
+    state.saved_version == old state.saved_version or storage.save returned _
+  }
 
   // No key changes the text while the grid is being chosen, or a question is being asked.
   claim if old state.mode is not :writing {

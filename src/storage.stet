@@ -40,6 +40,7 @@ pub fn save(edit state: App, path: Path, overwrites: Bool) {
 
   claim never uses files except [file_changes.snapshot, Snapshot.replace_if_unchanged]
 
+  state.saved_version = none
   bytes = state.editor.sheets.document.file_text().into_bytes()
   expected = if overwrites {
     file_changes.snapshot(path)
