@@ -241,3 +241,13 @@ test "once a save has found the file replaced, the text is unsaved even if it wa
     expect read_file("essay.rescued-1.txt") == essay and read_file("essay.txt") == "an older draft"
   })
 }
+
+test "an essay whose name is a long title is rescued too" with scenarios {
+  with_essay(() => {
+    process = open("{"あ".repeat(81)}.txt")
+    press(process, "新", "*あ")
+    process.close_input()
+    expect process.wait_for_exit(10s) == 1
+    expect process.terminal_output().contains("your unsaved text is in")
+  })
+}
