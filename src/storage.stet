@@ -6,6 +6,9 @@ import ./editor { Editor }
 import ./export
 import ./paper { Paper }
 
+// The usual file systems refuse a longer name.
+const max_name_bytes = 255
+
 // The essay's file, and the one that its sheets are exported to.
 pub data Files { text: Path, sheets: Path }
 
@@ -69,7 +72,8 @@ pub fn stem(name: Str) -> Text { (name.cut_last('/').1 else name).trim_suffix(".
 pub fn rescue(state: App) -> Text {
   var number = 1
   loop {
-    name = "{stem(state.name)}.rescued-{number}.txt"
+    ending = ".rescued-{number}.txt"
+    name = stem(state.name).first_bytes(max_name_bytes - ending.size) + ending
     io.save_new(
       "./{name}",
       state.editor.sheets.document.file_text(),
