@@ -1,0 +1,41 @@
+// Runs the built program on a terminal of its own, for the scripts in this folder.
+import exec
+import tasks
+import extra/tui
+
+// `screen` is a terminal emulator, which the program's output is played on.
+pub type Session { child: exec.Child, screen: tui.Pane }
+
+pub fn Session.new(command: Command, folder: Path = ".") -> Session {
+  options = exec.Start {
+    input: :terminal,
+    output: :terminal,
+    rows: 24,
+    columns: 80,
+    folder,
+    input_permit: exec.any_input(),
+  }
+
+  :started(child) = exec.start(command, options) else panic("it didn't start")
+  Session { child, screen: tui.Pane.new(80, 24, 0) }
+}
+
+// Types the keys, and waits for the screen to show the text.
+pub fn Session.press(edit self, keys: Str, text: Str) {
+  terminal = Exec.stream(@child, :input) else panic("it has no terminal")
+  terminal.add(keys.bytes)
+  while not @screen.frame(0).text().contains(text) {
+    output = tasks.limit_waits(30s, () => terminal.next()) catch _ { none }
+    _ = @screen.push(output else panic("it didn't show {text}, but {@screen.frame(0).text()}"))
+  }
+}
+
+// Types the keys, and waits for the program to end cleanly.
+pub fn Session.finish(edit self, keys: Str) {
+  terminal = Exec.stream(@child, :input) else panic("it has no terminal")
+  terminal.add(keys.bytes)
+
+  // Read to the end, since it can't end while the terminal's buffer is full.
+  while tasks.limit_waits(30s, () => terminal.next()) is not none {}
+  if not exec.wait_for_end(@child) is :exited(0) { panic("it didn't end cleanly") }
+}
