@@ -5,14 +5,35 @@ import io
 import settings
 import ./session { Session }
 
+// Adds to the essay that the command opens in home/, and expects the change in `kept`. The export
+// and the rescue belong in home/ itself.
+fn check(command: Command, kept: Path) {
+  before = io.read_text(kept) catch io.Error { reason: :missing, .. } { "" }
+  var editor = Session.new(command, folder: "home")
+  editor.press("", "^G help")
+  editor.press("川\x13", "Saved")
+  editor.press("\x05", "Exported")
+  editor.press("海", "│海│")
+  editor.hang_up()
+
+  if io.read_text(kept) != "川{before}" { panic("the saved text is wrong") }
+  if not io.read_text("home/essay.sheets.txt").contains("|川|") { panic("the export is wrong") }
+  if io.read_text("home/essay.rescued-1.txt") != "川海{before}" { panic("the rescue is wrong") }
+  io.remove("home/essay.sheets.txt")
+  io.remove("home/essay.rescued-1.txt")
+}
+
 fn main() {
   program = settings.program("PROGRAM") else panic("PROGRAM isn't set")
-  io.make_folders("home")
+  io.make_folders("home/drafts")
   io.make_folders("drive")
   io.save("drive/essay.txt", "山")
   file_details.make_symlink("../drive", "home/Documents")
+  file_details.make_symlink("Documents/essay.txt", "home/essay.txt")
+  file_details.make_symlink("../../drive/new.txt", "home/drafts/essay.txt")
 
-  var editor = Session.new("{program} Documents/essay.txt", folder: "home")
-  editor.press("", "│山│")
-  editor.finish("\x11")
+  check("{program} ../drive/essay.txt", "drive/essay.txt")
+  check("{program} Documents/essay.txt", "drive/essay.txt")
+  check("{program} essay.txt", "drive/essay.txt")
+  check("{program} drafts/essay.txt", "drive/new.txt")
 }

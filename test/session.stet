@@ -30,12 +30,21 @@ pub fn Session.press(edit self, keys: Str, text: Str) {
   }
 }
 
+// Reads to the end first, since the program can't end while the terminal's buffer is full.
+fn Session.wait_for_end(self) -> exec.StopResult {
+  terminal = Exec.stream(@child, :input) else panic("it has no terminal")
+  while tasks.limit_waits(30s, () => terminal.next()) is not none {}
+  exec.wait_for_end(@child)
+}
+
 // Types the keys, and waits for the program to end cleanly.
 pub fn Session.finish(edit self, keys: Str) {
-  terminal = Exec.stream(@child, :input) else panic("it has no terminal")
-  terminal.add(keys.bytes)
+  @press(keys, "")
+  if not @wait_for_end() is :exited(0) { panic("it didn't end cleanly") }
+}
 
-  // Read to the end, since it can't end while the terminal's buffer is full.
-  while tasks.limit_waits(30s, () => terminal.next()) is not none {}
-  if not exec.wait_for_end(@child) is :exited(0) { panic("it didn't end cleanly") }
+// Ends the program as closing its window would.
+pub fn Session.hang_up(self) {
+  _ = Exec.signal(@child, :hup, group: false)
+  if not @wait_for_end() is :killed(..) { panic("it didn't end by the signal") }
 }
