@@ -51,5 +51,5 @@
 - After any save that fails or is refused, the text counts as unsaved until one succeeds, even if it
   wasn't edited.
 - If a save fails, or a signal or a closed terminal ends the editor with unsaved changes, the text is
-  copied to a new NAME.rescued-N.txt in the working folder. NAME is cut short if it wouldn't fit.
+  copied to a new NAME.rescued-N.txt in the working folder. A very long NAME is cut short.
 - With nothing selected, Ctrl-C is the same as Ctrl-Q.

@@ -102,4 +102,5 @@ other effects.
   the screen.
 - The program runs on a simulated machine with a full or failing disk, a power cut, signals, a closed
   terminal and a second editor.
-- test/run.stet edits a million characters in the built program.
+- test/run.stet edits a million characters in the built program, and test/links.stet saves, exports
+  and rescues an essay that's reached through links.

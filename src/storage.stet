@@ -6,8 +6,8 @@ import ./editor { Editor }
 import ./export
 import ./paper { Paper }
 
-// The usual file systems refuse a longer name.
-const max_name_bytes = 255
+// The usual file systems allow a name 255 bytes, and this leaves room for a rescue's ending.
+const max_stem_bytes = 230
 
 // The essay's file, and the one that its sheets are exported to.
 pub data Files { text: Path, sheets: Path }
@@ -70,18 +70,17 @@ pub fn stem(name: Str) -> Text { (name.cut_last('/').1 else name).trim_suffix(".
 // Saves the text in a new file of the working folder, and returns its name. The user hasn't
 // asked for this, so it replaces nothing.
 pub fn rescue(state: App) -> Text {
+  start = Text(stem(state.name).first_bytes(max_stem_bytes))
   var number = 1
   loop {
-    ending = ".rescued-{number}.txt"
-    name = stem(state.name).first_bytes(max_name_bytes - ending.size) + ending
     io.save_new(
-      "./{name}",
+      "./{start}.rescued-{number}.txt",
       state.editor.sheets.document.file_text(),
     ) catch io.Error { reason: :exists, .. } {
       number += 1
       continue
     }
 
-    return name
+    return "{start}.rescued-{number}.txt"
   }
 }
