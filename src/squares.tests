@@ -50,6 +50,11 @@ test "a long guide runs on beside one plain square, and then spaces its word out
   expect shown("計算《コンピューティング》だ") == "計=コン _=ピュ 算=ーテ _=ィン だ=グ"
 }
 
+test "but it never runs on beside a kanji, which it would seem to be the reading of" {
+  expect shown("東京《とうきょう》駅") == "東=とう 京=きょ _=う 駅"
+  expect shown("私《わたくし》達") == "私=わた _=くし 達"
+}
+
 test "the tables say which squares may be at an edge" {
   squares = fill(notation.read("「あっ。」"), Tables.usual())
   expect squares.map(square => square.may_start) == [true, true, false, false, false]
