@@ -8,7 +8,8 @@ import ./paper { Paper }
 import ./paragraph { Paragraph }
 import ./squares { Square }
 import ./squares_spec {
-  blanks_follow_letters, follows_tables, hold_in_order, holds_one_of, is_beside_its_word,
+  blanks_follow_letters, follows_tables, has_no_false_reading, hold_in_order, holds_one_of,
+  is_beside_its_word,
 }
 
 // One paragraph's layout.
@@ -19,6 +20,7 @@ spec fn is_layout_of(flow: Flow, source: Paragraph, on: Paper) -> Bool {
     and (every square in flow.squares { follows_tables(square, source.chars, on.tables) })
     and blanks_follow_letters(flow.squares)
     and (every guide in source.guides { is_beside_its_word(guide, flow.squares) })
+    and (every square in flow.squares { has_no_false_reading(square, source) })
     and share_out(flow.squares, flow.columns)
     and every column in flow.columns {
       keeps_edges_clear(flow.squares, column, on.height)

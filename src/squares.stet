@@ -6,8 +6,8 @@ import unicode
 import ./marks { Tables }
 import ./paragraph { Guide, Paragraph, text_of }
 import ./squares_spec {
-  are_letters, blanks_follow_letters, carry_guide, follows_tables, hold_in_order, is_bare,
-  is_beside_its_word, is_blank_or_among, is_same_letter, lane_of,
+  are_letters, blanks_follow_letters, carry_guide, follows_tables, has_no_false_reading,
+  hold_in_order, is_bare, is_beside_its_word, is_blank_or_among, is_same_letter, lane_of,
 }
 
 // A guide is written at half size.
@@ -227,6 +227,7 @@ pub fn fill(source: Paragraph, tables: Tables) -> List<Square> {
   // together.
   claim every guide in source.guides { is_beside_its_word(guide, result) }
   claim lane_of(result) == source.guides.flat_map(guide => guide.reading.bytes)
+  claim every square in result { has_no_false_reading(square, source) }
   claim every square in result {
     square.bond is :free or any guide in source.guides { guide.start < square.start <= guide.end }
   }

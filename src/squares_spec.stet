@@ -1,6 +1,7 @@
 // What a well-filled run of squares is, in terms that share no code with the squares module.
 import ./marks { Tables }
-import ./paragraph { Guide }
+import ./notation { is_kanji }
+import ./paragraph { Guide, Paragraph }
 import ./squares { Square }
 
 // The squares hold the characters `from..to`, each once and in order.
@@ -53,6 +54,13 @@ pub spec fn is_beside_its_word(guide: Guide, squares: [Square]) -> Bool {
   any first in 0..squares.size {
     any end in 0..=squares.size { carry_guide(squares, first, end, guide) }
   }
+}
+
+// A kanji only has letters in its lane if it's in a guided word, so none is given a false reading.
+pub spec fn has_no_false_reading(square: Square, source: Paragraph) -> Bool {
+  if square.guide.size == 0 or square.start == square.end { return true }
+  (source.chars.get(square.start) is some(char) and not is_kanji(char))
+    or any guide in source.guides { guide.start <= square.start < guide.end }
 }
 
 // The square has no bond and no guide.
