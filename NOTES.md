@@ -31,7 +31,7 @@
 - Every other letter takes a square, including a Latin one. A character that a terminal can't show
   in two cells is drawn as 〓, and is saved as it was.
 - Two letters of a guide fit beside a square. A longer guide runs on beside one square of the plain
-  text that follows, and beyond that its word is spaced out with blank squares.
+  text that follows, unless that's a kanji. Beyond that, its word is spaced out with blank squares.
 - A guided word moves to the next column whole. It's split only if no column could hold it with the
   marks that cling to it, and then each part of the guide goes with its own square. Even a
   word that has to be split begins a new column, and fills all that it can of each.

@@ -67,8 +67,8 @@ several, the characters and guides afterward are exactly those that NOTES.md des
 paragraphs are untouched. That covers typing, Enter, joining lines, deleting, cutting and pasting.
 A copy has the guides of just the words that are wholly in it. Adding or removing a guide leaves
 those that it doesn't overlap, and no two guides share a character. On the paper, each guide begins
-beside its word's first square, and is written whole beside that word and at most one square more.
-Those squares count as one word when columns are broken. *What a key or a paste puts in, what
+beside its word's first square, and is written whole beside that word and at most one square more,
+which is never another kanji's. Those squares count as one word when columns are broken. *What a key or a paste puts in, what
 Backspace and Delete take, and which word Ctrl-R picks are only tested. So is how a guide is shared
 among its squares, and whether it runs on or spaces its word out.*
 

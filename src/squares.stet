@@ -4,6 +4,7 @@ part proofs/squares
 
 import unicode
 import ./marks { Tables }
+import ./notation { is_kanji }
 import ./paragraph { Guide, Paragraph, text_of }
 import ./squares_spec {
   are_letters, blanks_follow_letters, carry_guide, follows_tables, has_no_false_reading,
@@ -182,8 +183,13 @@ fn write_beside(edit squares: List<Square>, count: Size, letters: [Str]) {
 // Returns the squares for a guided word, and then those for the plain text that follows it.
 //
 // A guide that's too long for its word, as in 私《わたし》は, runs on beside one square of that
-// text. If that isn't enough, the word is spaced out.
-fn guided_squares(word: [Square], guide: Guide, following: [Square]) -> List<Square> {
+// text if it `may_run_on`. If that isn't enough, the word is spaced out.
+fn guided_squares(
+  word: [Square],
+  guide: Guide,
+  following: [Square],
+  may_run_on: Bool,
+) -> List<Square> {
   spec letters = word + following
   proved require hold_in_order(word, guide.start, guide.end)
     and are_letters(word)
@@ -203,9 +209,15 @@ fn guided_squares(word: [Square], guide: Guide, following: [Square]) -> List<Squ
     square.bond is :free or guide.start < square.start <= guide.end
   }
 
+  claim every square in result {
+    if square.guide.size > 0 and square.start < square.end {
+      guide.start <= square.start < guide.end or (may_run_on and square.start == guide.end)
+    }
+  }
+
   guide_letters = letters_of(guide.reading)
   needed = max(word.size, guide_letters.size.ceil_div(guide_letters_per_square))
-  runs_on = needed > word.size and not following.is_empty()
+  runs_on = may_run_on and needed > word.size and not following.is_empty()
 
   var squares = spread(word, if runs_on { needed - 1 } else { needed })
   squares.extend(following)
@@ -239,7 +251,10 @@ pub fn fill(source: Paragraph, tables: Tables) -> List<Square> {
 
     word = letter_squares(source.chars, guide.start, guide.end, tables)
     following = letter_squares(source.chars, guide.end, plain_text_end(source, index + 1), tables)
-    added = guided_squares(word, guide, following)
+
+    // Beside a kanji, the end of a guide would look like that kanji's reading.
+    may_run_on = source.chars.get(guide.end) is some(next) and not is_kanji(next)
+    added = guided_squares(word, guide, following, may_run_on)
     prove every i in 0..=index { is_beside_its_word(source.guides[i], squares + added) } by {
       stays_beside(source.guides[i], squares, added)
     }

@@ -22,7 +22,7 @@ test "a number of two digits shares a square, and no other does" {
   expect shown("2027年100人") == "2 0 2 7 年 1 0 0 人"
   expect shown("3.14と12,000") == "3 . 1 4 と 1 2 , 0 0 0"
   expect shown("10, 20.") == "10 ,   20 ."
-  expect shown("｜12《じゅうに》月") == "12=じゅ 月=うに"
+  expect shown("｜12《じゅうに》月") == "12=じゅ _=うに 月"
 }
 
 test "a letter keeps its marks in its own square" {
