@@ -44,3 +44,7 @@ test "each mark that may not end a column is pushed, and may start one" {
     expect column_sizes("あいう{mark}え", rule) == [3, 2]
   }
 }
+
+test "Ainu's small katakana, and the quotation marks \u{301e} and », don't start a column" {
+  expect column_sizes("イタキ{each("ㇰ", "ㇷ\u{309a}", "\u{301e}", "»")}エ", :push) == [2, 3]
+}
