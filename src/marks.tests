@@ -1,3 +1,5 @@
+import unicode
+import extra/ucd/breaks
 import ./columns { break_into_columns }
 import ./paper { Rule }
 import ./paragraph { Paragraph }
@@ -21,6 +23,21 @@ test "the usual tables have these marks and no others" {
   usual = Tables.usual()
   expect usual.no_start.keys().sorted() == never_first.char_list()
   expect usual.no_end.keys().sorted() == never_last.char_list()
+}
+
+// Unicode's rules for breaking lines are a second opinion, on the blocks of Japanese marks and
+// kana.
+test "they have each Japanese mark that Unicode keeps off the edge of a line" {
+  (first, last) = each((0x3001, 0x30ff), (0x31f0, 0x31ff), (0xff5f, 0xff9f))
+  usual = Tables.usual()
+  for code in first..=last {
+    mark = Char.of(u32(code)) else panic("it's a character")
+    if unicode.grapheme_count("あ{mark}") == 1 { continue }  // It shares the square before it.
+
+    pieces = breaks.line_segments("あ{mark}あ").map(piece => Text(piece.text))
+    expect pieces[0] == "あ" or usual.no_start.has(mark)
+    expect pieces.last() == "あ" or usual.no_end.has(mark)
+  }
 }
 
 // Returns how many squares each column has, on paper that's three squares high.
