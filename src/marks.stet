@@ -1,16 +1,18 @@
-// The tables of marks that may not start or end a column (禁則), after JIS X 4051.
+// The tables of marks that may not start or end a column (禁則), after JIS X 4051 and Unicode.
 
 pub type Edge = start | end
 
 pub table Group  | edge: Edge | marks: Str {
   stops          | :start     | "、。，．､｡,."
-  closing        | :start     | "」』）〕］\u{ff5d}〉》】〙〗\u{301f}’”｠｣)]\}"
+  closing        | :start     | "」』）〕］\u{ff5d}〉》】〙〗〛\u{301e}\u{301f}’”»｠｣)]\}"
   dividing       | :start     | "！？‼⁇⁈⁉・：；･!?:;"
   dashes         | :start     | "ーｰ‐゠–〜～"
-  repeating      | :start     | "々〻ゝゞヽヾ"
+  repeating      | :start     | "々〻〵ゝゞヽヾ"
+  kana_signs     | :start     | "゛゜〼"
   small_hiragana | :start     | "ぁぃぅぇぉっゃゅょゎゕゖ"
   small_katakana | :start     | "ァィゥェォッャュョヮヵヶｧｨｩｪｫｯｬｭｮ"
-  opening        | :end       | "「『（〔［\u{ff5b}〈《【〘〖\u{301d}‘“｟｢([\{"
+  small_ainu     | :start     | "ㇰㇱㇲㇳㇴㇵㇶㇷㇸㇹㇺㇻㇼㇽㇾㇿ"
+  opening        | :end       | "「『（〔［\u{ff5b}〈《【〘〖〚\u{301d}‘“«｟｢([\{"
 }
 
 pub data Tables { no_start: Set<Char>, no_end: Set<Char> }

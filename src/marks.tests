@@ -9,15 +9,17 @@ import ./squares
 // one unnoticed.
 const never_first = [
   "!),.:;?]\}",
+  "»",
   "‐–’”‼⁇⁈⁉",
-  "、。々〉》」』】〕〗〙〜\u{301f}〻",
-  "ぁぃぅぇぉっゃゅょゎゕゖゝゞ",
+  "、。々〉》」』】〕〗〙〛〜\u{301e}\u{301f}〵〻〼",
+  "ぁぃぅぇぉっゃゅょゎゕゖ゛゜ゝゞ",
   "゠ァィゥェォッャュョヮヵヶ・ーヽヾ",
+  "ㇰㇱㇲㇳㇴㇵㇶㇷㇸㇹㇺㇻㇼㇽㇾㇿ",
   "！），．：；？］\u{ff5d}～｠",
   "｡｣､･ｧｨｩｪｫｬｭｮｯｰ",
 ].join("")
 
-const never_last = ["([\{", "‘“", "〈《「『【〔〖〘\u{301d}", "（［\u{ff5b}｟｢"].join("")
+const never_last = ["([\{", "«", "‘“", "〈《「『【〔〖〘〚\u{301d}", "（［\u{ff5b}｟｢"].join("")
 
 test "the usual tables have these marks and no others" {
   usual = Tables.usual()
