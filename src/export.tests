@@ -136,3 +136,8 @@ test "the delivered sheets have all of the text, clear edges, and each guide bes
     expect column.count(square => square == "私わた") == column.count(square => square == "はし")
   }
 }
+
+test "a line separator, as a word processor may paste, is delivered as 〓" {
+  out = exported("あいう{each("\u{2028}", "\u{2029}")}え", :hang)
+  expect out.contains("|〓|  |あ|") and not out.contains("?")
+}
