@@ -15,6 +15,25 @@ test "every letter takes two cells" (text: Text) {
   for letter in unicode.graphemes(text) { expect tui.display_width(of_letter(letter)) == 2 }
 }
 
+fn expect_drawn_as_it_is(glyph: Str) {
+  var frame = tui.Frame.new((2, 1))
+  frame.put(0, 0, glyph, tui.Style {})
+  expect frame.text() == glyph.trim_end()
+}
+
+test "a frame draws every character's glyph as it is" {
+  set_time_limit(120s)
+  for code in 0..=0x10ffff {
+    if Char.of(u32(code)) is some(char) { expect_drawn_as_it_is(of_letter("{char}")) }
+  }
+}
+
+test "and that of a letter with several characters" (text: Text) {
+  for letter in unicode.graphemes("\u{600}あ\t\u{3099}\u{903}{text}") {
+    expect_drawn_as_it_is(of_letter(letter))
+  }
+}
+
 // Unicode says which mark each upright form stands for, apart from the long strokes.
 test "no mark is drawn as another" {
   for code in 0..0x10000 {
