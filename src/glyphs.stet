@@ -63,7 +63,9 @@ pub fn of_letter(letter: Str, is_vertical: Bool = true) -> Text {
     shown = "{if is_vertical { upright(full_width(char)) } else { full_width(char) }}"
   }
 
-  if shown.has_controls() { return missing }
+  // A frame would draw the first kind as ?, and leave out the second.
+  if shown.chars.any(char => char.is_unsafe_to_print()) { return missing }
+  if shown.chars.first() is some(first) and unicode.char_width(first) == 0 { return missing }
 
   match tui.display_width(shown) {
     1 => "{shown} "
