@@ -221,6 +221,15 @@ test "--out names the export, but never the text's own file" with scenarios {
   })
 }
 
+test "nor that file if it hasn't been made yet" with scenarios {
+  with_essay(() => {
+    process = open("new.txt --out {each("new.txt", "./new.txt")}")
+    press(process, "山\x05", "Not exported")
+    expect read_file("new.txt") is none
+    press(process, save, "Saved")
+  })
+}
+
 test "if only the essay's own file can't be written, a copy is kept" with scenarios {
   with_essay(() => {
     press(open("gone/new.txt"), "山{save}", "Not saved, but copied to new.rescued-1.txt")
