@@ -59,8 +59,11 @@ pub fn save(edit state: App, path: Path, overwrites: Bool) {
 pub type WouldReplaceText {}
 
 pub fn export_sheets(state: App, files: Files) {
-  // An essay that hasn't been saved yet has no file to compare, but saving it would then ask first.
-  if io.is_same_file(files.text, files.sheets) { fail WouldReplaceText {} }
+  // An essay that hasn't been saved yet has no file to compare, so the paths are compared too.
+  if io.is_same_file(files.text, files.sheets) or io.is_within(files.sheets, files.text) {
+    fail WouldReplaceText {}
+  }
+
   io.save(files.sheets, export.text(state.editor.sheets))
 }
 
