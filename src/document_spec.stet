@@ -1,7 +1,7 @@
 // What the paragraphs are once `added` has replaced `from..to`. Typing, Enter, deleting, cutting
 // and pasting all come to that.
-import ./document { Document, Position }
-import ./paragraph { Paragraph }
+import ./document { Document, Position, Range }
+import ./paragraph { Guide, Paragraph }
 import ./paragraph_spec { Span, cut_at, left_after, moved, spans_of, stretched }
 
 spec fn is_in(text: Document, at: Position) -> Bool {
@@ -79,5 +79,25 @@ pub spec fn is_edit_of(
     and every i in 0..added.size {
       after.lines[from.line + i].paragraph.chars == chars_after(text, from, to, added, i)
         and spans_of(after.lines[from.line + i].paragraph) == guides_after(text, from, to, added, i)
+    }
+}
+
+// The whole text once this word has been given a reading, or none if that's empty.
+pub spec fn is_guide_change_of(after: Document, text: Document, word: Range, reading: Str) -> Bool {
+  line = word.from.line
+  if not (line < text.lines.size and after.lines.size == text.lines.size) { return false }
+
+  (now, was) = (after.lines[line].paragraph, text.lines[line].paragraph)
+  (start, end) = (word.from.offset, word.to.offset)
+  after.lines[..line] == text.lines[..line]
+    and after.lines[line + 1..] == text.lines[line + 1..]
+    and now.chars == was.chars
+    and every guide: Guide {
+      now.guides.has(guide)
+        == (if guide.end <= start or end <= guide.start {
+          was.guides.has(guide)
+        } else {
+          guide.start == start and guide.end == end and guide.reading == reading
+        })
     }
 }

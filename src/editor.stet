@@ -1,7 +1,7 @@
 // The manuscript that's being written, and what the writer can do to it. There are no ports here.
 import ./caret { Caret, Motion }
 import ./document { Change, Document, Position, Range }
-import ./document_spec { is_edit_of }
+import ./document_spec { is_edit_of, is_guide_change_of }
 import ./manuscript { Manuscript, Place }
 import ./notation { is_kanji }
 import ./paper { Paper }
@@ -216,6 +216,9 @@ pub fn Editor.reading_of(self, word: Range) -> Text {
 pub fn Editor.set_guide(edit self, word: Range, reading: Str) {
   require word.from.line == word.to.line
   require not reading.has('\n') and not reading.has('\r')
+
+  // The word has just this guide, and no other guide, character or paragraph changes.
+  claim is_guide_change_of(@sheets.document, old @sheets.document, word, reading)
 
   source = @sheets.document.lines[word.from.line].paragraph
   (start, end) = (word.from.offset, word.to.offset)

@@ -39,6 +39,9 @@ pub fn handle(edit state: App, event: Event, files: Files) -> Bool {
     }
   }
 
+  // They can't be hidden, since only a save changes what the file is expected to hold.
+  claim state.on_disk == old state.on_disk or storage.save returned _
+
   // The text only counts as saved once it has been.
   claim if state.saved_version is not none {
     state.saved_version == old state.saved_version or storage.save returned _

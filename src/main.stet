@@ -69,6 +69,8 @@ fn run_on_screen(edit state: App, files: Files) -> ui.Ending {
 
 // Keeps the text when the editor has ended without asking what to do with it.
 fn rescue(state: App) {
+  claim if state.is_modified() { storage.rescue called }
+
   if not state.is_modified() { return }
   name = storage.rescue(state) catch e {
     Console.print(state.editor.sheets.document.file_text())

@@ -41,6 +41,12 @@ pub fn save(edit state: App, path: Path, overwrites: Bool) {
     overwrites or expected.bytes == old state.on_disk.value
   }
 
+  // What the file is expected to hold only changes to what has just been written there.
+  claim if fails { state.on_disk == old state.on_disk }
+  claim if succeeds {
+    state.on_disk.value == some(state.editor.sheets.document.file_text().bytes)
+  }
+
   claim never uses files except [file_changes.snapshot, Snapshot.replace_if_unchanged]
 
   state.saved_version = none
