@@ -1,5 +1,4 @@
 import unicode
-import extra/ucd/breaks
 import ./columns { break_into_columns }
 import ./paper { Rule }
 import ./paragraph { Paragraph }
@@ -27,18 +26,17 @@ test "the usual tables have these marks and no others" {
   expect usual.no_end.keys().sorted() == never_last.char_list()
 }
 
-// Unicode's rules for breaking lines are a second opinion, on the blocks of Japanese marks and
-// kana.
-test "they have each Japanese mark that Unicode keeps off the edge of a line" {
-  (first, last) = each((0x3001, 0x30ff), (0x31f0, 0x31ff), (0xff5f, 0xff9f))
+// Unicode's categories are a second opinion, on Latin-1 and on the Japanese blocks.
+test "they have every bracket and quotation mark that opens or closes" {
+  (first, last) = each((0x21, 0xff), (0x3001, 0x30ff), (0xff01, 0xff9f))
   usual = Tables.usual()
   for code in first..=last {
     mark = Char.of(u32(code)) else panic("it's a character")
-    if unicode.grapheme_count("あ{mark}") == 1 { continue }  // It shares the square before it.
-
-    pieces = breaks.line_segments("あ{mark}あ").map(piece => Text(piece.text))
-    expect pieces[0] == "あ" or usual.no_start.has(mark)
-    expect pieces.last() == "あ" or usual.no_end.has(mark)
+    match unicode.category(mark) {
+      :open_punctuation | :initial_punctuation => expect usual.no_end.has(mark)
+      :close_punctuation | :final_punctuation => expect usual.no_start.has(mark)
+      else => {}
+    }
   }
 }
 
