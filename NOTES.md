@@ -1,6 +1,22 @@
 # Notes
 
 ## Open questions about the spec
+- **May 「 stand alone in a column, to keep a guide whole?** The spec forbids both that and parting a
+  guide from its word. When one letter's guide fills a column, the guide wins, and a 「 before it is
+  the last thing in its own column, though never in the bottom square. That takes a guide of 39
+  letters on the usual paper, or 「志《こころざし》 with 3 squares.
+- **Should a guided phrase that's longer than a column begin a new one?** It does, which can leave
+  most of a column blank though the phrase is split anyway. It could start where it is.
+- **Does a last line of only spaces use paper?** It does, so a leftover indent can add a sheet that
+  looks blank. It could be left out, as empty lines at the end are.
+- **Should the export warn of a character that it shows as 〓?** It doesn't. It could count them.
+- **Which font is the export for?** It pads ○, ※, ①, ℃ and “ as one cell wide, as the screen does. A
+  font that draws them two wide shifts the rest of their row. Without the padding, the others would.
+- **Where should a rescue go, and who may read it?** It's an ordinary new file in the working folder,
+  as an export is, even if the essay is private. If that folder can't be written, the text is printed,
+  and so is lost if the terminal has closed. A private folder under the user's home would mend both.
+- **Should quitting look at the file again?** It doesn't. If the text was saved and another program
+  has since replaced the file, only Ctrl-S finds that out.
 - **What if no column break can obey the tables?** A paragraph may begin with 。, and a run of ！
   may be longer than a column. The text is never changed to suit the paper, so such a mark is kept
   off the edge by leaving the top square (or the bottom one) blank. The export counts those places.
@@ -40,6 +56,7 @@
 - Text typed inside a guided word joins the word, and text typed at either end doesn't. Enter inside
   one leaves the guide on the first half, and so does a paste that has a line break or a guide.
   Deleting part of a word leaves its whole guide on the rest. A copy of part of a word has no guide.
+- Without a ｜, a guide belongs only to kanji, so ＡＰＩ《エーピーアイ》 is ordinary text.
 - Typed 《, 》 and ｜ are ordinary characters. Where they would be misread as a guide, they're saved as
   Aozora Bunko's notes, such as ※［＃縦線、1-1-35］.
 - Paragraphs that weren't edited are saved as they were read. In an edited one, every guide gets its
@@ -47,7 +64,7 @@
 - Empty lines at the end use no paper, so an empty text uses no sheets.
 - A file that isn't UTF-8 is refused.
 - Saving asks before it replaces changes that were made elsewhere. An export replaces the last one,
-  but never the text's own file.
+  but never the text's own file. Until that file is made, a link to it isn't recognized.
 - After any save that fails or is refused, the text counts as unsaved until one succeeds, even if it
   wasn't edited.
 - If a save fails, or a signal or a closed terminal ends the editor with unsaved changes, the text is

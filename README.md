@@ -53,8 +53,9 @@ whenever the code returns: it isn't proved that nothing panics.
 
 **Marks at the edges (1).** No mark of the table for starts is in a top square. No mark of the table
 for ends is in a bottom square or the margin, and nor is a blank square that makes room for its
-guide. Where no break can help, as when a paragraph begins with 。, the edge square is left blank.
-No key changes the tables. *What's in the usual tables, and reading the options, are only tested.*
+guide. Where no break can help, as when a paragraph begins with 。, the edge square is left blank, so
+the mark may still be the first or the last thing written in its column. No key changes the tables.
+*What's in the usual tables, and reading the options, are only tested.*
 
 **Where a column ends (2).** Only marks that may not start a column hang, two at most, and only if
 hanging was chosen. A column ends at the last of the best breaks that fit. Best is one that obeys
@@ -64,13 +65,14 @@ paragraph, or for a mark or a guide at its foot.
 
 **Guides (3).** When text replaces a selection or goes in at the caret, in one paragraph or over
 several, the characters and guides afterward are exactly those that NOTES.md describes, and other
-paragraphs are untouched. That covers typing, Enter, joining lines, deleting, cutting and pasting.
-A copy has the guides of just the words that are wholly in it. Adding or removing a guide leaves
-those that it doesn't overlap, and no two guides share a character. On the paper, each guide begins
-beside its word's first square, and is written whole beside that word and at most one square more,
-which is never another kanji's. Those squares count as one word when columns are broken. *What a key or a paste puts in, what
-Backspace and Delete take, and which word Ctrl-R picks are only tested. So is how a guide is shared
-among its squares, and whether it runs on or spaces its word out.*
+paragraphs are untouched. That covers typing, Enter, joining lines, deleting, cutting and pasting. A
+copy has the guides of just the words that are wholly in it. Adding or removing a guide leaves those
+that it doesn't overlap, and no two guides share a character. On the paper, each guide begins beside
+its word's first square, and is written whole beside that word and at most one square more. None of
+it is beside a kanji outside its word. Its squares count as one word when columns are broken. *What
+a key or a paste puts in, what Backspace and Delete take, and which word Ctrl-R picks are only
+tested. So are which characters count as kanji, how a guide is shared among its squares, and how
+many blank squares space its word out.*
 
 **The grid (4).** Changing the grid or the rule doesn't change the text, its guides or the caret's
 place in it, and no key changes the text while the grid is being chosen. Each paragraph's columns
@@ -84,10 +86,11 @@ screen and in the export.*
 
 **Keeping your writing (7).** A key only quits with unsaved changes if it's Ctrl-D at the question,
 and only overwrites changes made elsewhere if it's Ctrl-O at theirs. The text only counts as saved
-once the whole of it has been written to its file. If the editor ends without being quit, a rescue
-is tried. Each change to the text returns the one that undoes it. *Knowing that there are unsaved
-changes, the undo history, the rescue's copy, and that a file's notation reads back as it was
-written are only tested.*
+once the whole of it has been written to its file, and never after a save that failed. If the editor
+ends with unsaved changes without being quit, a rescue is tried. Each change to the text returns the
+one that undoes it. *Knowing that there are unsaved changes, the undo history, the rescue's copy,
+that an export spares the text's file, and that a file's notation reads back as it was written are
+only tested.*
 
 ## What's only tested
 
@@ -95,6 +98,7 @@ Besides what's named above, all of the caret (6) is only tested, and so are the 
 other effects.
 
 - The usual tables are written out a second time, and each of their marks is tried at both edges.
+  Their brackets are checked against Unicode's.
 - The layout is compared with a by-hand model, and generated exports are read back square by square.
 - Edits are compared with a plain list of characters that are labeled with their guides, for
   generated actions, and for every selection of a three-paragraph text.
