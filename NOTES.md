@@ -1,32 +1,12 @@
 # Notes
 
 ## Open questions about the spec
-- **May 「 stand alone in a column, to keep a guide whole?** The spec forbids both that and parting a
-  guide from its word. When one letter's guide fills a column, the guide wins, and a 「 before it is
-  the last thing in its own column, though never in the bottom square. That takes a guide of 39
-  letters on the usual paper, or 「志《こころざし》 with 3 squares.
-- **Should a guided phrase that's longer than a column begin a new one?** It does, which can leave
-  most of a column blank though the phrase is split anyway. It could start where it is.
 - **Does a last line of only spaces use paper?** It does, so a leftover indent can add a sheet that
   looks blank. It could be left out, as empty lines at the end are.
 - **Should the export warn of a character that it shows as 〓?** It doesn't. It could count them.
-- **Which font is the export for?** It pads ○, ※, ①, ℃ and “ as one cell wide, as the screen does. A
-  font that draws them two wide shifts the rest of their row. Without the padding, the others would.
 - **Where should a rescue go, and who may read it?** It's an ordinary new file in the working folder,
   as an export is, even if the essay is private. If that folder can't be written, the text is printed,
   and so is lost if the terminal has closed. A private folder under the user's home would mend both.
-- **Should quitting look at the file again?** It doesn't. If the text was saved and another program
-  has since replaced the file, only Ctrl-S finds that out.
-- **What if no column break can obey the tables?** A paragraph may begin with 。, and a run of ！
-  may be longer than a column. The text is never changed to suit the paper, so such a mark is kept
-  off the edge by leaving the top square (or the bottom one) blank. The export counts those places.
-- **Does an opening bracket at the end of a paragraph "end a column"?** Only if it would be in the
-  bottom square, and then it moves to the next column. Higher up, it stays where it was typed.
-- **Which marks may hang?** Printers hang only commas and full stops. The spec says that each
-  exception uses the chosen rule, so here any mark that may not start a column hangs, two at most,
-  as in 。」. A longer run is pushed, and so is an opening bracket, which has nowhere to hang.
-- **Should the grid be remembered?** It isn't. The file holds only the text, so each run starts from
-  the options, or from 20 by 20 with hanging.
 
 ## Rules that must always hold
 1. A mark that may not start a column is never at the top of one, and a mark that may not end a
@@ -46,11 +26,19 @@
   several characters, as ｶﾞ is, goes by the first of them.
 - Every other letter takes a square, including a Latin one. A character that a terminal can't show
   in two cells is drawn as 〓, and is saved as it was.
+- The export pads ○, ※, ①, ℃, “ and the like as one cell wide, as the screen does.
+- Any mark that may not start a column may hang, two at most, as in 。」. A longer run is pushed, and
+  so is an opening bracket.
+- An opening bracket that ends a paragraph moves to the next column only from the bottom square.
+- Where no break can help, as when a paragraph begins with 。, the edge square is left blank. The
+  export counts the top squares that are.
 - Two letters of a guide fit beside a square. A longer guide runs on beside one square of the plain
   text that follows, unless that's a kanji. Beyond that, its word is spaced out with blank squares.
 - A guided word moves to the next column whole. It's split only if no column could hold it with the
   marks that cling to it, and then each part of the guide goes with its own square. Even a
-  word that has to be split begins a new column, and fills all that it can of each.
+  phrase that's longer than a column begins a new one, and fills all that it can of each.
+- A letter's guide that fills a column stays whole, even if that leaves a 「 alone in the column
+  before, though never in its bottom square.
 - If no break is clean, splitting a guided word comes first, then a break beside a forbidden mark
   (which still stays out of the edge square), and parting a letter from its own guide comes last.
 - Text typed inside a guided word joins the word, and text typed at either end doesn't. Enter inside
@@ -69,4 +57,6 @@
   wasn't edited.
 - If a save fails, or a signal or a closed terminal ends the editor with unsaved changes, the text is
   copied to a new NAME.rescued-N.txt in the working folder. A very long NAME is cut short.
+- Quitting doesn't look at the file again, so only Ctrl-S finds that another program has replaced it.
+- The grid isn't remembered. Each run starts from the options, or from 20 by 20 with hanging.
 - With nothing selected, Ctrl-C is the same as Ctrl-Q.
