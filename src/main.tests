@@ -1,7 +1,9 @@
 // These tests run the real main on a simulated machine, so waiting takes no time.
+import file_details
 import extra/tui
 import server/scenarios {
-  HostProcess, becomes_true, read_file, run_command, set_disk_fault, start_command, write_file,
+  HostProcess, becomes_true, main_host, read_file, run_command, set_disk_fault, start_command,
+  write_file,
 }
 
 const save = "\x13"
@@ -175,6 +177,40 @@ test "so does a terminal that closes" with scenarios {
     expect process.wait_for_exit(10s) == 1
     expect read_file("essay.rescued-1.txt") == "新あいう。｜漢字《かんじ》\n"
   })
+}
+
+const home = "/home/writer"
+
+fn mode_of(path: Path) -> Int? {
+  main_host().run_function(() => file_details.metadata(path, follow: false)?.mode)
+}
+
+fn set_mode(path: Path, mode: Int) {
+  main_host().run_function(() => file_details.chmod(path, mode))
+}
+
+// Opens the essay, types a letter at its start, and closes the terminal.
+fn type_and_close(arguments: Str, letter: Str) -> HostProcess {
+  process = open(arguments)
+  press(process, letter, "│{letter}│")
+  process.close_input()
+  expect process.wait_for_exit(10s) == 1
+  process
+}
+
+test "only the writer can read a rescue, whoever can read the essay" with scenarios {
+  scenarios.run(
+    main,
+    autostart: false,
+    settings: ["HOME={home}"],
+    files: [("essay.txt", "山")],
+    () => {
+      set_mode("essay.txt", each(0o600, 0o644))
+      _ = type_and_close("essay.txt", "川")
+      expect read_file("essay.rescued-1.txt") == "川山" and mode_of("essay.rescued-1.txt") == 0o600
+      expect mode_of("/home/writer/.local") is none
+    },
+  )
 }
 
 test "text that can't be rescued is printed" with scenarios {
