@@ -4,9 +4,8 @@
 - **Does a last line of only spaces use paper?** It does, so a leftover indent can add a sheet that
   looks blank. It could be left out, as empty lines at the end are.
 - **Should the export warn of a character that it shows as 〓?** It doesn't. It could count them.
-- **Where should a rescue go, and who may read it?** It's an ordinary new file in the working folder,
-  as an export is, even if the essay is private. If that folder can't be written, the text is printed,
-  and so is lost if the terminal has closed. A private folder under the user's home would mend both.
+- **Where should a rescue go?** If the working folder can't be written, the text is printed, and so
+  is lost if the terminal has closed.
 
 ## Rules that must always hold
 1. A mark that may not start a column is never at the top of one, and a mark that may not end a
@@ -56,7 +55,8 @@
 - After any save that fails or is refused, the text counts as unsaved until one succeeds, even if it
   wasn't edited.
 - If a save fails, or a signal or a closed terminal ends the editor with unsaved changes, the text is
-  copied to a new NAME.rescued-N.txt in the working folder. A very long NAME is cut short.
+  copied to a new NAME.rescued-N.txt in the working folder, which only I can read and write. A very
+  long NAME is cut short.
 - Quitting doesn't look at the file again, so only Ctrl-S finds that another program has replaced it.
 - The grid isn't remembered. Each run starts from the options, or from 20 by 20 with hanging.
 - With nothing selected, Ctrl-C is the same as Ctrl-Q.

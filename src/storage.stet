@@ -77,12 +77,12 @@ pub fn export_sheets(state: App, files: Files) {
 pub fn stem(name: Str) -> Text { (name.cut_last('/').1 else name).trim_suffix(".txt") }
 
 // Saves the text in a new file of the working folder, and returns its name. The user hasn't
-// asked for this, so it replaces nothing.
+// asked for this, so it replaces nothing, and nobody else may read it.
 pub fn rescue(state: App) -> Text {
   start = Text(stem(state.name).first_bytes(max_stem_bytes))
   var number = 1
   loop {
-    io.save_new(
+    io.save_new_private(
       "./{start}.rescued-{number}.txt",
       state.editor.sheets.document.file_text(),
     ) catch io.Error { reason: :exists, .. } {
