@@ -179,7 +179,13 @@ test "so does a terminal that closes" with scenarios {
   })
 }
 
-const home = "/home/writer"
+const state_folder = "/home/writer/.local/state/genko"
+
+// The writer has a home folder, and these other settings. The essay at `path` holds 山.
+fn with_home(path: Str, variables: [Str] = [], scene: fn()) {
+  settings: List<Str> = ["HOME=/home/writer"] + variables
+  scenarios.run(main, autostart: false, settings: settings, files: [(path, "山")], scene)
+}
 
 fn mode_of(path: Path) -> Int? {
   main_host().run_function(() => file_details.metadata(path, follow: false)?.mode)
@@ -199,18 +205,35 @@ fn type_and_close(arguments: Str, letter: Str) -> HostProcess {
 }
 
 test "only the writer can read a rescue, whoever can read the essay" with scenarios {
-  scenarios.run(
-    main,
-    autostart: false,
-    settings: ["HOME={home}"],
-    files: [("essay.txt", "山")],
-    () => {
-      set_mode("essay.txt", each(0o600, 0o644))
-      _ = type_and_close("essay.txt", "川")
-      expect read_file("essay.rescued-1.txt") == "川山" and mode_of("essay.rescued-1.txt") == 0o600
-      expect mode_of("/home/writer/.local") is none
-    },
-  )
+  with_home("essay.txt", () => {
+    set_mode("essay.txt", each(0o600, 0o644))
+    _ = type_and_close("essay.txt", "川")
+    expect read_file("essay.rescued-1.txt") == "川山" and mode_of("essay.rescued-1.txt") == 0o600
+    expect mode_of("/home/writer/.local") is none
+  })
+}
+
+test "if the working folder can't be written, the rescue goes to the state folder" with scenarios {
+  with_home("/essays/essay.txt", () => {
+    set_mode(".", 0o555)
+    for (letter, name) in [("川", "essay.rescued-1.txt"), ("海", "essay.rescued-2.txt")] {
+      process = type_and_close("/essays/essay.txt", letter)
+      expect process.terminal_output().contains("your unsaved text is in {state_folder}/{name}")
+    }
+
+    expect read_file("{state_folder}/essay.rescued-1.txt") == "川山"
+    expect read_file("{state_folder}/essay.rescued-2.txt") == "海山"
+    expect mode_of("/home/writer/.local/state/genko") == 0o700
+    expect mode_of("/home/writer/.local/state/genko/essay.rescued-1.txt") == 0o600
+  })
+}
+
+test "so does the copy after a save that failed" with scenarios {
+  with_home("essay.txt", () => {
+    set_mode(".", 0o555)
+    press(open("essay.txt"), "川{save}", "copied to {state_folder}/essay.rescued-1.txt")
+    expect read_file("{state_folder}/essay.rescued-1.txt") == "川山"
+  })
 }
 
 test "text that can't be rescued is printed" with scenarios {

@@ -6,13 +6,18 @@ import extra/tui
 // `screen` is a terminal emulator, which the program's output is played on.
 pub type Session { child: exec.Child, screen: tui.Pane }
 
-pub fn Session.new(command: Command, folder: Path = ".") -> Session {
+pub fn Session.new(
+  command: Command,
+  folder: Path = ".",
+  take settings: List<exec.EnvVar> = [],
+) -> Session {
   options = exec.Start {
     input: :terminal,
     output: :terminal,
     rows: 24,
     columns: 80,
     folder,
+    settings,
     input_permit: exec.any_input(),
   }
 
