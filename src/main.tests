@@ -1,5 +1,6 @@
 // These tests run the real main on a simulated machine, so waiting takes no time.
 import file_details
+import system
 import extra/tui
 import server/scenarios {
   HostProcess, becomes_true, main_host, read_file, run_command, set_disk_fault, start_command,
@@ -233,6 +234,56 @@ test "so does the copy after a save that failed" with scenarios {
     set_mode(".", 0o555)
     press(open("essay.txt"), "川{save}", "copied to {state_folder}/essay.rescued-1.txt")
     expect read_file("{state_folder}/essay.rescued-1.txt") == "川山"
+  })
+}
+
+type Obstacle = read_only | unreadable | name_denied | one_disk_error
+type Occasion = closed_terminal | signal | failed_save
+
+test "whatever stops a rescue in one folder, the writing is in a private file that's named in full"
+    with scenarios {
+  (obstacle, occasion) = (each(Obstacle.all), each(Occasion.all))
+  long_folder = "/mnt/{"state".repeat(20)}"
+  (variable, folder): (Text, Text) = each(
+    ("XDG_STATE_HOME={long_folder}", "{long_folder}/genko"),
+    ("XDG_STATE_HOME=", state_folder),
+    ("XDG_STATE_HOME=relative", state_folder),
+  )
+
+  with_home("/essays/essay.txt", [variable], () => {
+    process = open("/essays/essay.txt")
+    press(process, "川", "│川│")
+    set_mode("/essays", 0o555)
+    match obstacle {
+      :read_only => set_mode(".", 0o555)
+      :unreadable => set_mode(".", 0)
+      :name_denied => main_host().edit_disk(disk => disk.denied = ["essay.rescued-1.txt"])
+      :one_disk_error => main_host().edit_disk(disk => disk.failing_syncs = 1)
+    }
+
+    rescued = "{folder}/essay.rescued-1.txt"
+    if occasion is :failed_save {
+      press(process, save, "Not saved")
+      expect screen(process).replace("\n", "").contains(rescued)
+      press(process, "\x1b", "^G help")
+      expect not screen(process).contains("rescued")
+    } else {
+      if occasion is :signal { process.signal(:hup) } else { process.close_input() }
+      expect process.wait_for_exit(10s) is not none
+      expect process.terminal_output().contains(rescued)
+      expect not process.terminal_output().contains("川山")
+    }
+
+    expect read_file(rescued) == "川山" and mode_of(system.any_path(rescued)) == 0o600
+  })
+}
+
+test "text that neither folder can take is printed" with scenarios {
+  with_home("essay.txt", () => {
+    set_mode(".", 0o555)
+    write_file("/home/writer/.local", "not a folder")
+    process = type_and_close("essay.txt", "川")
+    expect process.terminal_output().contains("川山")
   })
 }
 
