@@ -4,8 +4,6 @@
 - **Does a last line of only spaces use paper?** It does, so a leftover indent can add a sheet that
   looks blank. It could be left out, as empty lines at the end are.
 - **Should the export warn of a character that it shows as 〓?** It doesn't. It could count them.
-- **Where should a rescue go?** If the working folder can't be written, the text is printed, and so
-  is lost if the terminal has closed.
 
 ## Rules that must always hold
 1. A mark that may not start a column is never at the top of one, and a mark that may not end a
@@ -18,6 +16,8 @@
    sheets that takes.
 6. The caret goes the way that the arrow points.
 7. My writing isn't lost: what I save opens again as it was, and quitting doesn't discard it unasked.
+8. If the editor ends with unsaved writing that I didn't choose to discard, and either the working
+   folder or the state folder can be written, the writing is in a new file that only I can read.
 
 ## Other rules
 - Only a number of exactly two digits is paired, at either width. The 14 of 3.14 isn't.
@@ -54,9 +54,11 @@
   but never the text's own file. Until that file is made, a link to it isn't recognized.
 - After any save that fails or is refused, the text counts as unsaved until one succeeds, even if it
   wasn't edited.
-- If a save fails, or a signal or a closed terminal ends the editor with unsaved changes, the text is
-  copied to a new NAME.rescued-N.txt in the working folder, which only I can read and write. A very
-  long NAME is cut short.
+- A rescue replaces nothing, and has mode 600 on any disk that keeps modes. A very long NAME is cut
+  short. The state folder is made only when a rescue needs it, with mode 700.
+- An empty or relative XDG_STATE_HOME counts as unset.
+- If neither folder can take the copy after a failed save, the text isn't printed, since it's still
+  in the editor. If the bottom line cuts a copy's path short, the whole path is shown above it.
 - Quitting doesn't look at the file again, so only Ctrl-S finds that another program has replaced it.
 - The grid isn't remembered. Each run starts from the options, or from 20 by 20 with hanging.
 - With nothing selected, Ctrl-C is the same as Ctrl-Q.

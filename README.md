@@ -46,6 +46,17 @@ The usual 20-square column fits a terminal of 80 by 24. From 46 rows, every squa
 guides run downward, as above. The terminal needs a Japanese font, and has to draw characters of
 ambiguous width, such as │, one cell wide.
 
+## Finding unsaved writing
+
+If a save fails, or a signal or a closed terminal ends the editor with unsaved changes, the text is
+copied to a new `NAME.rescued-N.txt` that only you can read and write. Look for it in:
+
+1. The working folder.
+2. If that couldn't be written, `$XDG_STATE_HOME/genko`, or `~/.local/state/genko` if that variable
+   isn't set.
+
+If neither can be written when the editor ends, the text is printed.
+
 ## What's proved
 
 The numbers are those of the rules in NOTES.md. Each of these holds for any text, grid and tables,
@@ -84,13 +95,14 @@ the sheets counted are the fewest that hold them. *Which characters share a squa
 its accents or a pair of digits do, is only tested. So is drawing the columns and the count, on the
 screen and in the export.*
 
-**Keeping your writing (7).** A key only quits with unsaved changes if it's Ctrl-D at the question,
+**Keeping your writing (7, 8).** A key only quits with unsaved changes if it's Ctrl-D at the question,
 and only overwrites changes made elsewhere if it's Ctrl-O at theirs. The text only counts as saved
 once the whole of it has been written to its file, and never after a save that failed. If the editor
-ends with unsaved changes without being quit, a rescue is tried. Each change to the text returns the
-one that undoes it. *Knowing that there are unsaved changes, the undo history, the rescue's copy,
-that an export spares the text's file, and that a file's notation reads back as it was written are
-only tested.*
+ends with unsaved changes without being quit, a rescue is tried. One that succeeds has written the
+whole text to a new, private file, and only a save or an export writes any other kind. Each change
+to the text returns the one that undoes it. *Knowing that there are unsaved changes, the undo
+history, where a rescue goes and that it succeeds if either folder can be written, that an export
+spares the text's file, and that a file's notation reads back as it was written are only tested.*
 
 ## What's only tested
 
@@ -105,6 +117,6 @@ other effects.
 - The caret's direction is checked on generated texts, and each moving key against the cursor on
   the screen.
 - The program runs on a simulated machine with a full or failing disk, a power cut, signals, a closed
-  terminal and a second editor.
+  terminal, a second editor and folders that can't be written.
 - test/run.stet edits a million characters in the built program, and test/links.stet saves, exports
-  and rescues an essay that's reached through links.
+  and rescues an essay that's reached through links. test/rescue.stet removes the working folder.

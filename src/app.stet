@@ -23,7 +23,14 @@ pub data App {
   typed_reading: Text = "",
   // This is shown until the next key.
   notice: Text = "",
+  // The rescue that the notice names, if it names one.
+  rescue_path: Text = "",
   scroll: Scroll = Scroll {},
 }
 
 pub fn App.is_modified(self) -> Bool { @editor.version != @saved_version }
+
+pub fn App.clear_notice(edit self) {
+  @notice.clear()
+  @rescue_path.clear()
+}

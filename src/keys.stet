@@ -56,13 +56,13 @@ pub fn handle(edit state: App, event: Event, files: Files) -> Bool {
   claim identical(state.editor.sheets.paper.tables, old state.editor.sheets.paper.tables)
 
   if event is :paste(text) and state.mode is :writing {
-    state.notice.clear()
+    state.clear_notice()
     state.editor.paste(text)
     return true
   }
 
   :key(key, mods) = event else return false
-  state.notice.clear()
+  state.clear_notice()
   match state.mode {
     :writing => return write(edit state, key, mods, files)
     :editing_guide(_) | :reading_help => return go_back(edit state, key, mods)
@@ -157,7 +157,7 @@ fn save(edit state: App, files: Files, overwrites: Bool = false) -> Bool {
     if e.reason is :changed {
       state.mode = :confirming_overwrite
     } else {
-      state.notice = rescue_after(state, e)
+      rescue_after(edit state, e)
     }
 
     return false
@@ -169,9 +169,13 @@ fn save(edit state: App, files: Files, overwrites: Bool = false) -> Bool {
 
 // There's no Save As, so a file that can't be written would otherwise leave no way to keep the
 // text.
-fn rescue_after(state: App, problem: io.Error) -> Text {
-  name = storage.rescue(state) catch _ { return "Not saved: {problem}" }
-  "Not saved, but copied to {name}: {problem}"
+fn rescue_after(edit state: App, problem: io.Error) {
+  state.rescue_path = storage.rescue(state) catch _ {
+    state.notice = "Not saved: {problem}"
+    return
+  }
+
+  state.notice = "Not saved, but copied to {state.rescue_path}: {problem}"
 }
 
 fn export(edit state: App, files: Files) {

@@ -39,7 +39,13 @@ claim never uses ui.quit except [keys.handle]
 claim never uses storage.save except [keys.handle]
 
 // Apart from the essay and its export, every file that's written is a new one, and is private.
-claim never uses files except [files.read, storage.save, storage.export_sheets, io.save_new_private]
+claim never uses files except [
+  files.read,
+  storage.save,
+  storage.export_sheets,
+  io.save_new_private,
+  io.make_private_folders,
+]
 
 // How long the program has to finish after a signal such as SIGTERM.
 const time_to_stop = 5s

@@ -1,6 +1,7 @@
 // Reads and writes the user's files.
 import file_changes { Snapshot }
 import io
+import settings
 import ./app { App }
 import ./editor { Editor }
 import ./export
@@ -76,20 +77,45 @@ pub fn export_sheets(state: App, files: Files) {
 // Returns essay for notes/essay.txt.
 pub fn stem(name: Str) -> Text { (name.cut_last('/').1 else name).trim_suffix(".txt") }
 
-// Saves the text in a new file of the working folder, and returns its name. The user hasn't
-// asked for this, so it replaces nothing, and nobody else may read it.
+// Copies the text to the working folder, or else to the state folder, and returns where it is. The
+// user hasn't asked for this, so it replaces nothing, and nobody else may read it.
 pub fn rescue(state: App) -> Text {
+  claim if succeeds {
+    any io.save_new_private(_, bytes, _) returned _ {
+      bytes == state.editor.sheets.document.file_text().bytes
+    }
+  }
+
   start = Text(stem(state.name).first_bytes(max_stem_bytes))
+  text = state.editor.sheets.document.file_text()
+  path = save_numbered(text, number => "./{start}.rescued-{number}.txt") catch problem {
+    folder = state_folder() else fail problem
+    io.make_private_folders(folder)
+    save_numbered(text, number => "{folder}/{start}.rescued-{number}.txt")
+  }
+
+  path.display().trim_prefix("./")
+}
+
+// Saves the text at the first of these paths that's free, and returns that one.
+fn save_numbered(text: Str, path_for: fn(Int) -> Path) -> Path {
   var number = 1
   loop {
-    io.save_new_private(
-      "./{start}.rescued-{number}.txt",
-      state.editor.sheets.document.file_text(),
-    ) catch io.Error { reason: :exists, .. } {
+    path = path_for(number)
+    io.save_new_private(path, text) catch io.Error { reason: :exists, .. } {
       number += 1
       continue
     }
 
-    return "{start}.rescued-{number}.txt"
+    return path
   }
+}
+
+// XDG says to ignore a relative path, which would lead back into the working folder.
+fn state_folder() -> Path? {
+  if settings.path("XDG_STATE_HOME/genko") is some(folder) and folder.display().starts_with("/") {
+    return folder
+  }
+
+  settings.path("HOME/.local/state/genko")
 }

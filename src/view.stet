@@ -22,7 +22,7 @@ pub fn show(edit state: App, files: Files) {
   }
 
   match state.mode {
-    :writing => if state.notice.is_empty() { status_line(state) } else { bar(state.notice) }
+    :writing => if state.notice.is_empty() { status_line(state) } else { notice_bar(state) }
     :editing_guide(word) => guide_input(edit state, word)
     :reading_help => {}
     :choosing_paper => bar(paper_prompt(state.editor.sheets))
@@ -44,6 +44,17 @@ fn show_paper(edit state: App) {
 
 fn bar(message: Str) {
   ui.row(style: prompt_style, () => ui.label(" {message}", width: :fill))
+}
+
+// If the bar cuts a rescue's path short, the whole of it goes above.
+fn notice_bar(state: App) {
+  ui.with_size(height: :auto, (columns, _) => {
+    if not unicode.truncate(state.notice, columns - 1).contains(state.rescue_path) {
+      ui.text(state.rescue_path, style: prompt_style)
+    }
+
+    bar(state.notice)
+  })
 }
 
 fn guide_input(edit state: App, word: Range) {
