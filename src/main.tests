@@ -370,3 +370,19 @@ test "an essay whose name is a long title is rescued too" with scenarios {
     expect process.terminal_output().contains("your unsaved text is in")
   })
 }
+
+test "a leftover indent isn't counted on the screen, and the caret still reaches it"
+    with scenarios {
+  with_essay(() => {
+    file = "{"あ".repeat(400)}\n\u{3000}"
+    write_file("full.txt", file)
+    process = open("full.txt")
+    press(process, "", "| 1 sheet |")
+    press(process, "\x10", "Enter done | 1 sheet")
+    press(process, "\r\x1b[1;5F", "sheet 2 col 1 sq 2 | 20x20 hang | 1 sheet |")
+    press(process, "\x05", "Exported 1 sheet to")
+    press(process, "い", "| 2 sheets |")
+    press(process, save, "Saved")
+    expect read_file("full.txt") == "{file}い"
+  })
+}
