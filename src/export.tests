@@ -163,3 +163,29 @@ test "but it does once there's a letter or a guide in its column" {
   expect_counts("{full_sheet}\n␣い", sheets: 2, columns: 21, characters: 402)
   expect_counts("{full_sheet}\n｜␣《あ》", sheets: 2, columns: 21, characters: 401)
 }
+
+table Filler   | spelled: Str {
+  line_break   | "\n"
+  space        | " "
+  full_width   | "\u{3000}"
+  no_break     | "\u{a0}"
+  thin         | "\u{2009}"
+  tab          | "\t"
+  spaced_guide | "｜\u{3000}《\u{3000}\u{3000}\u{3000}》"
+}
+
+test "the last sheet is never blank, and lines of spaces at the end change nothing in the export" (
+  phrases: List<Phrase>,
+  fillers: List<Filler>,
+  height: Height,
+  width: Width,
+  rule: Rule,
+) {
+  on = Paper { height, width, rule }
+  file = phrases.map(phrase => phrase.spelled).join("あ")
+  ending = fillers.map(filler => filler.spelled).join("")
+  read = read_columns(text(Manuscript.new(Document.read(file + ending), on)), height, width)
+  expect read.is_empty() or read.last_items(width).any(column => not column.join("").is_blank())
+  expect text(Manuscript.new(Document.read("{file}\n{ending}"), on))
+    == text(Manuscript.new(Document.read(file), on))
+}

@@ -45,12 +45,27 @@ pub proof fn every_character_is_written_once(sheets: Manuscript, number: Size) {
   }
 }
 
+// A tab, or a space of any width.
+spec fn leaves_no_mark(char: Char) -> Bool {
+  char is '\t' | ' ' | '\u{a0}' | '\u{1680}' | '\u{2000}'..='\u{200a}' | '\u{202f}' | '\u{205f}'
+    | '\u{3000}'
+}
+
+// Nothing else is in the column's squares, or in the lane beside them.
+spec fn looks_blank(written: Written) -> Bool {
+  every square in written.squares {
+    (every at in square.start..square.end {
+      written.chars.get(at) is some(char) and leaves_no_mark(char)
+    }) and (every char in square.guide.char_list() { leaves_no_mark(char) })
+  }
+}
+
 // The columns that are counted as used end with the last one that has writing in it.
 pub proof fn used_columns_have_all_the_writing(sheets: Manuscript, number: Size) {
   require number < sheets.column_count()
   claim sheets.columns_used() <= sheets.column_count()
-  claim if number >= sheets.columns_used() { sheets.written_in(number).chars.size == 0 }
-  claim if number + 1 == sheets.columns_used() { sheets.written_in(number).squares.size > 0 }
+  claim if number >= sheets.columns_used() { looks_blank(sheets.written_in(number)) }
+  claim if number + 1 == sheets.columns_used() { not looks_blank(sheets.written_in(number)) }
 }
 
 // No mark is at an edge that its table forbids.
