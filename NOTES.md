@@ -1,8 +1,8 @@
 # Notes
 
 ## Open questions about the spec
-- **Does a last line of only spaces use paper?** It does, so a leftover indent can add a sheet that
-  looks blank. It could be left out, as empty lines at the end are.
+- **Does a guide of only spaces use paper?** A guide counts as writing, but the last sheet may not be
+  blank, and ｜␣《␣》 at the very end can't have both. It counts as spaces.
 - **Should the export warn of a character that it shows as 〓?** It doesn't. It could count them.
 
 ## Rules that must always hold
@@ -12,8 +12,8 @@
    earlier than it has to.
 3. A pronunciation guide stays beside its word, whatever I edit and wherever the column ends.
 4. Changing the grid never changes my text.
-5. Every character that I wrote is on the paper once and in order, and the export says how many
-   sheets that takes.
+5. Every character, but for spaces at the very end, is on the sheets once and in order. The last
+   sheet isn't blank, and the export says how many there are.
 6. The caret goes the way that the arrow points.
 7. My writing isn't lost: what I save opens again as it was, and quitting doesn't discard it unasked.
 8. If the editor ends with unsaved writing that I didn't choose to discard, and either the working
@@ -48,7 +48,10 @@
   Aozora Bunko's notes, such as ※［＃縦線、1-1-35］.
 - Paragraphs that weren't edited are saved as they were read. In an edited one, every guide gets its
   ｜. A byte-order mark is kept. Line breaks are saved as CR LF if the file had any, and otherwise LF.
-- Empty lines at the end use no paper, so an empty text uses no sheets.
+- The columns used end with the last one that holds a guide, or anything but spaces and tabs. The
+  exported sheets, the report and the screen's count of sheets all stop there, so a text of only
+  spaces uses no sheets. Later spaces stay in the text, and the caret reaches them.
+- A space is one of any width. U+200B has none and is drawn as 〓, so it uses paper.
 - A file that isn't UTF-8 is refused.
 - Saving asks before it replaces changes that were made elsewhere. An export replaces the last one,
   but never the text's own file. Until that file is made, a link to it isn't recognized.

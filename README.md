@@ -90,10 +90,10 @@ place in it, and no key changes the text while the grid is being chosen. Each pa
 are always those of its current text on the current paper.
 
 **Every character, and the sheets used (5).** Read in order, the columns hold every character of
-every paragraph once and in order. The columns counted end with the last one that's written in, and
-the sheets counted are the fewest that hold them. *Which characters share a square, as a letter and
-its accents or a pair of digits do, is only tested. So is drawing the columns and the count, on the
-screen and in the export.*
+every paragraph once and in order. The columns counted end with the last one that has anything but
+spaces and tabs in its squares or its lane, and the sheets counted are the fewest that hold them.
+*Which characters share a square, as a letter and its accents or a pair of digits do, is only tested.
+So is drawing the columns and the count, on the screen and in the export.*
 
 **Keeping your writing (7, 8).** A key only quits with unsaved changes if it's Ctrl-D at the question,
 and only overwrites changes made elsewhere if it's Ctrl-O at theirs. The text only counts as saved

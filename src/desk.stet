@@ -65,7 +65,7 @@ pub fn draw(edit frame: Frame, state: Editor, scroll: Scroll, selection: Range?)
       draw_sheet_number(edit frame, x + look.pitch + 1, column / width + 1)
     }
 
-    grid.draw_column(edit frame, x, y, sheets, column, look)
+    grid.draw_column(edit frame, x, y, sheets, column, sheets.column_count(), look)
     if column < sheets.column_count() { draw_blanks(edit frame, x, y, sheets, column, look) }
     if column < sheets.column_count() and selection is some(range) {
       draw_selection(edit frame, x, y, sheets.written_in(column), range, look)

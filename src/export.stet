@@ -35,7 +35,7 @@ fn report(sheets: Manuscript) -> Text {
     """
 }
 
-fn sheet_text(sheets: Manuscript, sheet: Size) -> Text {
+fn sheet_text(sheets: Manuscript, sheet: Size, columns_used: Size) -> Text {
   look = Look.export
   width = sheets.paper.width
   var frame = Frame.new((width * look.pitch, look.rows_for(sheets.paper.height)))
@@ -46,6 +46,7 @@ fn sheet_text(sheets: Manuscript, sheet: Size) -> Text {
       0,
       sheets,
       sheet * width + index,
+      columns_used,
       look,
     )
   }
@@ -57,8 +58,9 @@ fn sheet_text(sheets: Manuscript, sheet: Size) -> Text {
 pub fn text(sheets: Manuscript) -> Text {
   var out = report(sheets)
   count = sheets.sheets_used()
+  columns_used = sheets.columns_used()
   for sheet in 0..count {
-    out.add("\x0c\nSheet {sheet + 1} of {count}\n{sheet_text(sheets, sheet)}\n")
+    out.add("\x0c\nSheet {sheet + 1} of {count}\n{sheet_text(sheets, sheet, columns_used)}\n")
   }
 
   out

@@ -30,17 +30,18 @@ pub fn Look.square_style(self, style: Style) -> Style {
   Style { ..style, underline: self is :compact }
 }
 
-// Draws a column with the left end of its top rule at (x, y). One past the text's end is blank.
+// Draws a column with the left end of its top rule at (x, y). From `blank_from` on, it's blank.
 pub fn draw_column(
   edit frame: Frame,
   x: Int,
   y: Int,
   sheets: Manuscript,
   column: Size,
+  blank_from: Size,
   look: Look,
 ) {
   draw_rules(edit frame, x, y, sheets.paper.height, column % sheets.paper.width + 1, look)
-  if column < sheets.column_count() {
+  if column < blank_from {
     draw_writing(edit frame, x, y, sheets.written_in(column), sheets.paper.height, look)
   }
 }

@@ -100,8 +100,29 @@ pub fn Manuscript.apply(edit self, change: Change) -> Change {
 
 pub fn Manuscript.column_count(self) -> Size { @column_ends[@column_ends.size - 1] }
 
-// Empty lines at the end of the text don't use paper.
+// Empty lines and spaces at the end of the text don't use paper.
 pub fn Manuscript.columns_used(self) -> Size {
+  // The columns used end with the last one that has writing in it.
+  claim result <= @column_count()
+  claim every number in result..@column_count() { looks_blank(@written_in(number)) }
+  claim result == 0 or not looks_blank(@written_in(result - 1))
+
+  var used = @columns_with_text()
+  while used > 0 and @written_in(used - 1).is_blank() {
+    invariant used <= @columns_with_text() <= @column_count()
+    invariant every number in used..@columns_with_text() { looks_blank(@written_in(number)) }
+
+    used -= 1
+  }
+
+  used
+}
+
+// Returns the number of columns up to the end of the last paragraph that isn't empty.
+fn Manuscript.columns_with_text(self) -> Size {
+  claim result <= @column_count()
+  claim every number in result..@column_count() { @written_in(number).squares.size == 0 }
+
   last = @flows.find_last_where(flow => not flow.squares.is_empty()) else return 0
   @column_ends[last]
 }
@@ -123,6 +144,22 @@ pub data Written {
 }
 
 pub fn Written.depth(self) -> Size { @first_row + @squares.size }
+
+// Unicode counts line separators as spaces too, but they're drawn as 〓.
+fn is_space_or_tab(char: Char) -> Bool {
+  claim result == leaves_no_mark(char)
+
+  char == '\t' or (char.is_space() and not char.is_unsafe_to_print())
+}
+
+fn Written.is_blank(self) -> Bool {
+  claim result == looks_blank(self)
+
+  @squares.all(
+    square => @chars[square.start..square.end].all(is_space_or_tab)
+      and square.guide.char_list().all(is_space_or_tab)
+  )
+}
 
 spec fn is_column_of(written: Written, flow: Flow, index: Int) -> Bool {
   flow.columns.get(index) is some(column)

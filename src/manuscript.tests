@@ -1,3 +1,5 @@
+import unicode
+import ./glyphs
 import ./paper { Rule }
 import ./paragraph { text_of }
 
@@ -86,4 +88,15 @@ test "any text is on any paper once and in order" (
   text = letters.map(letter => letter?.text else "\n").join("")
   laid_out = Manuscript.new(Document.read(text), Paper { height, rule })
   expect laid_out.column_texts().join("") == text.replace("\n", "")
+}
+
+test "only spaces and tabs use no paper, and none of them is drawn as anything" {
+  for code in 0..0x10000 {
+    char = Char.of(u32(code)) else continue
+    is_space = char == '\t' or unicode.category(char) is :space_separator
+    expect is_space_or_tab(char) == is_space
+    if is_space { expect glyphs.of_letter("{char}").is_blank() }
+  }
+
+  expect on_small_paper(each("\u{200b}", "\u{2028}", " \u{3099}")).sheets_used() == 1
 }

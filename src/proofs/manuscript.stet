@@ -60,14 +60,6 @@ spec fn looks_blank(written: Written) -> Bool {
   }
 }
 
-// The columns that are counted as used end with the last one that has writing in it.
-pub proof fn used_columns_have_all_the_writing(sheets: Manuscript, number: Size) {
-  require number < sheets.column_count()
-  claim sheets.columns_used() <= sheets.column_count()
-  claim if number >= sheets.columns_used() { looks_blank(sheets.written_in(number)) }
-  claim if number + 1 == sheets.columns_used() { not looks_blank(sheets.written_in(number)) }
-}
-
 // No mark is at an edge that its table forbids.
 pub proof fn edges_obey_tables(sheets: Manuscript, number: Size, index: Size) {
   require number < sheets.column_count() and index < sheets.written_in(number).squares.size
