@@ -340,6 +340,18 @@ test "nor that file if it hasn't been made yet" with scenarios {
   })
 }
 
+test "nor through a link to the file that hasn't been made yet" with scenarios {
+  with_essay(() => {
+    main_host().run_function(() => file_details.make_symlink("new.txt", "link.txt"))
+    process = open("new.txt --out link.txt")
+    press(process, "川\x05", "Not exported")
+    expect read_file("new.txt") is none
+    press(process, save, "Saved")
+    press(process, "\x05", "Not exported")
+    expect read_file("new.txt") == "川"
+  })
+}
+
 test "if only the essay's own file can't be written, a copy is kept" with scenarios {
   with_essay(() => {
     press(open("gone/new.txt"), "山{save}", "Not saved, but copied to new.rescued-1.txt")
