@@ -1,3 +1,4 @@
+import file_details
 import system { FakeDisk }
 
 with Fs, Disk, FileInfo, FileControl = FakeDisk.new()
@@ -21,4 +22,61 @@ test "an essay is rescued however long its name is" {
 test "and under any name that a file can have" (name: Text) {
   io.save("./{name}", "") catch io.Error { reason: :invalid, .. } { return }
   expect_rescues(name)
+}
+
+// On a disk that ignores case, the first seven lead to one file, and the rest to others.
+table Name      | path: Str {
+  plain         | "new.txt"
+  roundabout    | "drafts/../new.txt"
+  link          | "link.txt"
+  link_to_link  | "drafts/link.txt"
+  absolute_link | "absolute.txt"
+  linked_folder | "same/new.txt"
+  capitals      | "NEW.txt"
+  other         | "other.txt"
+  other_link    | "other_link.txt"
+  other_folder  | "drafts/other.txt"
+}
+
+fn make_links() {
+  io.make_folders("drafts")
+  file_details.make_symlink("new.txt", "link.txt")
+  file_details.make_symlink("../link.txt", "drafts/link.txt")
+  file_details.make_symlink("/here/new.txt", "absolute.txt")
+  file_details.make_symlink(".", "same")
+  file_details.make_symlink("other.txt", "other_link.txt")
+}
+
+test "an export is refused just if it would write to the essay's file, whatever each is called" {
+  Fs.ignores_case = true
+  make_links()
+  files = Files {
+    text: system.any_path(each(Name.all).path),
+    sheets: system.any_path(each(Name.all).path),
+  }
+
+  var state = open(files.text, "new.txt", Paper {})
+  state.editor.paste("川")
+  if each(false, true) { save(edit state, files.text, overwrites: false) }
+
+  before = file_changes.snapshot(files.text).bytes
+  var is_refused = false
+  export_sheets(state, files) catch WouldReplaceText {} { is_refused = true }
+  expect file_changes.snapshot(files.text).bytes == before
+
+  save(edit state, files.text, overwrites: false)
+  expect is_refused == io.is_same_file(files.text, files.sheets)
+}
+
+test "so is one to the usual name, if the essay is a link to that" {
+  file_details.make_symlink("essay.sheets.txt", "essay.txt")
+  files = Files { text: "essay.txt", sheets: "./{stem("essay.txt")}.sheets.txt" }
+  expect export_sheets(open(files.text, "essay.txt", Paper {}), files) fails WouldReplaceText {}
+}
+
+test "a new essay can be exported under its own name in another folder" {
+  io.make_folders("final")
+  files = Files { text: "new.txt", sheets: "final/new.txt" }
+  export_sheets(open(files.text, "new.txt", Paper {}), files)
+  expect io.exists(files.sheets) and not io.exists(files.text)
 }
