@@ -18,6 +18,7 @@
 7. My writing isn't lost: what I save opens again as it was, and quitting doesn't discard it unasked.
 8. If the editor ends with unsaved writing that I didn't choose to discard, and either the working
    folder or the state folder can be written, the writing is in a new file that only I can read.
+9. An export never writes to the essay's own file, even through a link or before that file is made.
 
 ## Other rules
 - Only a number of exactly two digits is paired, at either width. The 14 of 3.14 isn't.
@@ -53,8 +54,9 @@
   spaces uses no sheets. Later spaces stay in the text, and the caret reaches them.
 - A space is one of any width. U+200B has none and is drawn as 〓, so it uses paper.
 - A file that isn't UTF-8 is refused.
-- Saving asks before it replaces changes that were made elsewhere. An export replaces the last one,
-  but never the text's own file. Until that file is made, a link to it isn't recognized.
+- Saving asks before it replaces changes that were made elsewhere. An export replaces the last one.
+- Until the essay's file is made, an export is also refused if its name differs from the essay's only
+  in case or in how a letter is encoded, since some disks take those for one name.
 - After any save that fails or is refused, the text counts as unsaved until one succeeds, even if it
   wasn't edited.
 - A rescue replaces nothing, and has mode 600 on any disk that keeps modes. A very long NAME is cut

@@ -95,7 +95,7 @@ spaces and tabs in its squares or its lane, and the sheets counted are the fewes
 *Which characters share a square, as a letter and its accents or a pair of digits do, is only tested.
 So is drawing the columns and the count, on the screen and in the export.*
 
-**Keeping your writing (7, 8).** A key only quits with unsaved changes if it's Ctrl-D at the question,
+**Keeping your writing (7, 8, 9).** A key only quits with unsaved changes if it's Ctrl-D at the question,
 and only overwrites changes made elsewhere if it's Ctrl-O at theirs. The text only counts as saved
 once the whole of it has been written to its file, and never after a save that failed. If the editor
 ends with unsaved changes without being quit, a rescue is tried. One that succeeds has written the
@@ -118,5 +118,7 @@ other effects.
   the screen.
 - The program runs on a simulated machine with a full or failing disk, a power cut, signals, a closed
   terminal, a second editor and folders that can't be written.
+- An export is tried under each pair of names, through links of each kind, before and after the
+  first save.
 - test/run.stet edits a million characters in the built program, and test/links.stet saves, exports
   and rescues an essay that's reached through links. test/rescue.stet removes the working folder.

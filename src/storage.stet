@@ -1,7 +1,9 @@
 // Reads and writes the user's files.
 import file_changes { Snapshot }
+import file_details
 import io
 import settings
+import unicode
 import ./app { App }
 import ./editor { Editor }
 import ./export
@@ -66,12 +68,25 @@ pub fn save(edit state: App, path: Path, overwrites: Bool) {
 pub type WouldReplaceText {}
 
 pub fn export_sheets(state: App, files: Files) {
-  // An essay that hasn't been saved yet has no file to compare, so the paths are compared too.
-  if io.is_same_file(files.text, files.sheets) or io.is_within(files.sheets, files.text) {
-    fail WouldReplaceText {}
-  }
-
+  if is_one_file(files.text, files.sheets) { fail WouldReplaceText {} }
   io.save(files.sheets, export.text(state.editor.sheets))
+}
+
+// Whether saving to both paths would write one file, which may not have been made yet.
+fn is_one_file(text: Path, sheets: Path) -> Bool {
+  if io.stat(text) is not none { return io.is_same_file(text, sheets) }
+
+  (first, second) = (saved_at(text), saved_at(sheets))
+  if io.is_within(second, first) { return true }
+
+  // Until there's a file, nothing says whether its disk ignores case, or how が is encoded.
+  (some(a), some(b)) = (first.name(), second.name()) else return false
+  a != b and unicode.name_key("{a}") == unicode.name_key("{b}")
+}
+
+// Returns the end of the links at this path, or the path itself if a save wouldn't follow them.
+fn saved_at(path: Path) -> Path {
+  file_details.resolve_link(path) catch io.Error { reason: :denied | :invalid, .. } { path }
 }
 
 // Returns essay for notes/essay.txt.

@@ -23,14 +23,31 @@ fn check(command: Command, kept: Path) {
   io.remove("home/essay.rescued-1.txt")
 }
 
+// The command's export would be the essay's own file, `kept`, which isn't made yet.
+fn check_refused(command: Command, kept: Path) {
+  var editor = Session.new(command, folder: "home")
+  editor.press("", "^G help")
+  editor.press("川\x05", "Not exported: that would replace")
+  if io.exists(kept) { panic("the export made the essay's file") }
+  editor.press("\x13", "Saved")
+  editor.press("\x05", "Not exported: that would replace")
+  editor.finish("\x11")
+
+  if io.read_text(kept) != "川" { panic("the saved text is wrong") }
+  io.remove(kept)
+}
+
 fn main() {
-  program = settings.program("PROGRAM") else panic("PROGRAM isn't set")
+  program = settings.text("PROGRAM") else panic("PROGRAM isn't set")
   io.make_folders("home/drafts")
   io.make_folders("drive")
   io.save("drive/essay.txt", "山")
   file_details.make_symlink("../drive", "home/Documents")
   file_details.make_symlink("Documents/essay.txt", "home/essay.txt")
   file_details.make_symlink("../../drive/new.txt", "home/drafts/essay.txt")
+
+  check_refused("{program} Documents/new.txt --out drafts/essay.txt", "drive/new.txt")
+  check_refused("{program} drafts/essay.txt --out ../drive/new.txt", "drive/new.txt")
 
   check("{program} ../drive/essay.txt", "drive/essay.txt")
   check("{program} Documents/essay.txt", "drive/essay.txt")
