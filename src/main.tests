@@ -398,3 +398,21 @@ test "a leftover indent isn't counted on the screen, and the caret still reaches
     expect read_file("full.txt") == "{file}い"
   })
 }
+
+fn exported_report() -> List<Text> {
+  out = read_file("essay.sheets.txt") else panic("nothing was exported")
+  out.cut('\x0c').0.lines().map(line => Text(line))
+}
+
+test "the report and Ctrl-E count the letters that are drawn as 〓, but not one that was typed"
+    with scenarios {
+  with_essay(() => {
+    write_file("essay.txt", "あ\u{200b}い〓｜山《や\u{200b}ま》")
+    press(open("essay.txt"), "\x05", "Exported 1 sheet (2 drawn as 〓) to ./essay.sheets.txt")
+    expect exported_report()[8..] == ["Drawn as 〓: 2 (first at sheet 1 col 1 sq 2)"]
+
+    write_file("essay.txt", "あい〓")
+    press(open("essay.txt"), "\x05", "Exported 1 sheet to ./essay.sheets.txt")
+    expect exported_report().size == 8
+  })
+}
