@@ -1,4 +1,5 @@
 import ./document { Document }
+import ./marks { Tables }
 import ./paper { Paper, Rule }
 
 fn exported(file: Str, rule: Rule) -> Text {
@@ -188,4 +189,48 @@ test "the last sheet is never blank, and lines of spaces at the end change nothi
   expect read.is_empty() or read.last_items(width).any(column => not column.join("").is_blank())
   expect text(Manuscript.new(Document.read("{file}\n{ending}"), on))
     == text(Manuscript.new(Document.read(file), on))
+}
+
+table Pasted     | spelled: Str {
+  kana           | "あいう"
+  number         | "12"
+  stop           | "。"
+  line_break     | "\n"
+  no_width       | "\u{200b}"
+  control        | "\x1b"
+  stray_voicing  | "\n\u{3099}"
+  in_guide       | "｜山《や\u{200b}》"
+  in_long_guide  | "｜山《やま\u{200b}\u{2028}》"
+  word_and_guide | "｜\u{200b}《\u{200b}》"
+}
+
+test "the report counts each 〓 that a reader would find on the sheets, and says where the first is" (
+  pieces: List<Pasted>,
+  height: Height,
+  width: Width,
+  rule: Rule,
+) {
+  file = pieces.map(piece => piece.spelled).join("")
+  out = text(Manuscript.new(Document.read(file), Paper { height, width, rule }))
+  var places = List<Text>()
+  for column, squares in read_columns(out, height, width) {
+    for row, square in squares {
+      place: Text = "sheet {column / width + 1} col {column % width + 1} sq {row + 1}"
+      places.grow_by(square.count("〓"), place)
+    }
+  }
+
+  last_lines = out.cut('\x0c').0.lines()[8..].join("\n")
+  expect last_lines
+    == if places.first() is some(first) {
+      "Drawn as 〓: {places.size} (first at {first})"
+    } else {
+      ""
+    }
+}
+
+test "a 〓 below a blank top square, or in the margin, is at the square that the screen would name" {
+  on = Paper { height: 3, tables: Tables { no_start: marks.set_of("\u{200b}"), no_end: Set() } }
+  (file, square) = each(("\u{200b}", 2), ("あいう\u{200b}", 4))
+  expect text(Manuscript.new(Document.read(file), on)).contains("sheet 1 col 1 sq {square})\n")
 }
