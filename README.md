@@ -42,6 +42,9 @@ the editor.
 | Ctrl-S, Ctrl-Q | Save and quit |
 | Ctrl-G or F1 | Help, with the tables in force |
 
+A letter that can't be shown, such as a U+200B pasted from the web, is drawn as 〓. Ctrl-E says how
+many there are, and the last line of the export's report says where the first one is.
+
 The usual 20-square column fits a terminal of 80 by 24. From 46 rows, every square is ruled and the
 guides run downward, as above. The terminal needs a Japanese font, and has to draw characters of
 ambiguous width, such as │, one cell wide.
@@ -112,6 +115,7 @@ other effects.
 - The usual tables are written out a second time, and each of their marks is tried at both edges.
   Their brackets are checked against Unicode's.
 - The layout is compared with a by-hand model, and generated exports are read back square by square.
+  That includes the count of letters drawn as 〓.
 - Edits are compared with a plain list of characters that are labeled with their guides, for
   generated actions, and for every selection of a three-paragraph text.
 - The caret's direction is checked on generated texts, and each moving key against the cursor on

@@ -55,8 +55,8 @@ fn half_width(digit: Char) -> Char {
   if digit is '０'..='９' { shifted(digit, -full_width_offset) } else { digit }
 }
 
-// Returns one letter as exactly two cells of the terminal.
-pub fn of_letter(letter: Str, is_vertical: Bool = true) -> Text {
+// Returns one letter as exactly two cells of the terminal, or none if it can't be shown.
+fn in_two_cells(letter: Str, is_vertical: Bool) -> Text? {
   if letter == "\t" { return "  " }
   var shown = Text(letter)
   if letter.char_list() is [char] {
@@ -64,14 +64,18 @@ pub fn of_letter(letter: Str, is_vertical: Bool = true) -> Text {
   }
 
   // A frame would draw the first kind as ?, and leave out the second.
-  if shown.chars.any(char => char.is_unsafe_to_print()) { return missing }
-  if shown.chars.first() is some(first) and unicode.char_width(first) == 0 { return missing }
+  if shown.chars.any(char => char.is_unsafe_to_print()) { return none }
+  if shown.chars.first() is some(first) and unicode.char_width(first) == 0 { return none }
 
   match tui.display_width(shown) {
     1 => "{shown} "
     2 => shown
-    else => missing
+    else => none
   }
+}
+
+pub fn of_letter(letter: Str, is_vertical: Bool = true) -> Text {
+  in_two_cells(letter, is_vertical) else missing
 }
 
 pub fn of_square(square: Square, chars: [Char]) -> Text {
@@ -84,3 +88,16 @@ pub fn of_square(square: Square, chars: [Char]) -> Text {
 pub fn of_guide(square: Square, is_vertical: Bool) -> List<Text> {
   unicode.graphemes(square.guide).map(letter => of_letter(letter, is_vertical))
 }
+
+// Returns how many letters in the square and beside it can't be shown. A typed 〓 can be.
+pub fn count_missing(square: Square, chars: [Char]) -> Int {
+  is_letter = not square.is_spacer() and not square.is_pair
+  in_guide = unicode.graphemes(square.guide).filter(letter => is_missing(letter)).size
+  if is_letter and is_missing(text_of(chars[square.start..square.end])) {
+    in_guide + 1
+  } else {
+    in_guide
+  }
+}
+
+fn is_missing(letter: Str) -> Bool { in_two_cells(letter, is_vertical: true) is none }

@@ -4,6 +4,7 @@ import extra/term_ui as ui
 import extra/tui { Event, Key, Mods }
 import ./app { App }
 import ./caret { Motion }
+import ./export { missing_from }
 import ./paper { Height, Width }
 import ./storage { Files }
 
@@ -189,7 +190,13 @@ fn export(edit state: App, files: Files) {
   }
 
   used = state.editor.sheets.sheets_used().with_noun("sheet", "sheets")
-  state.notice = "Exported {used} to {files.sheets.display()}"
+  warning: Text = if missing_from(state.editor.sheets) is some(missing) {
+    " ({missing.count} drawn as 〓)"
+  } else {
+    ""
+  }
+
+  state.notice = "Exported {used}{warning} to {files.sheets.display()}"
 }
 
 // In both questions, any other key goes back to the text.

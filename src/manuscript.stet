@@ -195,6 +195,11 @@ pub fn Manuscript.written_in(self, number: Size) -> Written {
 
 pub data Place { column: Size, row: Size }
 
+// Returns the place as a writer would count it, from 1.
+pub fn Place.name_on(self, on: Paper) -> Text {
+  "sheet {@column / on.width + 1} col {@column % on.width + 1} sq {@row + 1}"
+}
+
 // Returns the place of the character after this position. The end of a paragraph is just below its
 // last square, even if that's in the margin.
 pub fn Manuscript.place_of(self, position: Position) -> Place {

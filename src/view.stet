@@ -80,8 +80,7 @@ fn paper_prompt(sheets: Manuscript) -> Text {
 fn status_line(state: App) {
   sheets = state.editor.sheets
   on = sheets.paper
-  caret = state.editor.place()
-  place = "sheet {caret.column / on.width + 1} col {caret.column % on.width + 1} sq {caret.row + 1}"
+  place = state.editor.place().name_on(on)
   used = sheets.sheets_used().with_noun("sheet", "sheets")
   ui.row(style: bar_style, () => {
     ui.label(" {if state.is_modified() { "*" } else { "" }}{state.name}", width: :fill)
