@@ -21,6 +21,17 @@ test "a guide belongs to the kanji before it, or to all that follows a bar" {
   expect as_read("葛\u{e0100}城《かつらぎ》") == "[葛\u{e0100}城=かつらぎ]"
 }
 
+test "the run of kanji takes in each sign that's written as one, wherever it is in the word" {
+  sign = each("〆", "ヶ", "々", "〇", "〻", "𠮷")
+  word = each("{sign}山", "山{sign}川", "山{sign}")
+  expect as_read("の{word}《よみ》") == "の[{word}=よみ]"
+}
+
+test "and it takes in no kana or mark" {
+  other = each("か", "カ", "ケ", "ー", "・", "。", "A", "1", "\u{3000}")
+  expect as_read("山{other}川《かわ》") == "山{other}[川=かわ]"
+}
+
 test "signs that don't make a guide are ordinary text" {
   line = each(
     "",

@@ -42,6 +42,11 @@ test "a guide is shared among its word's squares" {
   expect shown("百舌鳥《もず》") == "百=も 舌=ず 鳥"
 }
 
+test "that includes the ヶ or 〆 of a word without a bar" {
+  expect shown("霞ヶ関《かすみがせき》の〆切《しめきり》")
+    == "霞=かす ヶ=みが 関=せき の 〆=しめ 切=きり"
+}
+
 test "a long guide runs on beside one plain square, and then spaces its word out" {
   expect shown("私《わたし》は") == "私=わた は=し"
   expect shown("私《わたし》") == "私=わた _=し"
