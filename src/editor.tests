@@ -305,6 +305,19 @@ test "and so does every cut and copy, wherever it's pasted" {
   }
 }
 
+test "the reading on offer is that of the words that have a character in the selection" {
+  state = editing("私《わたし》は東京《とうきょう》駅《えき》前｜店《みせ》")
+  cells = state.cells()
+  for from in 0..cells.size {
+    for to in from + 1..=cells.size {
+      var labels = cells[from..to].filter_map(cell => cell.label)
+      labels.dedup()
+      word = Range { from: Position { offset: from }, to: Position { offset: to } }
+      expect state.reading_of(word) == labels.map(label => label.reading).join("")
+    }
+  }
+}
+
 test "what's saved opens as it was, a version names one text, and undo reaches the start" (
   actions: List<Action>,
 ) {

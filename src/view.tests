@@ -223,6 +223,16 @@ test "Ctrl-R adds a guide, changes it and removes it" {
   expect screen.file() == "\u{3000}の漢字だ"
 }
 
+test "Ctrl-R offers its own word's reading, and not a neighbor's" {
+  (downs, letter, reading) = each((2, "駅", ""), (4, "大", "おおさか"), (6, "城", "じょう"))
+  var screen = Screen.new("｜東京《とうきょう》駅と｜大阪《おおさか》｜城《じょう》")
+  expect under_cursor(screen.press(down.repeat(downs))) == letter
+  asking = screen.press("\x12").text()
+  expect screen.state.typed_reading == reading and asking.contains("Guide  {reading}")
+  _ = screen.press("\r")
+  expect not screen.state.is_modified()
+}
+
 test "a selection within one paragraph can have a guide" {
   var screen = Screen.new("AI\nだ")
   expect screen.press("\x12").text().contains("Put the caret on kanji")
