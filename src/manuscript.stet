@@ -108,13 +108,7 @@ pub fn Manuscript.columns_used(self) -> Size {
   claim result == 0 or not looks_blank(@written_in(result - 1))
 
   var used = @columns_with_text()
-  while used > 0 and @written_in(used - 1).is_blank() {
-    invariant used <= @columns_with_text() <= @column_count()
-    invariant every number in used..@columns_with_text() { looks_blank(@written_in(number)) }
-
-    used -= 1
-  }
-
+  while used > 0 and @written_in(used - 1).is_blank() { used -= 1 }
   used
 }
 
