@@ -3,6 +3,8 @@
 ## Open questions about the spec
 - **Does a guide of only spaces use paper?** A guide counts as writing, but the last sheet may not be
   blank, and ｜␣《␣》 at the very end can't have both. It counts as spaces.
+- **Should a rescue avoid a disk that has no modes, such as a FAT stick?** It doesn't. If that's the
+  working folder, the rescue is made there, and is as private as the mount is.
 
 ## Rules that must always hold
 1. A mark that may not start a column is never at the top of one, and a mark that may not end a
@@ -25,8 +27,8 @@
   several characters, as ｶﾞ is, goes by the first of them.
 - Every other letter takes a square, including a Latin one. A character that a terminal can't show
   in two cells is drawn as 〓, and is saved as it was.
-- The report's last line counts those letters, if there are any, and so does Ctrl-E. A guide's count
-  at the square that they're beside, and a 〓 that was typed doesn't count. The first one's place is
+- The report's last line counts those letters, if there are any, and so does Ctrl-E. A guide's letters
+  count at the square that they're beside, and a typed 〓 doesn't count. The first one's place is
   given as the bottom line would give it, so a hanging one's square is past the column's last.
 - The export pads ○, ※, ①, ℃, “ and the like as one cell wide, as the screen does.
 - Any mark that may not start a column may hang, two at most, as in 。」. A longer run is pushed, and

@@ -58,7 +58,8 @@ copied to a new `NAME.rescued-N.txt` that only you can read and write. Look for 
 2. If that couldn't be written, `$XDG_STATE_HOME/genko`, or `~/.local/state/genko` if that variable
    isn't set.
 
-If neither can be written when the editor ends, the text is printed.
+If neither can be written when the editor ends, the text is printed. On a disk that has no modes,
+such as a FAT stick, the copy is only as private as the mount is.
 
 ## What's proved
 
@@ -84,9 +85,9 @@ copy has the guides of just the words that are wholly in it. Adding or removing 
 that it doesn't overlap, and no two guides share a character. On the paper, each guide begins beside
 its word's first square, and is written whole beside that word and at most one square more. None of
 it is beside a kanji outside its word. Its squares count as one word when columns are broken. *What
-a key or a paste puts in, what Backspace and Delete take, and which word Ctrl-R picks are only
-tested. So are which characters count as kanji, how a guide is shared among its squares, and how
-many blank squares space its word out.*
+a key or a paste puts in, what Backspace and Delete take, and which word and reading Ctrl-R offers
+are only tested. So are which characters count as kanji, how a guide is shared among its squares,
+and how many blank squares space its word out.*
 
 **The grid (4).** Changing the grid or the rule doesn't change the text, its guides or the caret's
 place in it, and no key changes the text while the grid is being chosen. Each paragraph's columns
