@@ -1,10 +1,7 @@
 # Notes
 
 ## Open questions about the spec
-- **Does a guide of only spaces use paper?** A guide counts as writing, but the last sheet may not be
-  blank, and ｜␣《␣》 at the very end can't have both. It counts as spaces.
-- **Should a rescue avoid a disk that has no modes, such as a FAT stick?** It doesn't. If that's the
-  working folder, the rescue is made there, and is as private as the mount is.
+None.
 
 ## Rules that must always hold
 1. A mark that may not start a column is never at the top of one, and a mark that may not end a
@@ -19,7 +16,14 @@
 7. My writing isn't lost: what I save opens again as it was, and quitting doesn't discard it unasked.
 8. If the editor ends with unsaved writing that I didn't choose to discard, and either the working
    folder or the state folder can be written, the writing is in a new file that only I can read.
-9. An export never writes to the essay's own file, even through a link or before that file is made.
+9. An export, as text or as pages, never writes to the essay's own file, even through a link or
+   before that file is made.
+10. On the pages, every letter and guide is on the same sheet, in the same column and at the same
+    square as on the screen.
+11. Nothing that I write is taken as markup.
+12. My title, author and text each open again as I saved them.
+13. Everything on a page stays 10 mm from the paper's edges. A title or an author is never cut off,
+    and never runs over the grid.
 
 ## Other rules
 - Only a number of exactly two digits is paired, at either width. The 14 of 3.14 isn't.
@@ -55,7 +59,8 @@
   ｜. A byte-order mark is kept. Line breaks are saved as CR LF if the file had any, and otherwise LF.
 - The columns used end with the last one that holds a guide, or anything but spaces and tabs. The
   exported sheets, the report and the screen's count of sheets all stop there, so a text of only
-  spaces uses no sheets. Later spaces stay in the text, and the caret reaches them.
+  spaces uses no sheets. Later spaces stay in the text, and the caret reaches them. A guide of only
+  spaces counts as spaces.
 - A space is one of any width. U+200B has none and is drawn as 〓, so it uses paper.
 - A file that isn't UTF-8 is refused.
 - Saving asks before it replaces changes that were made elsewhere. An export replaces the last one.
@@ -64,10 +69,35 @@
 - After any save that fails or is refused, the text counts as unsaved until one succeeds, even if it
   wasn't edited.
 - A rescue replaces nothing, and has mode 600 on any disk that keeps modes. A very long NAME is cut
-  short. The state folder is made only when a rescue needs it, with mode 700.
+  short. The state folder is made only when a rescue needs it, with mode 700. A working folder on
+  a disk without modes, such as a FAT stick, isn't avoided.
 - An empty or relative XDG_STATE_HOME counts as unset.
 - If neither folder can take the copy after a failed save, the text isn't printed, since it's still
   in the editor. If the bottom line cuts a copy's path short, the whole path is shown above it.
 - Quitting doesn't look at the file again, so only Ctrl-S finds that another program has replaced it.
 - The grid isn't remembered. Each run starts from the options, or from 20 by 20 with hanging.
 - With nothing selected, Ctrl-C is the same as Ctrl-Q.
+
+### The title and the author
+- Changing them is one edit, and accepting both unchanged is none. They take no squares, and change
+  neither the counts nor the text export.
+- In the file, a title's or an author's line with only spaces in it is ordinary text. Outer spaces
+  there aren't part of the title or the author, and are saved as they were read until Ctrl-T
+  changes either.
+- Where the text's first line would be misread as one of theirs, its ［ is saved as Aozora Bunko's
+  ※［＃始め角括弧、1-1-46］. Anywhere else, that note is ordinary text.
+- Any key that leaves Ctrl-R's question, such as Ctrl-C, leaves Ctrl-T's as Esc does.
+
+### The pages
+- Each sheet used is one A4 page. Pages are landscape, unless portrait gives larger squares, and
+  squares are as large as fits, up to 12 mm.
+- A lane is half a square wide. With hanging, there's room for two marks below every grid, so
+  pushing may give larger squares. The heading's height is fixed, so a title never shrinks the grid.
+- With a title or an author, a cover comes first. It isn't a sheet, and has no number. Each of them
+  is shrunk to stay in one column for up to 20 squares, and wraps after that. The count runs across.
+- Letters are the text's own, except that a pair of digits is half width, a tab is a space, and what
+  the screen draws as 〓 is 〓. Ctrl-W counts those of the title and the author once each, including
+  those in their guides.
+- Brackets, quotation marks, dashes, ー and … are turned, at either width. Any other letter that's one
+  cell wide stands upright.
+- If no sheets are used, Ctrl-W and `--pages` refuse, even with a title. Both ignore `--out`.
