@@ -3,6 +3,7 @@ import ./document_spec { chars_after, end_of_added, guides_after }
 import ./notation
 import ./paragraph { Paragraph }
 import ./paragraph_spec { cut_at, inside, left_after, moved, spans_of }
+import ./titles { Titles }
 
 const byte_order_mark = "\u{feff}"
 
@@ -28,9 +29,12 @@ pub data Change { first: Size, end: Size, lines: List<Frozen<Line>> }
   where first < end and lines.size > 0
 
 pub type Document {
+  pub readonly titles: Titles,
   pub readonly lines: List<Frozen<Line>>,
   line_break: Text,
   has_byte_order_mark: Bool,
+  // The file had only its titles, with no line break after them.
+  ended_at_titles: Bool,
 }
   claim @lines.size > 0
 
@@ -44,20 +48,29 @@ pub fn read_paragraphs(text: Str) -> List<Paragraph> {
 }
 
 pub fn Document.read(file: Str) -> Document {
-  spellings = split_lines(file.trim_prefix(byte_order_mark))
+  var spellings = split_lines(file.trim_prefix(byte_order_mark))
+  titles = Titles.read(spellings)
+  spellings.remove_range(0, titles.lines().size)
+  ended_at_titles = spellings.is_empty()
+  if ended_at_titles { spellings.push("") }
+  spellings[0] = titles.unescape(spellings[0])
+
   lines =
     spellings.map(spelling => Frozen.of(Line { paragraph: notation.read(spelling), spelling }))
-  if lines.is_empty() { panic("even an empty text has one line") }
-
   Document {
+    titles,
     lines,
     line_break: if file.contains("\r\n") { "\r\n" } else { "\n" },
     has_byte_order_mark: file.starts_with(byte_order_mark),
+    ended_at_titles,
   }
 }
 
 pub fn Document.file_text(self) -> Text {
-  text = @lines.map(line => line.spelling).join(@line_break)
+  var spellings = @lines.map(line => line.spelling)
+  spellings[0] = @titles.escape(spellings[0])
+  if @ended_at_titles and spellings == [""] { spellings.clear() }
+  text = (@titles.lines() + spellings).join(@line_break)
 
   // If the text itself begins with that character, reading would otherwise drop it.
   if @has_byte_order_mark or text.starts_with(byte_order_mark) {

@@ -40,7 +40,7 @@ fn unescaped(chars: [Char]) -> Text {
   text
 }
 
-fn escaped(text: Str) -> Text {
+pub fn escaped(text: Str) -> Text {
   var spelled = ""
   for char in text.chars {
     if Escape.all.first_where(escape => escape.char == char) is some(escape) {
