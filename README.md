@@ -36,6 +36,7 @@ the editor.
 | Shift and a move | Select. Ctrl-X, Ctrl-C and Ctrl-V cut, copy and paste |
 | Tab | A full-width space, to indent a paragraph |
 | Ctrl-R | Add, change or remove the guide of the selection, or of the kanji at the caret |
+| Ctrl-T | Give the title and then the author. Enter accepts each, and Esc leaves both as they were |
 | Ctrl-P | Change the grid with the arrows, and hanging or pushing with Tab |
 | Ctrl-E | Export the sheets, under a count of those used, to `NAME.sheets.txt` in the working folder, or to `--out` |
 | Ctrl-Z, Ctrl-Y | Undo and redo |

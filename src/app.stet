@@ -7,6 +7,8 @@ import ./editor { Editor }
 pub type Mode =
   | writing
   | editing_guide(Range)
+  | editing_title
+  | editing_author
   | choosing_paper
   | reading_help
   | confirming_quit
@@ -21,6 +23,8 @@ pub data App {
   saved_version: Int? = 0,
   mode: Mode = :writing,
   typed_reading: Text = "",
+  typed_title: Text = "",
+  typed_author: Text = "",
   // This is shown until the next key.
   notice: Text = "",
   // The rescue that the notice names, if it names one.

@@ -24,7 +24,8 @@ fn line_of(take source: Paragraph) -> Frozen<Line> {
   Frozen.of(Line { paragraph: source, spelling })
 }
 
-// Puts `lines` in place of the lines `first..end`. Every edit is one of these, and so is its undo.
+// Puts `lines` in place of the lines `first..end`. Every edit of the text is one of these, and so
+// is its undo.
 pub data Change { first: Size, end: Size, lines: List<Frozen<Line>> }
   where first < end and lines.size > 0
 
@@ -125,6 +126,8 @@ pub fn Document.apply(edit self, change: Change) -> Change {
   @lines.append(after)
   Change { first: change.first, end: change.first + change.lines.size, lines: removed }
 }
+
+pub fn Document.set_titles(edit self, take titles: Titles) { @titles = titles }
 
 pub fn change_of_line(line: Size, take source: Paragraph) -> Change {
   Change { first: line, end: line + 1, lines: [line_of(source)] }

@@ -62,7 +62,7 @@ pub spec fn guides_after(
   head + moved(spans_of(added[index]), if index == 0 { from.offset } else { 0 }) + tail
 }
 
-// The whole text after the edit has those paragraphs, and the others as they were.
+// The whole text after the edit has those paragraphs, and the others and the titles as they were.
 pub spec fn is_edit_of(
   after: Document,
   text: Document,
@@ -74,6 +74,7 @@ pub spec fn is_edit_of(
   end <= after.lines.size
     and is_in(text, from)
     and is_in(text, to)
+    and after.titles == text.titles
     and after.lines[..from.line] == text.lines[..from.line]
     and after.lines[end..] == text.lines[to.line + 1..]
     and every i in 0..added.size {
@@ -89,7 +90,8 @@ pub spec fn is_guide_change_of(after: Document, text: Document, word: Range, rea
 
   (now, was) = (after.lines[line].paragraph, text.lines[line].paragraph)
   (start, end) = (word.from.offset, word.to.offset)
-  after.lines[..line] == text.lines[..line]
+  after.titles == text.titles
+    and after.lines[..line] == text.lines[..line]
     and after.lines[line + 1..] == text.lines[line + 1..]
     and now.chars == was.chars
     and every guide: Guide {

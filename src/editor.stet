@@ -6,9 +6,12 @@ import ./manuscript { Manuscript, Place }
 import ./notation { is_kanji }
 import ./paper { Paper }
 import ./paragraph { Guide, Paragraph }
+import ./titles { Titles }
+
+type Revision = of_text(Change) | of_titles(Titles)
 
 // What takes the text back to another version, and where the caret was then.
-type Step { change: Change, caret: Position, version: Int }
+type Step { revision: Revision, caret: Position, version: Int }
 
 pub type Editor {
   pub readonly sheets: Manuscript,
@@ -70,10 +73,20 @@ pub fn Editor.set_paper(edit self, take on: Paper) {
   @put_caret(Caret { position: @caret.position })
 }
 
+// Makes the revision, and returns the step that undoes it.
+fn Editor.revise(edit self, revision: Revision) -> Frozen<Step> {
+  back: Revision = match revision {
+    :of_text(change) => :of_text(@sheets.apply(change))
+    :of_titles(titles) => :of_titles(@sheets.swap_titles(titles))
+  }
+
+  Frozen.of(Step { revision: back, caret: @caret.position, version: @version })
+}
+
 // Every edit comes through here. One that `joins_last` must change the same one line as the last.
-fn Editor.commit(edit self, change: Change, caret: Position, joins_last: Bool = false) {
-  undo = Step { change: @sheets.apply(change), caret: @caret.position, version: @version }
-  if not joins_last { @undo_steps.push(Frozen.of(undo)) }
+fn Editor.commit(edit self, revision: Revision, caret: Position, joins_last: Bool = false) {
+  undo = @revise(revision)
+  if not joins_last { @undo_steps.push(undo) }
   @redo_steps.clear()
   @newest_version += 1
   @version = @newest_version
@@ -90,7 +103,7 @@ fn Editor.replace(
   claim is_edit_of(@sheets.document, old @sheets.document, from, to, added)
 
   (change, end) = @sheets.document.replacement(from, to, added)
-  @commit(change, end, joins_last)
+  @commit(:of_text(change), end, joins_last)
 }
 
 // Puts the paragraphs in place of the selection, or else at the caret.
@@ -229,15 +242,25 @@ pub fn Editor.set_guide(edit self, word: Range, reading: Str) {
   }
 
   if guided == source { return @deselect() }
-  @commit(document.change_of_line(word.from.line, guided), @caret.position)
+  @commit(:of_text(document.change_of_line(word.from.line, guided)), @caret.position)
+}
+
+pub fn Editor.set_titles(edit self, title: Str, author: Str) {
+  // The text and its guides stay as they were.
+  claim @sheets.document.lines == (old @sheets.document).lines
+
+  given = Titles.new(title, author)
+  present = @sheets.document.titles
+  if given.title() == present.title() and given.author() == present.author() { return }
+  @commit(:of_titles(given), @caret.position)
 }
 
 // Goes to a step's version, and returns the step that comes back.
 fn Editor.travel(edit self, step: Step) -> Frozen<Step> {
-  back = Step { change: @sheets.apply(step.change), caret: @caret.position, version: @version }
+  back = @revise(step.revision)
   @version = step.version
   @put_caret(Caret { position: step.caret })
-  Frozen.of(back)
+  back
 }
 
 pub fn Editor.undo(edit self) {

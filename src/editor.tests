@@ -105,6 +105,7 @@ type Action =
   | copy_selection
   | paste_copied
   | guide(Letter?)
+  | set_titles(Letter?, Letter?)
   | change_paper(paper.Rule)
   | undo
   | redo
@@ -122,6 +123,7 @@ fn Editor.act(edit self, action: Action) {
     :guide(letter) => if @word_to_guide() is some(word) {
       @set_guide(word, if letter is some(only) { "{only.char}" } else { "" })
     }
+    :set_titles(title, author) => @set_titles("{title?.char else ' '}", "{author?.char else ' '}")
     :cut => @cut_selection()
     :copy_selection => @copy_selection()
     :paste_copied => @paste_copied()
@@ -243,7 +245,13 @@ fn follow_model(take editor: Editor, actions: [Action]) {
         expect editor.cells() == expected
         continue
       }
-      :move(_) | :select(_) | :copy_selection | :paste_copied | :guide(_) | :change_paper(_) => {
+      :move(_)
+          | :select(_)
+          | :copy_selection
+          | :paste_copied
+          | :guide(_)
+          | :set_titles(..)
+          | :change_paper(_) => {
         expect editor.cells() == before
         continue
       }

@@ -66,7 +66,8 @@ pub fn handle(edit state: App, event: Event, files: Files) -> Bool {
   state.clear_notice()
   match state.mode {
     :writing => return write(edit state, key, mods, files)
-    :editing_guide(_) | :reading_help => return go_back(edit state, key, mods)
+    :editing_guide(_) | :editing_title | :editing_author | :reading_help =>
+      return go_back(edit state, key, mods)
     :choosing_paper => choose_paper(edit state, key, mods)
     :confirming_quit => confirm_quit(edit state, key, mods, files)
     :confirming_overwrite => confirm_overwrite(edit state, key, mods, files)
@@ -99,6 +100,7 @@ fn write(edit state: App, key: Key, mods: Mods, files: Files) -> Bool {
     (:char('y'), :ctrl) => state.editor.redo()
     (:function(1), _) | (:char('g'), :ctrl) => state.mode = :reading_help
     (:char('r'), :ctrl) => start_guide(edit state)
+    (:char('t'), :ctrl) => start_titles(edit state)
     (:char('p'), :ctrl) => state.mode = :choosing_paper
     (:char('e'), :ctrl) => export(edit state, files)
     (:char('s'), :ctrl) => _ = save(edit state, files)
@@ -123,7 +125,13 @@ fn start_guide(edit state: App) {
   state.mode = :editing_guide(word)
 }
 
-// The guide's input or the help page gets every other key.
+fn start_titles(edit state: App) {
+  state.typed_title = state.editor.sheets.document.titles.title()
+  state.typed_author = state.editor.sheets.document.titles.author()
+  state.mode = :editing_title
+}
+
+// The input or the help page gets every other key.
 fn go_back(edit state: App, key: Key, mods: Mods) -> Bool {
   if (key, mods) is not (:escape | :function(1), _) | (:char('c' | 'g' | 'q' | 'z'), :ctrl) {
     return false

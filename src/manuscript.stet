@@ -11,6 +11,7 @@ import ./squares_spec {
   blanks_follow_letters, follows_tables, has_no_false_reading, hold_in_order, holds_one_of,
   is_beside_its_word,
 }
+import ./titles { Titles }
 
 // One paragraph's layout.
 pub type Flow { pub readonly squares: List<Square>, pub readonly columns: List<Column> }
@@ -96,6 +97,18 @@ pub fn Manuscript.apply(edit self, change: Change) -> Change {
   @flows.append(after)
   @column_ends = column_ends_of(@flows)
   undo
+}
+
+// Returns the ones that it had.
+pub fn Manuscript.swap_titles(edit self, titles: Titles) -> Titles {
+  claim @document.titles == titles and result == (old @document).titles
+
+  // They take no squares.
+  claim @document.lines == (old @document).lines and @flows == old @flows
+
+  before = copy @document.titles
+  @document.set_titles(titles)
+  before
 }
 
 pub fn Manuscript.column_count(self) -> Size { @column_ends[@column_ends.size - 1] }

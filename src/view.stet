@@ -24,6 +24,8 @@ pub fn show(edit state: App, files: Files) {
   match state.mode {
     :writing => if state.notice.is_empty() { status_line(state) } else { notice_bar(state) }
     :editing_guide(word) => guide_input(edit state, word)
+    :editing_title => title_input(edit state)
+    :editing_author => author_input(edit state)
     :reading_help => {}
     :choosing_paper => bar(paper_prompt(state.editor.sheets))
     :confirming_quit => bar("Unsaved changes.  ^S save and quit  ^D discard and quit  Esc go back")
@@ -57,18 +59,35 @@ fn notice_bar(state: App) {
   })
 }
 
-fn guide_input(edit state: App, word: Range) {
+// Returns true when Enter is pressed.
+fn ask(name: Str, edit answer: Text, placeholder: Str) -> Bool {
+  var is_accepted = false
   ui.row(gap: 1, () => {
-    ui.label(" Guide ", style: prompt_style)
-    if ui.text_input(
-      "guide",
-      edit state.typed_reading,
-      placeholder: "type the reading and Enter. Empty removes it",
-    ) {
-      state.editor.set_guide(word, unicode.trim(state.typed_reading))
-      state.mode = :writing
-    }
+    ui.label(" {name} ", style: prompt_style)
+    is_accepted = ui.text_input(name, edit answer, placeholder)
   })
+
+  is_accepted
+}
+
+fn guide_input(edit state: App, word: Range) {
+  if ask("Guide", edit state.typed_reading, "type the reading and Enter. Empty removes it") {
+    state.editor.set_guide(word, unicode.trim(state.typed_reading))
+    state.mode = :writing
+  }
+}
+
+fn title_input(edit state: App) {
+  if ask("Title", edit state.typed_title, "type the title and Enter. It may be empty") {
+    state.mode = :editing_author
+  }
+}
+
+fn author_input(edit state: App) {
+  if ask("Author", edit state.typed_author, "type your name and Enter. It may be empty") {
+    state.editor.set_titles(state.typed_title, state.typed_author)
+    state.mode = :writing
+  }
 }
 
 fn paper_prompt(sheets: Manuscript) -> Text {

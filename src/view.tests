@@ -241,10 +241,64 @@ test "a selection within one paragraph can have a guide" {
   expect screen.press("{shift_down}\x12").text().contains("Put the caret on kanji")
 }
 
+test "Ctrl-T asks for the title and the author, and changing both is one edit" {
+  var screen = Screen.new("山")
+  before = paper_rows(screen.press(""), 12)
+  expect screen.press("\x14\u{3000}夜の保守").text().contains(" Title  \u{3000}夜の保守")
+  expect screen.press("\r五十嵐《いがらし》\u{3000}葵 ").text().contains(" Author  五十嵐")
+  expect not screen.state.is_modified()
+  after = screen.press("\r")
+  expect after.text().contains("*essay.txt") and paper_rows(after, 12) == before
+
+  titled = "［＃題名：夜の保守］\n［＃著者：五十嵐《いがらし》\u{3000}葵］\n山"
+  expect screen.file() == titled
+  _ = screen.press("\x1a")
+  expect screen.file() == "山" and not screen.state.is_modified()
+  _ = screen.press("\x19")
+  expect screen.file() == titled and screen.state.is_modified()
+}
+
+test "Esc at either question leaves both as they were, and they're offered again" {
+  file = "［＃題名：夜］\n［＃著者：葵］\n山"
+  var screen = Screen.new(file)
+  _ = screen.press("\x14{each("朝", "朝\r", "朝\r子")}")
+  expect screen.press(each("\x1b", "\x03")).text().contains("^G help")
+  expect screen.file() == file and not screen.state.is_modified()
+  expect screen.press("\x14").text().ends_with("Title  夜")
+  expect screen.press("\r").text().ends_with("Author  葵")
+}
+
+test "accepting both unchanged is no edit, whatever is in them" {
+  name = each("夜", " 夜《よる》\u{3000}", "夜\t\x1b\u{2028}\u{200b}朝")
+  var screen = Screen.new("［＃題名：{name}］\n［＃著者：{name}］\n山")
+  _ = screen.press("川\x1a\x14\r \r")
+  expect not screen.state.is_modified()
+  _ = screen.press("\x19")
+  expect screen.file() == "［＃題名：{name}］\n［＃著者：{name}］\n川山"
+}
+
+test "a title is an undo step of its own, between two runs of typing" {
+  var screen = Screen.new("")
+  _ = screen.press("あ\x14夜\r\rい")
+  for expected in ["［＃題名：夜］\nあい", "［＃題名：夜］\nあ", "あ", ""] {
+    expect screen.file() == expected
+    _ = screen.press("\x1a")
+  }
+}
+
+test "a title is one line, however a line break arrives" {
+  var screen = Screen.new("山")
+  _ = screen.press("\x14\x1b[200~夜\rの\r\n保守\n\x1b[201~")
+  screen.session.send_event(:key(:char(each('\n', '\r')), :plain))
+  _ = screen.press("\r\r")
+  expect screen.file() == "［＃題名：夜 の 保守］\n山"
+}
+
 test "the help lists the keys and both tables, and typing there changes nothing" {
   var screen = Screen.new("あ")
   page = screen.press("\x07い").text()
   expect page.contains("export the sheets") and page.contains("、。") and page.contains("「『")
+  expect page.contains("^T         title and author")
   expect under_cursor(screen.press("\x1b")) == "あ" and screen.file() == "あ"
 }
 
@@ -277,6 +331,8 @@ table Stroke  | keys: Str {
   select_up   | "\x1b[1;2A"
   select_left | "\x1b[1;2D"
   guide       | "\x12"
+  titles      | "\x14"
+  title_line  | "\x1b[200~［＃題名：夜］\r\x1b[201~"
   paper       | "\x10"
   help        | "\x07"
   cut         | "\x18"
@@ -285,7 +341,7 @@ table Stroke  | keys: Str {
   redo        | "\x19"
 }
 
-test "whatever is pressed on any screen, the text would open again as it is" (
+test "whatever is pressed on any screen, the text and its titles would open again as they are" (
   strokes: List<Stroke>,
   columns: u8,
   rows: u8,
@@ -295,6 +351,8 @@ test "whatever is pressed on any screen, the text would open again as it is" (
     _ = screen.press(stroke.keys)
     expect Editor.new(screen.file(), Paper {}).sheets.document.lines.map(line => line.paragraph)
       == screen.state.editor.sheets.document.lines.map(line => line.paragraph)
+    expect Editor.new(screen.file(), Paper {}).sheets.document.titles
+      == screen.state.editor.sheets.document.titles
     expect screen.state.is_modified() or screen.file() == sample
   }
 }
