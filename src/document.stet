@@ -54,7 +54,7 @@ pub fn Document.read(file: Str) -> Document {
   spellings.remove_range(0, titles.lines().size)
   ended_at_titles = spellings.is_empty()
   if ended_at_titles { spellings.push("") }
-  spellings[0] = titles.unescape(spellings[0])
+  titles.unescape(edit spellings[0])
 
   lines =
     spellings.map(spelling => Frozen.of(Line { paragraph: notation.read(spelling), spelling }))
@@ -69,7 +69,7 @@ pub fn Document.read(file: Str) -> Document {
 
 pub fn Document.file_text(self) -> Text {
   var spellings = @lines.map(line => line.spelling)
-  spellings[0] = @titles.escape(spellings[0])
+  @titles.escape(edit spellings[0])
   if @ended_at_titles and spellings == [""] { spellings.clear() }
   text = (@titles.lines() + spellings).join(@line_break)
 

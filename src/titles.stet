@@ -43,17 +43,26 @@ pub fn Titles.lines(self) -> List<Text> {
 }
 
 // Whether this line would be read as a title or an author, if it came next in the file.
-fn Titles.would_take(self, line: Str) -> Bool { Titles.read(@lines() + [Text(line)]) != self }
-
-// Returns the text's first line as it's saved below these, where it must still read as text.
-pub fn Titles.escape(self, line: Str) -> Text {
-  if @would_take(line) { return "{bracket_note}{line.trim_prefix("［")}" }
-
-  // The line may itself begin with that note, whose ※ then needs a note of its own.
-  if @unescape(line) != line { notation.escaped("※") + line.trim_prefix("※") } else { line }
+fn Titles.would_take(self, line: Str) -> Bool {
+  is_title = @spelled_title.is_empty() and contents(line, title_opening) is not none
+  @spelled_author.is_empty() and (is_title or contents(line, author_opening) is not none)
 }
 
-pub fn Titles.unescape(self, line: Str) -> Text {
-  rest = line.strip_prefix(bracket_note) else return line
-  if @would_take("［{rest}") { "［{rest}" } else { line }
+// Whether the line begins with the note, in place of a ［ that would have been misread.
+fn Titles.is_escaped(self, line: Str) -> Bool {
+  line.strip_prefix(bracket_note) is some(rest) and @would_take("［{rest}")
+}
+
+// Spells the text's first line so that it still reads as text when it's saved below these.
+pub fn Titles.escape(self, edit line: Text) {
+  if @would_take(line) {
+    line = "{bracket_note}{line.trim_prefix("［")}"
+  } else if @is_escaped(line) {
+    // The writer typed the note itself, so its ※ needs a note of its own.
+    line = notation.escaped("※") + line.trim_prefix("※")
+  }
+}
+
+pub fn Titles.unescape(self, edit line: Text) {
+  if @is_escaped(line) { line = "［{line.trim_prefix(bracket_note)}" }
 }
