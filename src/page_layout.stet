@@ -1,0 +1,98 @@
+// Where things go on an A4 page. Every length is in micrometers, from the top left corner.
+import ./paper { Paper, max_hanging }
+
+pub table Orientation | width: Int | height: Int {
+  landscape           | 297_000    | 210_000
+  portrait            | 210_000    | 297_000
+}
+
+// This is 10 mm, and a little for the thickness of a rule and for a browser's rounding.
+pub const margin = 10_500
+
+pub const heading_height = 8_000
+pub const grid_top = margin + heading_height + 1_500
+
+const largest_square = 12_000
+
+pub data Box { left: Int, top: Int, width: Int, height: Int }
+
+pub fn Box.right(self) -> Int { @left + @width }
+pub fn Box.bottom(self) -> Int { @top + @height }
+
+// The part of the page that may be printed on.
+pub fn Orientation.printable(self) -> Box {
+  Box { left: margin, top: margin, width: @width - 2 * margin, height: @height - 2 * margin }
+}
+
+// Columns of squares, which are numbered from the top right. Each has a lane on its right. A square
+// is two lanes wide, and a guide's letter is one.
+pub data Grid { right: Int, top: Int, lane: Int }
+
+const lanes_per_square = 2
+pub const lanes_per_column = lanes_per_square + 1
+
+pub fn Grid.side(self) -> Int { lanes_per_square * @lane }
+
+pub fn Grid.square(self, column: Int, row: Int) -> Box {
+  left = @right - (column + 1) * lanes_per_column * @lane
+  Box { left, top: @top + row * @side(), width: @side(), height: @side() }
+}
+
+// Returns the place of the first or the second letter of a guide, beside this square.
+pub fn Grid.beside(self, column: Int, row: Int, slot: Int) -> Box {
+  square = @square(column, row)
+  Box { left: square.right(), top: square.top + slot * @lane, width: @lane, height: @lane }
+}
+
+// Returns the widest lane with which this many columns and rows fit a space.
+pub fn lane_to_fit(columns: Int, rows: Int, width: Int, height: Int) -> Int {
+  min(width / (columns * lanes_per_column), height / (rows * lanes_per_square))
+}
+
+pub data SheetLayout { orientation: Orientation, grid: Grid }
+
+// Every square and lane of the paper is 10 mm from the edges and below the heading, and so is any
+// mark that hangs.
+spec fn stays_on_page(layout: SheetLayout, on: Paper) -> Bool {
+  rows = on.height + (if on.rule is :hang { 2 } else { 0 })
+  grid = layout.grid
+  grid.right - on.width * 3 * grid.lane >= 10_000
+    and grid.right <= layout.orientation.width - 10_000
+    and grid.top > margin + heading_height
+    and grid.top + rows * 2 * grid.lane <= layout.orientation.height - 10_000
+}
+
+// Whether there's room below the heading for the paper, with lanes this wide.
+spec fn has_room(orientation: Orientation, on: Paper, lane: Int) -> Bool {
+  rows = on.height + (if on.rule is :hang { 2 } else { 0 })
+  2 * lane <= 12_000
+    and on.width * 3 * lane <= orientation.width - 21_000
+    and rows * 2 * lane <= orientation.height - 30_500
+}
+
+fn widest_lane(orientation: Orientation, on: Paper) -> Int {
+  claim has_room(orientation, on, result) and not has_room(orientation, on, result + 1)
+
+  space = orientation.printable()
+  rows = if on.rule is :hang { on.height + max_hanging } else { on.height }
+  fitting = lane_to_fit(on.width, rows, space.width, space.bottom() - grid_top)
+  min(fitting, largest_square / lanes_per_square)
+}
+
+pub fn sheet_layout(on: Paper) -> SheetLayout {
+  claim stays_on_page(result, on) and 1_500 <= result.grid.side() <= 12_000
+
+  // No larger square fits either way, and the page is only portrait if landscape has no room.
+  claim every other: Orientation { not has_room(other, on, result.grid.lane + 1) }
+  claim (result.orientation is :landscape) == has_room(:landscape, on, result.grid.lane)
+
+  orientation: Orientation = if widest_lane(:portrait, on) > widest_lane(:landscape, on) {
+    :portrait
+  } else {
+    :landscape
+  }
+
+  lane = widest_lane(orientation, on)
+  right = (orientation.width + on.width * lanes_per_column * lane) / 2
+  SheetLayout { orientation, grid: Grid { right, top: grid_top, lane } }
+}
