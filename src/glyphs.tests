@@ -46,3 +46,22 @@ test "no mark is drawn as another" {
     }
   }
 }
+
+test "on a page, a letter is itself unless the screen draws it as 〓" {
+  for letter in ["ー", "「", "。", "A", "<", "ｶﾞ", "葛\u{e0100}"] {
+    expect printed_letter(letter).text == letter
+  }
+
+  expect printed_letter(each("\x1b", "\u{3099}", "\u{202e}", "\u{200b}")).text == "〓"
+}
+
+test "every mark that the screen turns or moves is turned or moved on a page" {
+  for code in 0..0x10000 {
+    char = Char.of(u32(code)) else continue
+    if upright(full_width(char)) != full_width(char) { expect stance_of(char) is not :across }
+  }
+}
+
+test "Latin letters and the other narrow ones stand upright on a page" {
+  expect printed_letter(each("A", "é", "7", "?", "ｱ", "ｶﾞ", "Ω")).stance is :across
+}

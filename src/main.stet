@@ -12,6 +12,7 @@ import ./export
 import ./keys
 import ./manuscript { Manuscript }
 import ./marks { Tables }
+import ./pages
 import ./paper { Height, Paper, Rule, Width }
 import ./storage { Files }
 import ./view
@@ -26,9 +27,11 @@ data Options {
   no_end: Text?,         // the marks that may not end one
   out: cli.File?,        // where Ctrl-E exports the sheets, if not to NAME.sheets.txt
   print: Bool,           // print the sheets, and don't open the editor
+  pages: Bool,           // print the sheets as HTML pages, and don't open the editor
 }
   where not (print and out is not none),
-    "--print writes to standard output, so it doesn't take --out"
+    "--print writes to standard output, so it doesn't take --out",
+    not (print and pages), "--pages can't go with --print"
 
 Options is cli.Cli {
   file as "FILE", rule as "--rule", no_start as "--no-start MARKS", no_end as "--no-end MARKS"
@@ -95,8 +98,11 @@ fn run(options: Options) -> u8 {
   claim after run_on_screen(_, _) failed _ { rescue called }
 
   path = options.file.path()
-  if options.print {
-    io.write_stdout(export.text(Manuscript.new(Document.read(io.read_text(path)), options.paper())))
+  if options.print or options.pages {
+    sheets = Manuscript.new(Document.read(io.read_text(path)), options.paper())
+    io.write_stdout(
+      if options.pages { pages.html(sheets).into_text() } else { export.text(sheets) }
+    )
     return 0
   }
 
@@ -122,6 +128,7 @@ fn main() -> u8 {
   run(options) catch e {
     match e {
       Failure(failure) => io.report(1, "genko: {failure.message}")
+      pages.NoSheets(_) => io.report(1, "genko: no pages: {pages.no_sheets_reason}")
       io.Error(reason) => io.report(1, "genko: {reason}")
     }
   }

@@ -6,6 +6,7 @@ import server/scenarios {
   HostProcess, becomes_true, main_host, read_file, run_command, set_disk_fault, start_command,
   write_file,
 }
+import ./pages_reader { read_pages }
 
 const save = "\x13"
 const quit = "\x11"
@@ -459,5 +460,26 @@ test "a title's line that's part of the text stays there when the author above i
     again = open("essay.txt")
     press(again, "\x14", "Title  type the title")
     press(again, "\r", "Author  type your name")
+  })
+}
+
+test "--pages prints the pages of the paper that the options describe" with scenarios {
+  with_essay(() => {
+    result = run_command("essay.txt --pages --squares 3 --columns 2 --rule push")
+    expect result.exit_code == 0 and result.stderr == ""
+    expect read_pages(result.stdout).map(page => page.columns())
+      == [["あ/い", "う/。"], ["漢(かん)/字(じ)", ""]]
+  })
+}
+
+test "--pages is refused with --print, and if no sheets are used" with scenarios {
+  with_essay(() => {
+    both = run_command("essay.txt --pages --print")
+    expect both.exit_code == 2 and both.stdout == "" and both.stderr.contains("--pages can't go")
+
+    write_file("essay.txt", "［＃題名：夜］\n\u{3000}")
+    blank = run_command("essay.txt --pages")
+    expect blank.exit_code == 1 and blank.stdout == ""
+    expect blank.stderr == "genko: no pages: nothing is written on the sheets\n"
   })
 }

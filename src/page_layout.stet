@@ -10,6 +10,7 @@ pub table Orientation | width: Int | height: Int {
 pub const margin = 10_500
 
 pub const heading_height = 8_000
+pub const heading_font = 3_500
 pub const grid_top = margin + heading_height + 1_500
 
 const largest_square = 12_000
@@ -95,4 +96,17 @@ pub fn sheet_layout(on: Paper) -> SheetLayout {
   lane = widest_lane(orientation, on)
   right = (orientation.width + on.width * lanes_per_column * lane) / 2
   SheetLayout { orientation, grid: Grid { right, top: grid_top, lane } }
+}
+
+// The heading is as wide as the grid, or as a portrait page if the grid is narrower.
+fn SheetLayout.heading_box(self) -> Box {
+  width = max(2 * @grid.right - @orientation.width, Orientation.portrait.printable().width)
+  Box { left: (@orientation.width - width) / 2, top: margin, width, height: heading_height }
+}
+
+// The right end of the heading, with room for the number of the last sheet.
+pub fn SheetLayout.number_box(self, sheets: Int) -> Box {
+  heading = @heading_box()
+  width = "{sheets} / {sheets}".size * heading_font
+  Box { ..heading, left: heading.right() - width, width }
 }

@@ -1,0 +1,129 @@
+// The manuscript as pages of HTML, to print from a browser. The browser breaks no column: each
+// letter is put where the layout has it.
+import markup
+import unicode
+import ./glyphs { Printed }
+import ./manuscript { Manuscript }
+import ./page_layout { Box, Grid, Orientation, SheetLayout }
+import ./paper { Paper }
+import ./squares { Square }
+
+const style: Html = embed "pages_style.html"
+
+// A page that's exactly as tall as the paper may be rounded up, and spill onto a blank one.
+const page_slack = 500
+
+const thickest_rule = 200
+
+fn mm(micrometers: Int) -> F64 { F64(micrometers) / 1000.0 }
+
+// The style makes a letter's box 1.25 em each way.
+fn font_size(side: Int) -> F64 { mm(side * 4 / 5) }
+
+fn letter_in(box: Box, letter: Printed) -> Html {
+  "<span class='{letter.stance}' style='left:{mm(box.left)}mm;top:{mm(box.top)}mm'>{letter.text}</span>"
+}
+
+// The guides come after the letters, so that a word can be searched for and copied.
+fn column_on(grid: Grid, column: Int, first_row: Int, held: [Square], chars: [Char]) -> Html {
+  var letters: Html = "", guides: Html = ""
+  for index, square in held {
+    row = first_row + index
+    if not square.is_spacer() {
+      letters.add(letter_in(grid.square(column, row), glyphs.printed_square(square, chars)))
+    }
+
+    for slot, letter in unicode.graphemes(square.guide).list() {
+      guides.add(letter_in(grid.beside(column, row, slot), glyphs.printed_letter(letter)))
+    }
+  }
+
+  """
+    <div style='font-size:{font_size(grid.side())}mm'>{letters}</div><div style='font-size:{font_size(grid.lane)}mm'>{guides}</div>
+
+    """
+}
+
+fn rules(layout: SheetLayout, on: Paper) -> Html {
+  grid = layout.grid
+  left = grid.square(on.width - 1, 0).left
+  (width, height) = (grid.right - left, on.height * grid.side())
+  var path = "M{left} {grid.top}h{width}M{left} {grid.top + height}h{width}"
+  path.add("M{grid.right} {grid.top}v{height}")
+  for column in 0..on.width {
+    first = grid.square(column, 0)
+    path.add("M{first.left} {first.top}v{height}M{first.right()} {first.top}v{height}")
+    for row in 1..on.height {
+      path.add("M{first.left} {grid.square(column, row).top}h{first.width}")
+    }
+  }
+
+  """
+    <svg viewBox='0 0 {layout.orientation.width} {layout.orientation.height - page_slack}'>
+    <path stroke-width='{min(thickest_rule, grid.lane / 10)}' d='{path}'/>
+    </svg>
+    """
+}
+
+fn paragraph_in(box: Box, class: Str, size: Int, text: Str) -> Html {
+  "<p class='{class}' style='left:{mm(box.left)}mm;top:{mm(box.top)}mm;width:{mm(box.width)}mm;font-size:{mm(size)}mm'>{text}</p>"
+}
+
+fn page(orientation: Orientation, contents: Html) -> Html {
+  """
+    <section style='width:{mm(orientation.width)}mm;height:{mm(orientation.height - page_slack)}mm'>
+    {contents}</section>
+
+    """
+}
+
+fn writing_on(grid: Grid, sheets: Manuscript, sheet: Size, columns_used: Size) -> Html {
+  first = sheet * sheets.paper.width
+  var columns: Html = ""
+  for number in first..min(first + sheets.paper.width, columns_used) {
+    written = sheets.written_in(number)
+    columns.add(column_on(grid, number - first, written.first_row, written.squares, written.chars))
+  }
+
+  columns
+}
+
+fn head(orientation: Orientation) -> Html {
+  paper_size: Html = match orientation {
+    :landscape => "<style>@page \{ size: A4 landscape; margin: 0 \}</style>"
+    :portrait => "<style>@page \{ size: A4 portrait; margin: 0 \}</style>"
+  }
+
+  """
+    <!doctype html>
+    <html lang='ja'>
+    <meta charset='utf-8'>
+    <title>原稿</title>
+    {paper_size}
+    {style}
+    """
+}
+
+pub type NoSheets {}
+
+pub const no_sheets_reason: LogLine = "nothing is written on the sheets"
+
+pub fn html(sheets: Manuscript) -> Html {
+  claim fails == (sheets.sheets_used() == 0)
+
+  count = sheets.sheets_used()
+  if count == 0 { fail NoSheets {} }
+
+  layout = page_layout.sheet_layout(sheets.paper)
+  ruled = rules(layout, sheets.paper)
+  number_box = layout.number_box(count)
+  columns_used = sheets.columns_used()
+  var out = head(layout.orientation)
+  for sheet in 0..count {
+    number = paragraph_in(number_box, "number", page_layout.heading_font, "{sheet + 1} / {count}")
+    writing = writing_on(layout.grid, sheets, sheet, columns_used)
+    out.add(page(layout.orientation, "{number}\n{ruled}\n{writing}"))
+  }
+
+  out
+}

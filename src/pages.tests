@@ -1,0 +1,130 @@
+import extra/tui { Frame }
+import ./desk { Scroll }
+import ./document { Document }
+import ./editor { Editor }
+import ./pages_reader { Cell, Page, read_pages }
+import ./paper { Rule }
+
+fn source_of(file: Str, on: Paper = Paper {}) -> Text {
+  html(Manuscript.new(Document.read(file), on)).into_text()
+}
+
+fn pages_of(file: Str, on: Paper = Paper {}) -> List<Page> { read_pages(source_of(file, on)) }
+
+const sample = "12月の漢字《かんじ》。「コーヒー」を私《わたし》は飲む"
+
+test "each sheet is a numbered page, with its marks hanging below the grid" {
+  found = pages_of(sample, Paper { height: 5, width: 2 })
+  expect found.map(each => each.texts()) == [["1 / 2"], ["2 / 2"]]
+  expect found.all(each => each.side() == 12_000 and each.cells()[1].size == 5 + 2)
+  expect found[0].columns() == ["12/月/の/漢(かん)/字(じ)/。", "「/コ/ー/ヒ/ー/」"]
+  expect found[1].columns() == ["を/私(わた)/は(し)/飲/む", ""]
+}
+
+test "with pushing, nothing is below a grid" {
+  expect pages_of(sample, Paper { height: 5, width: 2, rule: :push }).map(each => each.columns())
+    == [
+      ["12/月/の", "漢(かん)/字(じ)/。"],
+      ["「/コ/ー", "ヒ/ー/」/を"],
+      ["私(わた)/は(し)/飲/む", ""],
+    ]
+}
+
+test "the browser is asked for the paper that the pages are drawn on" {
+  (on, name, width, height) = each(
+    (Paper {}, "landscape", 297_000, 209_500),
+    (Paper { height: 40, width: 10 }, "portrait", 210_000, 296_500),
+  )
+  expect source_of("山", on).contains("@page \{ size: A4 {name}; margin: 0 \}")
+  expect pages_of("山", on).map(each => (each.width, each.height)) == [(width, height)]
+}
+
+test "there are no pages without a sheet" {
+  expect source_of(each("", "\n\u{3000}", "［＃題名：夜］\n\u{3000}")) fails NoSheets {}
+}
+
+test "the text isn't taken as markup, and nothing is fetched" {
+  file = "<b>&amp;｜山《<i>》"
+  expect pages_of(file)[0].columns()[0] == "</b/>/&/a/m/p/;/山(<i)/(>)"
+  for word in ["<script", "href", "src", "url(", "@import"] {
+    expect not source_of(file).contains(word)
+  }
+}
+
+test "a letter is given the stance that it has in vertical print" {
+  found = pages_of("山、(A12｡｜B《ーc》")[0].letters.map(letter => "{letter.text} {letter.class}")
+  expect found.join(", ")
+    == "山 vertical, 、 vertical, ( vertical, A across, 12 across, ｡ corner, B across, ー vertical, c across"
+}
+
+// Returns the two cells of the screen from this one on, without any sign that isn't writing.
+fn on_screen(rows: [Str], x: Int, y: Int) -> Text {
+  var at = 0, found = ""
+  for letter in unicode.graphemes(rows.get(y) else "") {
+    if x <= at < x + 2 and letter is not "∙" | "↲" { found.add(letter) }
+    at += tui.display_width(letter)
+  }
+
+  unicode.trim(found)
+}
+
+// Reads a sheet from a screen that's tall enough to rule every square.
+fn sheet_on_screen(state: Editor, sheet: Size) -> List<List<Cell>> {
+  on = state.sheets.paper
+  var frame = Frame.new((6 * on.width + 3, 2 * on.height + 5))
+  desk.draw(edit frame, state, Scroll { column: sheet * on.width }, none)
+  text = frame.text()
+  rows = text.lines()
+  List.filled_by(on.width, column => List.filled_by(on.height + 2, row => {
+    (x, y) = (6 * (on.width - 1 - column), 1 + 2 * row)
+    Cell {
+      letter: on_screen(rows, x + 1, y),
+      upper: on_screen(rows, x + 4, y),
+      lower: on_screen(rows, x + 4, y + 1),
+    }
+  }))
+}
+
+fn in_terminal(printed: Str) -> Text {
+  if printed is "" | "12" { printed } else { unicode.trim(glyphs.of_letter(printed)) }
+}
+
+table Piece   | spelled: Str {
+  kana        | "あいう"
+  number      | "１2月"
+  latin       | "a<&'"
+  marks       | "。」"
+  opening     | "「"
+  long_vowel  | "ー"
+  spaces      | "\t\u{3000}"
+  line_break  | "\n"
+  accented    | "か\u{3099}ｶﾞ"
+  unshown     | "\u{200b}\x1b"
+  guided      | "｜漢字《かんじ》"
+  long_guide  | "｜志《こころざしー\u{200b}</》"
+  guided_mark | "｜、《てん》"
+}
+
+type Height = Int where 3 <= it <= 8
+type Width = Int where 1 <= it <= 4
+
+test "every letter and guide is on the sheet, in the column and at the square that the screen has" (
+  pieces: List<Piece>,
+  height: Height,
+  width: Width,
+  rule: Rule,
+) {
+  state =
+    Editor.new(pieces.map(piece => piece.spelled).join("") + "山", Paper { height, width, rule })
+  found = read_pages(html(state.sheets).text())
+  expect found.size == state.sheets.sheets_used()
+  for sheet, each in found {
+    drawn = each.cells().map(column => column.map(cell => Cell {
+      letter: in_terminal(cell.letter),
+      upper: in_terminal(cell.upper),
+      lower: in_terminal(cell.lower),
+    }))
+
+    expect drawn == sheet_on_screen(state, sheet)
+  }
+}
