@@ -39,6 +39,7 @@ the editor.
 | Ctrl-T | Give the title and then the author. Enter accepts each, and Esc leaves both as they were |
 | Ctrl-P | Change the grid with the arrows, and hanging or pushing with Tab |
 | Ctrl-E | Export the sheets, under a count of those used, to `NAME.sheets.txt` in the working folder, or to `--out` |
+| Ctrl-W | Export the sheets as pages to print, to `NAME.sheets.html` in the working folder |
 | Ctrl-Z, Ctrl-Y | Undo and redo |
 | Ctrl-S, Ctrl-Q | Save and quit |
 | Ctrl-G or F1 | Help, with the tables in force |

@@ -3,4 +3,4 @@ stet 55 sha384:26ddffcae810c9e652173bd82c143449b901fbec22662ef3d37be99e9c436ea6b
 // All that this program may access. If its code needs more, stet check says what to add.
 // Don't list the working folder itself: a link that leads out of a listed folder is refused.
 limits src/main.stet
-  may edit $1, $--out, *.sheets.txt, *.rescued-*.txt, $XDG_STATE_HOME/genko, $HOME/.local/state/genko
+  may edit $1, $--out, *.sheets.txt, *.sheets.html, *.rescued-*.txt, $XDG_STATE_HOME/genko, $HOME/.local/state/genko

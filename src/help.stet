@@ -14,7 +14,7 @@ const key_list = """
   ^Home ^End start, end of the text     ^Q   quit
   Shift      select while moving        ^X ^C ^V  cut, copy, paste
   Tab        full-width space           ^Z ^Y     undo, redo
-  ^T         title and author
+  ^T         title and author           ^W   export pages to print
   """
 
 pub fn show(tables: Tables) {

@@ -5,8 +5,9 @@ import extra/tui { Event, Key, Mods }
 import ./app { App }
 import ./caret { Motion }
 import ./export { missing_from }
+import ./pages
 import ./paper { Height, Width }
-import ./storage { Files }
+import ./storage { Files, Format }
 
 // A paragraph is indented by one of these.
 const full_width_space = '\u{3000}'
@@ -102,7 +103,8 @@ fn write(edit state: App, key: Key, mods: Mods, files: Files) -> Bool {
     (:char('r'), :ctrl) => start_guide(edit state)
     (:char('t'), :ctrl) => start_titles(edit state)
     (:char('p'), :ctrl) => state.mode = :choosing_paper
-    (:char('e'), :ctrl) => export(edit state, files)
+    (:char('e'), :ctrl) => export(edit state, files, :text)
+    (:char('w'), :ctrl) => export(edit state, files, :pages)
     (:char('s'), :ctrl) => _ = save(edit state, files)
     (:char('q' | 'c'), :ctrl) => if state.is_modified() {
       state.mode = :confirming_quit
@@ -187,10 +189,11 @@ fn rescue_after(edit state: App, problem: io.Error) {
   state.notice = "Not saved, but copied to {state.rescue_path}: {problem}"
 }
 
-fn export(edit state: App, files: Files) {
-  storage.export_sheets(state, files) catch e {
+fn export(edit state: App, files: Files, format: Format) {
+  storage.export_sheets(state, files, format) catch e {
     state.notice = match e {
       storage.WouldReplaceText(_) => "Not exported: that would replace the text itself"
+      pages.NoSheets(_) => "Not exported: {pages.no_sheets_reason}"
       io.Error(problem) => "Not exported: {problem}"
     }
 
@@ -204,7 +207,7 @@ fn export(edit state: App, files: Files) {
     ""
   }
 
-  state.notice = "Exported {used}{warning} to {files.sheets.display()}"
+  state.notice = "Exported {used}{warning} to {files.export_path(format).display()}"
 }
 
 // In both questions, any other key goes back to the text.

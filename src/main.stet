@@ -41,7 +41,7 @@ Options is cli.Cli {
 claim never uses ui.quit except [keys.handle]
 claim never uses storage.save except [keys.handle]
 
-// Apart from the essay and its export, every file that's written is a new one, and is private.
+// Apart from the essay and its exports, every file that's written is a new one, and is private.
 claim never uses files except [
   files.read,
   storage.save,
@@ -113,7 +113,8 @@ fn run(options: Options) -> u8 {
     "./{storage.stem(state.name)}.sheets.txt"
   }
 
-  ending = run_on_screen(edit state, Files { text: path, sheets }) catch failure {
+  files = Files { text: path, sheets, pages: "./{storage.stem(state.name)}.sheets.html" }
+  ending = run_on_screen(edit state, files) catch failure {
     rescue(state)
     fail failure
   }

@@ -6,7 +6,7 @@ import server/scenarios {
   HostProcess, becomes_true, main_host, read_file, run_command, set_disk_fault, start_command,
   write_file,
 }
-import ./pages_reader { read_pages }
+import ./pages_reader { Page, read_pages }
 
 const save = "\x13"
 const quit = "\x11"
@@ -481,5 +481,59 @@ test "--pages is refused with --print, and if no sheets are used" with scenarios
     blank = run_command("essay.txt --pages")
     expect blank.exit_code == 1 and blank.stdout == ""
     expect blank.stderr == "genko: no pages: nothing is written on the sheets\n"
+  })
+}
+
+const export_pages = "\x17"
+
+test "Ctrl-W replaces NAME.sheets.html with what --pages prints, whatever --out says"
+    with scenarios {
+  with_essay(() => {
+    write_file("essay.txt", "12月の漢字《かんじ》。「コーヒー」を私《わたし》は飲む")
+    write_file("essay.sheets.html", "earlier")
+    paper = "--squares 5 --columns 2"
+    process = open("essay.txt {paper} {each("", "--out final.txt")}")
+    press(process, export_pages, "Exported 2 sheets to ./essay.sheets.html")
+    expect read_file("essay.sheets.html") == run_command("essay.txt --pages {paper}").stdout
+    press(process, "\x10\t\r{export_pages}", "Exported 3 sheets to ./essay.sheets.html")
+    expect read_file("essay.sheets.html")
+      == run_command("essay.txt --pages {paper} --rule push").stdout
+    expect read_file("final.txt") is none and read_file("essay.sheets.txt") is none
+  })
+}
+
+fn exported_pages() -> List<Page> {
+  read_pages(read_file("essay.sheets.html") else panic("nothing was exported"))
+}
+
+test "Ctrl-W uses the unsaved text, the changed grid and the tables of the options" with scenarios {
+  with_essay(() => {
+    process = open("essay.txt --squares 4 --columns 3 --no-end い")
+    press(process, "新\x10\x1b[A\r{export_pages}", "Exported 1 sheet")
+    expect exported_pages().map(page => page.columns())
+      == [["新/あ", "い/う/。", "漢(かん)/字(じ)"]]
+    expect read_file("essay.txt") == essay
+  })
+}
+
+test "Ctrl-W leaves the last pages alone if no sheets are used, or the disk is full"
+    with scenarios {
+  with_essay(() => {
+    write_file("essay.txt", "［＃題名：夜］\n\u{3000}")
+    write_file("essay.sheets.html", "earlier")
+    process = open("essay.txt")
+    press(process, export_pages, "Not exported: nothing is written on the sheets")
+    press(process, "山", "│山│")
+    set_disk_fault(:full)
+    press(process, export_pages, "Not exported")
+    expect read_file("essay.sheets.html") == "earlier"
+  })
+}
+
+test "Ctrl-W doesn't reach the essay through a link" with scenarios {
+  with_home("essay.txt", () => {
+    main_host().run_function(() => file_details.make_symlink("essay.txt", "essay.sheets.html"))
+    press(open("essay.txt"), export_pages, "Not exported: that would replace the text itself")
+    expect read_file("essay.txt") == "山"
   })
 }

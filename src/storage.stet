@@ -7,13 +7,14 @@ import unicode
 import ./app { App }
 import ./editor { Editor }
 import ./export
+import ./pages
 import ./paper { Paper }
 
 // The usual file systems allow a name 255 bytes, and this leaves room for a rescue's ending.
 const max_stem_bytes = 230
 
-// The essay's file, and the one that its sheets are exported to.
-pub data Files { text: Path, sheets: Path }
+// The essay's file, and the ones that its sheets are exported to, as text and as pages.
+pub data Files { text: Path, sheets: Path, pages: Path }
 
 // A file that's missing is a new essay, and is made by the first save.
 pub fn open(path: Path, name: Str, take on: Paper) -> App {
@@ -67,9 +68,25 @@ pub fn save(edit state: App, path: Path, overwrites: Bool) {
 
 pub type WouldReplaceText {}
 
-pub fn export_sheets(state: App, files: Files) {
-  if is_one_file(files.text, files.sheets) { fail WouldReplaceText {} }
-  io.save(files.sheets, export.text(state.editor.sheets))
+pub type Format = text | pages
+
+pub fn Files.export_path(self, format: Format) -> Path {
+  match format {
+    :text => @sheets
+    :pages => @pages
+  }
+}
+
+pub fn export_sheets(state: App, files: Files, format: Format) {
+  // Nothing is written to a path until it's been found not to be the essay's.
+  claim before io.save(path, _, _) { is_one_file(files.text, path) returned false }
+
+  path = files.export_path(format)
+  if is_one_file(files.text, path) { fail WouldReplaceText {} }
+  io.save(path, match format {
+    :text => export.text(state.editor.sheets)
+    :pages => pages.html(state.editor.sheets).into_text()
+  })
 }
 
 // Whether saving to both paths would write one file, which may not have been made yet.

@@ -50,10 +50,11 @@ fn make_links() {
 test "an export is refused just if it would write to the essay's file, whatever each is called" {
   Fs.ignores_case = true
   make_links()
-  files = Files {
-    text: system.any_path(each(Name.all).path),
-    sheets: system.any_path(each(Name.all).path),
-  }
+  (text, exported) = (system.any_path(each(Name.all).path), system.any_path(each(Name.all).path))
+  (format, files) = each(
+    (Format.text, Files { text, sheets: exported, pages: "unused.html" }),
+    (Format.pages, Files { text, sheets: "unused.txt", pages: exported }),
+  )
 
   var state = open(files.text, "new.txt", Paper {})
   state.editor.paste("川")
@@ -61,22 +62,31 @@ test "an export is refused just if it would write to the essay's file, whatever 
 
   before = file_changes.snapshot(files.text).bytes
   var is_refused = false
-  export_sheets(state, files) catch WouldReplaceText {} { is_refused = true }
+  export_sheets(state, files, format) catch WouldReplaceText {} { is_refused = true }
   expect file_changes.snapshot(files.text).bytes == before
 
   save(edit state, files.text, overwrites: false)
-  expect is_refused == io.is_same_file(files.text, files.sheets)
+  expect is_refused == io.is_same_file(files.text, exported)
 }
 
 test "so is one to the usual name, if the essay is a link to that" {
   file_details.make_symlink("essay.sheets.txt", "essay.txt")
-  files = Files { text: "essay.txt", sheets: "./{stem("essay.txt")}.sheets.txt" }
-  expect export_sheets(open(files.text, "essay.txt", Paper {}), files) fails WouldReplaceText {}
+  files = Files {
+    text: "essay.txt",
+    sheets: "./{stem("essay.txt")}.sheets.txt",
+    pages: "unused.html",
+  }
+
+  expect export_sheets(
+    open(files.text, "essay.txt", Paper {}),
+    files,
+    :text,
+  ) fails WouldReplaceText {}
 }
 
 test "a new essay can be exported under its own name in another folder" {
   io.make_folders("final")
-  files = Files { text: "new.txt", sheets: "final/new.txt" }
-  export_sheets(open(files.text, "new.txt", Paper {}), files)
+  files = Files { text: "new.txt", sheets: "final/new.txt", pages: "unused.html" }
+  export_sheets(open(files.text, "new.txt", Paper {}), files, :text)
   expect io.exists(files.sheets) and not io.exists(files.text)
 }

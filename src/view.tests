@@ -30,7 +30,7 @@ fn Screen.new(
 fn Screen.press(edit self, keys: Str) -> Frame {
   @session.send_keys(keys)
   @session.render((edit provider) => with ui.View = edit provider {
-    show(edit @state, Files { text: "essay.txt", sheets: "sheets.txt" })
+    show(edit @state, Files { text: "essay.txt", sheets: "sheets.txt", pages: "sheets.html" })
   })
 }
 
@@ -298,7 +298,7 @@ test "the help lists the keys and both tables, and typing there changes nothing"
   var screen = Screen.new("あ")
   page = screen.press("\x07い").text()
   expect page.contains("export the sheets") and page.contains("、。") and page.contains("「『")
-  expect page.contains("^T         title and author")
+  expect page.contains("^T         title and author") and page.contains("^W   export pages")
   expect under_cursor(screen.press("\x1b")) == "あ" and screen.file() == "あ"
 }
 

@@ -5,7 +5,7 @@ import io
 import settings
 import ./session { Session }
 
-// Adds to the essay that the command opens in home/, and expects the change in `kept`. The export
+// Adds to the essay that the command opens in home/, and expects the change in `kept`. The exports
 // and the rescue belong in home/ itself.
 fn check(command: Command, kept: Path) {
   before = io.read_text(kept) catch io.Error { reason: :missing, .. } { "" }
@@ -13,24 +13,32 @@ fn check(command: Command, kept: Path) {
   editor.press("", "^G help")
   editor.press("川\x13", "Saved")
   editor.press("\x05", "Exported")
+  editor.press("\x17", "to ./essay.sheets.html")
   editor.press("海", "│海│")
   editor.hang_up()
 
   if io.read_text(kept) != "川{before}" { panic("the saved text is wrong") }
   if not io.read_text("home/essay.sheets.txt").contains("|川|") { panic("the export is wrong") }
+  if not io.read_text("home/essay.sheets.html").contains(">川<") { panic("the pages are wrong") }
   if io.read_text("home/essay.rescued-1.txt") != "川海{before}" { panic("the rescue is wrong") }
   io.remove("home/essay.sheets.txt")
+  io.remove("home/essay.sheets.html")
   io.remove("home/essay.rescued-1.txt")
 }
 
 // The command's export would be the essay's own file, `kept`, which isn't made yet.
-fn check_refused(command: Command, kept: Path) {
+fn check_refused(
+  command: Command,
+  kept: Path,
+  export_key: Str = "\x05",
+  reason: Str = "that would replace",
+) {
   var editor = Session.new(command, folder: "home")
   editor.press("", "^G help")
-  editor.press("川\x05", "Not exported: that would replace")
+  editor.press("川{export_key}", "Not exported: {reason}")
   if io.exists(kept) { panic("the export made the essay's file") }
   editor.press("\x13", "Saved")
-  editor.press("\x05", "Not exported: that would replace")
+  editor.press(export_key, "Not exported: that would replace")
   editor.finish("\x11")
 
   if io.read_text(kept) != "川" { panic("the saved text is wrong") }
@@ -48,6 +56,13 @@ fn main() {
 
   check_refused("{program} Documents/new.txt --out drafts/essay.txt", "drive/new.txt")
   check_refused("{program} drafts/essay.txt --out ../drive/new.txt", "drive/new.txt")
+
+  // Until the essay is made, the limits themselves refuse a link at an export's usual name.
+  file_details.make_symlink("new.txt", "home/new.sheets.html")
+  denied = "\"./new.sheets.html\": access is denied"
+  check_refused("{program} new.txt", "home/new.txt", export_key: "\x17", reason: denied)
+  file_details.make_symlink("linked.sheets.html", "home/linked.txt")
+  check_refused("{program} linked.txt", "home/linked.sheets.html", export_key: "\x17")
 
   check("{program} ../drive/essay.txt", "drive/essay.txt")
   check("{program} Documents/essay.txt", "drive/essay.txt")
