@@ -110,3 +110,28 @@ pub fn SheetLayout.number_box(self, sheets: Int) -> Box {
   width = "{sheets} / {sheets}".size * heading_font
   Box { ..heading, left: heading.right() - width, width }
 }
+
+// The rest of the heading, for the title and the author.
+pub fn SheetLayout.titles_box(self, sheets: Int) -> Box {
+  heading = @heading_box()
+  Box { ..heading, width: heading.width - @number_box(sheets).width }
+}
+
+// In hundredths of the font's size. The font isn't known, so a character is allowed as much as an
+// emoji takes.
+const line_height = 125
+const widest_character = 130
+
+// Returns the largest font for a heading with which this many characters can wrap inside the box.
+pub fn font_to_fit(characters: Int, box: Box) -> Int {
+  require characters > 0
+
+  var best = 0, lines = 1
+  loop {
+    by_height = min(box.height * 100 / (lines * line_height), heading_font)
+    if by_height <= best { return best }
+    by_width = box.width * 100 / (characters.ceil_div(lines) * widest_character)
+    best = max(best, min(by_height, by_width))
+    lines += 1
+  }
+}

@@ -6,6 +6,7 @@ import ./glyphs { Printed }
 import ./manuscript { Manuscript }
 import ./page_layout { Box, Grid, Orientation, SheetLayout }
 import ./paper { Paper }
+import ./paragraph { Paragraph, text_of }
 import ./squares { Square }
 
 const style: Html = embed "pages_style.html"
@@ -88,7 +89,26 @@ fn writing_on(grid: Grid, sheets: Manuscript, sheet: Size, columns_used: Size) -
   columns
 }
 
-fn head(orientation: Orientation) -> Html {
+// Returns a title or an author as one line of print, without its guides.
+fn without_guides(source: Paragraph, on: Paper) -> Text {
+  var line = ""
+  for square in squares.fill(source, on.tables) {
+    if square.is_spacer() { continue }
+    held = text_of(source.chars[square.start..square.end])
+    line.add(if square.is_pair { held } else { glyphs.printed_letter(held).text })
+  }
+
+  line
+}
+
+fn heading_titles(box: Box, title: Str, author: Str) -> Html {
+  gap = if title.is_empty() or author.is_empty() { "" } else { "\u{3000}\u{3000}" }
+  line = "{title}{gap}{author}"
+  if line.is_empty() { return "" }
+  paragraph_in(box, "titles", page_layout.font_to_fit(line.char_count(), box), line)
+}
+
+fn head(orientation: Orientation, title: Str) -> Html {
   paper_size: Html = match orientation {
     :landscape => "<style>@page \{ size: A4 landscape; margin: 0 \}</style>"
     :portrait => "<style>@page \{ size: A4 portrait; margin: 0 \}</style>"
@@ -98,7 +118,7 @@ fn head(orientation: Orientation) -> Html {
     <!doctype html>
     <html lang='ja'>
     <meta charset='utf-8'>
-    <title>原稿</title>
+    <title>{if title.is_empty() { "原稿" } else { title }}</title>
     {paper_size}
     {style}
     """
@@ -117,12 +137,17 @@ pub fn html(sheets: Manuscript) -> Html {
   layout = page_layout.sheet_layout(sheets.paper)
   ruled = rules(layout, sheets.paper)
   number_box = layout.number_box(count)
+  (title, author) = sheets.document.titles.paragraphs()
+  plain_title = without_guides(title, sheets.paper)
+  heading =
+    heading_titles(layout.titles_box(count), plain_title, without_guides(author, sheets.paper))
+
   columns_used = sheets.columns_used()
-  var out = head(layout.orientation)
+  var out = head(layout.orientation, plain_title)
   for sheet in 0..count {
     number = paragraph_in(number_box, "number", page_layout.heading_font, "{sheet + 1} / {count}")
     writing = writing_on(layout.grid, sheets, sheet, columns_used)
-    out.add(page(layout.orientation, "{number}\n{ruled}\n{writing}"))
+    out.add(page(layout.orientation, "{heading}\n{number}\n{ruled}\n{writing}"))
   }
 
   out

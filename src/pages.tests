@@ -128,3 +128,39 @@ test "every letter and guide is on the sheet, in the column and at the square th
     expect drawn == sheet_on_screen(state, sheet)
   }
 }
+
+const titles = "［＃題名：夜の保守］\n［＃著者：五十嵐《いがらし》\u{3000}葵］\n"
+
+test "each sheet is headed with the title and the author, without their guides" {
+  found = pages_of(titles + "あ".repeat(401)).last_items(2).map(each => each.texts())
+  names = "夜の保守\u{3000}\u{3000}五十嵐\u{3000}葵"
+  expect found == [[names, "1 / 2"], [names, "2 / 2"]]
+}
+
+test "either may be alone there, and is printed as the screen would draw it" {
+  file = "［＃{each("題名", "著者")}：志《こころざし》１２\t\u{200b}ー］\n山"
+  expect pages_of(file).last()?.texts() == ["志１２ 〓ー", "1 / 1"]
+}
+
+test "a title isn't taken as markup" {
+  title = each("</title><script>", "<!--", "&lt;'\"", "</p></section><section>")
+  file = "［＃題名：{title}］\n［＃著者：{title}］\n山"
+  expect pages_of(file).last()?.texts() == ["{title}\u{3000}\u{3000}{title}", "1 / 1"]
+  expect not source_of(file).contains("<script")
+}
+
+test "however long they are, the heading stays between the margins and above the grid" {
+  on = each(Paper {}, Paper { height: 40, width: 10 }, Paper { height: 3, width: 99 })
+  length = each(1, 20, 30, 60, 100, 1_000, 5_000)
+  file = "［＃題名：{"夜".repeat(length)}］\n［＃著者：{"葵".repeat(length)}］\n山"
+  sheet = pages_of(file, on).last() else panic("there's a sheet")
+  [names, number] = sheet.labels else panic("it has no heading")
+  expect names.text.char_count() == 2 * length + 2 and names.font > 0
+  expect names.x >= 10_000 and names.y >= 10_000 and names.x + names.width <= number.x
+  expect number.x + number.width <= sheet.width - 10_000
+
+  // This allows for letters that are a quarter wider than a kanji.
+  lines = names.text.char_count().ceil_div(names.width / (names.font * 5 / 4))
+  expect names.y + lines * names.font * 5 / 4 < sheet.down[0].y
+  expect length > 1 or names.font == number.font
+}

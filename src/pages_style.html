@@ -19,6 +19,7 @@ span { width: 1.25em; height: 1.25em; text-align: center; white-space: pre }
 .vertical { writing-mode: vertical-rl; text-orientation: mixed }
 .corner { transform: translate(0.3em, -0.55em) }
 
+.titles { white-space: break-spaces; line-break: anywhere; overflow-wrap: anywhere }
 .number { text-align: right; white-space: pre }
 
 @media screen {

@@ -1,6 +1,7 @@
 // The essay's title and author, and the lines that hold them at the top of its file.
 import unicode
 import ./notation
+import ./paragraph { Paragraph }
 
 const title_opening = "［＃題名："
 const author_opening = "［＃著者："
@@ -21,6 +22,11 @@ pub fn Titles.new(title: Str, author: Str) -> Titles {
 
 pub fn Titles.title(self) -> Str { unicode.trim(@spelled_title) }
 pub fn Titles.author(self) -> Str { unicode.trim(@spelled_author) }
+
+// Returns the title and then the author, with their guides.
+pub fn Titles.paragraphs(self) -> (Paragraph, Paragraph) {
+  (notation.read(@title()), notation.read(@author()))
+}
 
 // Returns what a line with this opening has in it, or none if it has nothing or is another kind.
 fn contents(line: Str, opening: Str) -> Str? {
