@@ -11,7 +11,7 @@ pub const margin = 10_500
 
 pub const heading_height = 8_000
 pub const heading_font = 3_500
-pub const grid_top = margin + heading_height + 1_500
+const grid_top = margin + heading_height + 1_500
 
 const largest_square = 12_000
 
@@ -29,7 +29,7 @@ pub fn Orientation.printable(self) -> Box {
 // is two lanes wide, and a guide's letter is one.
 pub data Grid { right: Int, top: Int, lane: Int }
 
-const lanes_per_square = 2
+pub const lanes_per_square = 2
 pub const lanes_per_column = lanes_per_square + 1
 
 pub fn Grid.side(self) -> Int { lanes_per_square * @lane }

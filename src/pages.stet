@@ -2,6 +2,7 @@
 // letter is put where the layout has it.
 import markup
 import unicode
+import ./cover { Block }
 import ./glyphs { Printed }
 import ./manuscript { Manuscript }
 import ./page_layout { Box, Grid, Orientation, SheetLayout }
@@ -89,6 +90,28 @@ fn writing_on(grid: Grid, sheets: Manuscript, sheet: Size, columns_used: Size) -
   columns
 }
 
+fn block_of(block: Block, chars: [Char]) -> Html {
+  var columns: Html = ""
+  for index, column in block.columns {
+    held = block.squares[column.start..column.end]
+    columns.add(column_on(block.grid, index, column.first_row, held, chars))
+  }
+
+  columns
+}
+
+fn cover_page(orientation: Orientation, sheets: Manuscript) -> Html {
+  on = sheets.paper
+  (title, author) = sheets.document.titles.paragraphs()
+  layout = cover.lay_out(orientation, title, author, on.tables)
+  count: Text = "{on.height * on.width}字詰め原稿用紙 {sheets.sheets_used()}枚"
+  page(orientation, Html.join([
+    block_of(layout.title, title.chars),
+    block_of(layout.author, author.chars),
+    paragraph_in(layout.count, "count", cover.count_font, count),
+  ]))
+}
+
 // Returns a title or an author as one line of print, without its guides.
 fn without_guides(source: Paragraph, on: Paper) -> Text {
   var line = ""
@@ -144,6 +167,7 @@ pub fn html(sheets: Manuscript) -> Html {
 
   columns_used = sheets.columns_used()
   var out = head(layout.orientation, plain_title)
+  if not sheets.document.titles.is_empty() { out.add(cover_page(layout.orientation, sheets)) }
   for sheet in 0..count {
     number = paragraph_in(number_box, "number", page_layout.heading_font, "{sheet + 1} / {count}")
     writing = writing_on(layout.grid, sheets, sheet, columns_used)

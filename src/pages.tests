@@ -2,6 +2,7 @@ import extra/tui { Frame }
 import ./desk { Scroll }
 import ./document { Document }
 import ./editor { Editor }
+import ./notation
 import ./pages_reader { Cell, Page, read_pages }
 import ./paper { Rule }
 
@@ -163,4 +164,66 @@ test "however long they are, the heading stays between the margins and above the
   lines = names.text.char_count().ceil_div(names.width / (names.font * 5 / 4))
   expect names.y + lines * names.font * 5 / 4 < sheet.down[0].y
   expect length > 1 or names.font == number.font
+}
+
+test "with a title or an author, a cover comes first" {
+  found = pages_of(titles + "あ".repeat(401))
+  expect found.size == 3 and found.all(each => each.width == 297_000) and found[1].side() >= 7_000
+  expect found[0].strips() == ["夜の保守", "いがらし", "五十嵐\u{3000}葵"]
+  expect found[0].texts() == ["400字詰め原稿用紙 2枚"] and found[0].across.is_empty()
+
+  // The guide is at half size, and is beside its three kanji.
+  [first, _, third] = found[0].letters[4..7] else panic("there are three")
+  for letter in found[0].letters.last_items(4) {
+    expect letter.font == first.font / 2 and letter.x == first.x + first.side()
+    expect first.y <= letter.y < third.y + third.side()
+  }
+
+  alone = pages_of("［＃{each("題名", "著者")}：夜］\n山")
+  expect alone.size == 2 and alone[0].strips() == ["夜"]
+}
+
+test "the cover lies as the sheets do, and counts only them" {
+  (on, text, widths, count) = each(
+    (
+      Paper { height: 40, width: 10 },
+      "あ",
+      [210_000, 210_000, 210_000][..],
+      "400字詰め原稿用紙 2枚",
+    ),
+    (Paper { height: 99, width: 99 }, "あ", [297_000, 297_000][..], "9801字詰め原稿用紙 1枚"),
+    (Paper {}, "\n\u{3000}", [297_000, 297_000][..], "400字詰め原稿用紙 1枚"),
+  )
+  found = pages_of(titles + "あ".repeat(400) + text, on)
+  expect found.map(each => each.width) == widths and found[0].texts() == [count]
+}
+
+test "the cover doesn't take a title or its guide as markup" {
+  expect pages_of("［＃題名：</title><script>］\n山")[0].strips() == ["</title><script>"]
+  expect pages_of("［＃著者：山川《<i>》］\n山")[0].strips() == ["<i>", "山川"]
+}
+
+test "however long they are, the cover has all of both, inside the margins and apart" {
+  on = each(Paper {}, Paper { height: 40, width: 10 })
+  title = "「夜《よる》の志《こころざし》」。".repeat(each(1, 3, 30, 300))
+  author = "葵《{"あおい".repeat(each(1, 20, 1_000))}》子"
+  front = pages_of("［＃題名：{title}］\n［＃著者：{author}］\n山", on)[0]
+  (read, both) = (front.strips().join("").char_list(), notation.read(title + author))
+  in_guides = Set.of("よるころざしあおい".char_list())
+  expect read.filter(char => not in_guides.has(char)) == both.chars
+  expect text_of(read.filter(char => in_guides.has(char)))
+    == both.guides.map(guide => guide.reading).join("")
+
+  in_order = front.letters.sorted_by(letter => (letter.x, letter.y))
+  for index, letter in in_order {
+    expect letter.font > 0 and letter.x >= 10_000 and letter.y >= 10_000
+    expect letter.x + letter.side() <= front.width - 10_000
+    expect letter.y + letter.side() <= front.labels[0].y
+    next = in_order.get(index + 1) else continue
+    expect if next.x == letter.x {
+      next.y >= letter.y + letter.side()
+    } else {
+      next.x >= letter.x + letter.side()
+    }
+  }
 }

@@ -143,3 +143,12 @@ pub fn Page.columns(self) -> List<Text> {
     squares[..=last].join("/")
   })
 }
+
+// The side of the letter's box, to within the rounding of its font's size.
+pub fn Letter.side(self) -> Int { @font * 5 / 4 }
+
+// Reads a page that has no rules, down each column from the right. A lane counts as a column.
+pub fn Page.strips(self) -> List<Text> {
+  in_order = @letters.sorted_by(letter => (-letter.x, letter.y))
+  in_order.chunks_by(letter => letter.x).map(strip => strip.map(letter => letter.text).join(""))
+}

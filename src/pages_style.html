@@ -21,6 +21,7 @@ span { width: 1.25em; height: 1.25em; text-align: center; white-space: pre }
 
 .titles { white-space: break-spaces; line-break: anywhere; overflow-wrap: anywhere }
 .number { text-align: right; white-space: pre }
+.count { text-align: center; white-space: pre }
 
 @media screen {
   body { background: #d8d8d8 }

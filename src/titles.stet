@@ -22,6 +22,7 @@ pub fn Titles.new(title: Str, author: Str) -> Titles {
 
 pub fn Titles.title(self) -> Str { unicode.trim(@spelled_title) }
 pub fn Titles.author(self) -> Str { unicode.trim(@spelled_author) }
+pub fn Titles.is_empty(self) -> Bool { @spelled_title.is_empty() and @spelled_author.is_empty() }
 
 // Returns the title and then the author, with their guides.
 pub fn Titles.paragraphs(self) -> (Paragraph, Paragraph) {
