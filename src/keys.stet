@@ -200,13 +200,11 @@ fn export(edit state: App, files: Files, format: Format) {
     return
   }
 
-  used = state.editor.sheets.sheets_used().with_noun("sheet", "sheets")
-  warning: Text = if missing_from(state.editor.sheets) is some(missing) {
-    " ({missing.count} drawn as 〓)"
-  } else {
-    ""
-  }
-
+  sheets = state.editor.sheets
+  used = sheets.sheets_used().with_noun("sheet", "sheets")
+  var missing = missing_from(sheets)?.count else 0
+  if format is :pages { missing += pages.missing_from_titles(sheets) }
+  warning: Text = if missing > 0 { " ({missing} drawn as 〓)" } else { "" }
   state.notice = "Exported {used}{warning} to {files.export_path(format).display()}"
 }
 

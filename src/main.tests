@@ -537,3 +537,19 @@ test "Ctrl-W doesn't reach the essay through a link" with scenarios {
     expect read_file("essay.txt") == "山"
   })
 }
+
+test "Ctrl-W counts the title's and the author's 〓 once each, and Ctrl-E doesn't count them"
+    with scenarios {
+  with_essay(() => {
+    write_file("essay.txt", "［＃題名：夜\u{200b}］\nあ\u{200b}い")
+    process = open("essay.txt")
+    press(process, export_pages, "Exported 1 sheet (2 drawn as 〓) to ./essay.sheets.html")
+    [front, sheet] = exported_pages() else panic("there's a cover and a sheet")
+    expect front.strips() == ["夜〓"] and sheet.texts() == ["夜〓", "1 / 1"]
+    expect sheet.columns()[0] == "あ/〓/い"
+    press(process, "\x05", "Exported 1 sheet (1 drawn as 〓) to ./essay.sheets.txt")
+
+    write_file("essay.txt", "［＃題名：〓］\n［＃著者：葵《あ\u{200b}》\x1b］\n山\n川")
+    press(open("essay.txt --columns 1"), export_pages, "Exported 2 sheets (2 drawn as 〓) to")
+  })
+}
