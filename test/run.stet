@@ -19,12 +19,21 @@ fn main() {
   // Go to the end, and add a word with a guide.
   editor.press("\x1b[1;5F終\x12おわ\r", "│終│おわ")
 
-  // Choose pushing, export and save.
-  editor.press("\x10\t\r\x05", "Exported 3,001 sheets")
+  // Give a title and an author, choose pushing, export both ways and save.
+  editor.press("\x14夜\r葵\r\x10\t\r\x05", "Exported 3,001 sheets to ./essay.sheets.txt")
+  editor.press("\x17", "Exported 3,001 sheets to ./essay.sheets.html")
   editor.finish("\x13\x11")
 
-  if io.read_text("essay.txt") != "{essay}｜終《おわ》" { panic("the saved text is wrong") }
+  if io.read_text("essay.txt") != "［＃題名：夜］\n［＃著者：葵］\n{essay}｜終《おわ》" {
+    panic("the saved text is wrong")
+  }
+
   if not io.read_text("essay.sheets.txt").starts_with("Sheets used: 3001\n") {
     panic("the export is wrong")
+  }
+
+  pages = io.read_text("essay.sheets.html")
+  if pages.count("<section") != 3_002 or not pages.contains("400字詰め原稿用紙 3001枚") {
+    panic("the pages are wrong")
   }
 }
