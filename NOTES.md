@@ -89,15 +89,14 @@ None.
 - Any key that leaves Ctrl-R's question, such as Ctrl-C, leaves Ctrl-T's as Esc does.
 
 ### The pages
-- Each sheet used is one A4 page. Pages are landscape, unless portrait gives larger squares, and
-  squares are as large as fits, up to 12 mm.
+- The margins are 10.5 mm, which leaves room for a rule's thickness and a browser's rounding.
 - A lane is half a square wide. With hanging, there's room for two marks below every grid, so
   pushing may give larger squares. The heading's height is fixed, so a title never shrinks the grid.
-- With a title or an author, a cover comes first. It isn't a sheet, and has no number. Each of them
-  is shrunk to stay in one column for up to 20 squares, and wraps after that. The count runs across.
+- The cover isn't a sheet, and has no number. Its title and author each shrink to stay in one column
+  for up to 20 squares, and wrap after that. Its count runs across the foot.
 - Letters are the text's own, except that a pair of digits is half width, a tab is a space, and what
   the screen draws as 〓 is 〓. Ctrl-W counts those of the title and the author once each, including
   those in their guides.
-- Brackets, quotation marks, dashes, ー and … are turned, at either width. Any other letter that's one
-  cell wide stands upright.
+- Brackets, quotation marks, dashes, ー and … are turned, at either width. A narrow ､, ｡ or comma sits at
+  the upper right, and any other narrow letter stands upright.
 - If no sheets are used, Ctrl-W and `--pages` refuse, even with a title. Both ignore `--out`.

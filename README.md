@@ -22,11 +22,15 @@ and forbidden punctuation is kept off the edges by hanging or pushing.
     tmp/main examples/essay.txt
     tmp/main examples/essay.txt --squares 15 --columns 12 --rule push
     tmp/main examples/essay.txt --print
+    tmp/main examples/essay.txt --pages > pages.html
 
 The file is plain UTF-8, and is made by the first save if it's new. Guides are written in Aozora
 Bunko's notation, as `漢字《かんじ》` or `｜AI《エーアイ》`, which also works in a paste. `--no-start` and
-`--no-end` replace the tables of forbidden marks, and `--print` prints the export without opening
-the editor.
+`--no-end` replace the tables of forbidden marks. Without opening the editor, `--print` prints
+Ctrl-E's export, or `--pages` prints Ctrl-W's.
+
+The title and the author are one line each, and may have guides or be empty. They're saved as the
+file's first lines, `［＃題名：…］` and then `［＃著者：…］`. Anywhere else, such a line is ordinary text.
 
 | Key | What it does |
 |-|-|
@@ -44,12 +48,27 @@ the editor.
 | Ctrl-S, Ctrl-Q | Save and quit |
 | Ctrl-G or F1 | Help, with the tables in force |
 
-A letter that can't be shown, such as a U+200B pasted from the web, is drawn as 〓. Ctrl-E says how
-many there are, and the last line of the export's report says where the first one is.
+A letter that can't be shown, such as a U+200B pasted from the web, is drawn as 〓. Ctrl-E and Ctrl-W
+say how many there are, and the last line of Ctrl-E's report says where the first one is.
 
 The usual 20-square column fits a terminal of 80 by 24. From 46 rows, every square is ruled and the
 guides run downward, as above. The terminal needs a Japanese font, and has to draw characters of
 ambiguous width, such as │, one cell wide.
+
+## Printing
+
+1. Press Ctrl-T to give the title and your name, and then Ctrl-W.
+2. Open `NAME.sheets.html` in a browser. It stands alone, with no script, and fetches nothing.
+3. Print it from the browser's menu, to a printer or as a PDF. Use A4 at 100%, with the default
+   margins or none, and turn the browser's headers and footers off. The rules print without
+   backgrounds. If the browser doesn't turn the paper by itself, choose the way that the pages lie.
+
+Each sheet used is one page, under a heading with the title, the author and its number. With a title
+or an author, a cover comes first. Pages are landscape, unless portrait gives larger squares, and
+squares are as large as fits, up to 12 mm.
+
+The browser needs a Japanese font, and uses a Mincho if it has one. On a very fine grid, or with a
+very long title, set its minimum font size to none, or it will enlarge the smallest letters.
 
 ## Finding unsaved writing
 
@@ -110,22 +129,40 @@ to the text returns the one that undoes it. *Knowing that there are unsaved chan
 history, where a rescue goes and that it succeeds if either folder can be written, that an export
 spares the text's file, and that a file's notation reads back as it was written are only tested.*
 
+**The title and the author (12).** Changing them leaves the text and its guides as they were, and
+replacing text or changing a guide or the grid leaves them as they were. *That all three open again
+as they were saved is only tested.*
+
+**Fitting the page (13).** The grid, its lanes and the room for hanging marks are at least 10 mm from
+the edges, and below the heading's space. Squares are 12 mm at most, no larger ones fit inside
+margins of 10.5 mm, and a page is only portrait if that gives larger ones. On the cover, every
+character of the title and the author has a square. Their squares and lanes are at least 10 mm from
+the edges, and are clear of each other and of the count. *Writing those places out as HTML, and
+fitting the heading's letters to its space, are only tested.*
+
 ## What's only tested
 
-Besides what's named above, all of the caret (6) is only tested, and so are the screen and the keys'
-other effects.
+Besides what's named above, all of the caret (6) is only tested, and so are the screen, the keys'
+other effects and what's on the pages (10, 11).
 
 - The usual tables are written out a second time, and each of their marks is tried at both edges.
   Their brackets are checked against Unicode's.
 - The layout is compared with a by-hand model, and generated exports are read back square by square.
   That includes the count of letters drawn as 〓.
+- The pages of generated texts are read back by where each letter is among the rules, and compared
+  with the screen. They're built as Stet's `Html`, which escapes all text, and markup is tried in the
+  text, a guide, the title and the author. **No test uses a browser,** so how one draws and prints
+  the pages is neither proved nor tested.
+- Each text of up to three lines that look like a title's or an author's is saved and opened again,
+  with and without real ones.
 - Edits are compared with a plain list of characters that are labeled with their guides, for
   generated actions, and for every selection of a three-paragraph text.
 - The caret's direction is checked on generated texts, and each moving key against the cursor on
   the screen.
 - The program runs on a simulated machine with a full or failing disk, a power cut, signals, a closed
   terminal, a second editor and folders that can't be written.
-- An export is tried under each pair of names, through links of each kind, before and after the
+- Each export is tried under each pair of names, through links of each kind, before and after the
   first save.
-- test/run.stet edits a million characters in the built program, and test/links.stet saves, exports
-  and rescues an essay that's reached through links. test/rescue.stet removes the working folder.
+- test/run.stet edits and exports a million characters in the built program, and test/links.stet
+  saves, exports and rescues an essay that's reached through links. test/rescue.stet removes the
+  working folder.
