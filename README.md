@@ -137,8 +137,8 @@ as they were saved is only tested.*
 the edges, and below the heading's space. Squares are 12 mm at most, no larger ones fit inside
 margins of 10.5 mm, and a page is only portrait if that gives larger ones. On the cover, every
 character of the title and the author has a square. Their squares and lanes are at least 10 mm from
-the edges, and are clear of each other and of the count. *Writing those places out as HTML, and
-fitting the heading's letters to its space, are only tested.*
+the edges, and are clear of each other and of the count. *Placing each letter within those bounds,
+writing it out as HTML, and fitting the heading's letters to its space are only tested.*
 
 ## What's only tested
 

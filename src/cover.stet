@@ -86,8 +86,12 @@ pub fn lay_out(
   }
 
   claim shows_within(result.title, title, room) and shows_within(result.author, author, room)
-  claim result.author.grid.right <= result.title.grid.right - result.title.width()
-  claim result.count.bottom() <= orientation.height - 10_000
+  claim if title.chars.size > 0 {
+    first_grid = result.title.grid
+    result.author.grid.right <= first_grid.right - result.title.columns.size * 3 * first_grid.lane
+  }
+
+  claim result.count.top + result.count.height <= orientation.height - 10_000
 
   page = orientation.printable()
   count = Box { ..page, top: page.bottom() - count_height, height: count_height }
