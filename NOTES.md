@@ -1,7 +1,10 @@
 # Notes
 
 ## Open questions about the spec
-None.
+- Should a run stay whole even if that leaves a forbidden mark first or last in a column? On 5 squares
+  with pushing, Linux。 can't have both. Rules 1 to 3 outrank rule 14 for now, so it's Linu | x。,
+  and not Linux and then 。 below a blank square. It only arises where a run and its marks need more
+  than a column.
 
 ## Rules that must always hold
 1. A mark that may not start a column is never at the top of one, and a mark that may not end a
@@ -24,6 +27,9 @@ None.
 12. My title, author and text each open again as I saved them.
 13. Everything on a page stays 10 mm from the paper's edges. A title or an author is never cut off,
     and never runs over the grid.
+14. A run, such as 2026, SQL or ……, that fits in a column isn't cut by a column's end, unless rules
+    1 to 3 call for the cut.
+15. A text with no such run is laid out as if there were no rule about runs.
 
 ## Other rules
 - Only a number of exactly two digits is paired, at either width. The 14 of 3.14 isn't.
@@ -43,12 +49,13 @@ None.
 - Two letters of a guide fit beside a square. A longer guide runs on beside one square of the plain
   text that follows, unless that's a kanji. Beyond that, its word is spaced out with blank squares.
 - A guided word moves to the next column whole. It's split only if no column could hold it with the
-  marks that cling to it, and then each part of the guide goes with its own square. Even a
+  marks and runs that cling to it, and then each part of the guide goes with its own square. Even a
   phrase that's longer than a column begins a new one, and fills all that it can of each.
 - A letter's guide that fills a column stays whole, even if that leaves a 「 alone in the column
   before, though never in its bottom square.
-- If no break is clean, splitting a guided word comes first, then a break beside a forbidden mark
-  (which still stays out of the edge square), and parting a letter from its own guide comes last.
+- If no break is clean, splitting a guided word comes first, then cutting a run, then a break beside a
+  forbidden mark (which still stays out of the edge square), and parting a letter from its own guide
+  comes last.
 - Text typed inside a guided word joins the word, and text typed at either end doesn't. Enter inside
   one leaves the guide on the first half, and so does a paste that has a line break or a guide.
   Deleting part of a word leaves its whole guide on the rest. A copy of part of a word has no guide.
@@ -77,6 +84,17 @@ None.
 - Quitting doesn't look at the file again, so only Ctrl-S finds that another program has replaced it.
 - The grid isn't remembered. Each run starts from the options, or from 20 by 20 with hanging.
 - With nothing selected, Ctrl-C is the same as Ctrl-Q.
+
+### Runs
+- A run is measured in squares, so a pair of digits counts once, and a guide's blank squares count.
+- Widths may be mixed in a run. é isn't one of A to Z. An accent that's a character of its own ends
+  the run after its letter.
+- A run takes along what clings to it: an opening bracket before it, a mark that's pushed after it,
+  and a letter whose guide runs on beside it. So with pushing, even a run that ends in the bottom
+  square moves if 。 follows.
+- If no column could hold all of that, the run is treated as one that's too long. It doesn't move,
+  since it would be cut anyway.
+- On the cover, a run has to fit the cover's columns, which have 20 squares or more on any grid.
 
 ### The title and the author
 - Changing them is one edit, and accepting both unchanged is none. They take no squares, and change
