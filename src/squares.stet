@@ -6,6 +6,7 @@ import unicode
 import ./marks { Tables }
 import ./notation { is_kanji }
 import ./paragraph { Guide, Paragraph, text_of }
+import ./runs { is_digit_at, is_separator_at }
 import ./squares_spec {
   are_letters, blanks_follow_letters, carry_guide, follows_tables, has_no_false_reading,
   hold_in_order, is_bare, is_beside_its_word, is_blank_or_among, is_same_letter, lane_of,
@@ -36,12 +37,9 @@ pub data Square {
 
 pub fn Square.is_spacer(self) -> Bool { @start == @end }
 
-fn is_digit_at(chars: [Char], at: Int) -> Bool { chars.get(at) is some('0'..='9' | '０'..='９') }
-
 // Whether a number goes on at `at`, reading in the direction of `step`, as 3.14 and 12,000 do.
 fn continues_number(chars: [Char], at: Int, step: Int) -> Bool {
-  is_separator = chars.get(at) is some('.' | ',' | '．' | '，')
-  is_digit_at(chars, at) or (is_separator and is_digit_at(chars, at + step))
+  is_digit_at(chars, at) or (is_separator_at(chars, at) and is_digit_at(chars, at + step))
 }
 
 // Whether a number of exactly two digits starts at `at`.
