@@ -1,6 +1,7 @@
 // Breaks a paragraph's squares into columns. The claims use the terms in columns_spec.stet.
 import ./columns_spec { fits, has_best_break, keeps_edges_clear, share_out, wastes_no_square }
 import ./paper { Height, Rule, max_hanging }
+import ./runs
 import ./squares { Square }
 
 // A column holds the squares `start..end` of its paragraph, from row `first_row` down. That's 1 if
@@ -18,20 +19,83 @@ fn may_be_at(square: Square, row: Int, height: Height, rule: Rule) -> Bool {
   row < height or (rule is :hang and row < height + max_hanging and not square.may_start)
 }
 
+fn first_row_for(square: Square) -> Int {
+  if square.may_start { 0 } else { 1 }
+}
+
+// Returns the end of the most squares that a column from `start` could hold.
+fn furthest_end(squares: [Square], start: Size, height: Height, rule: Rule) -> Size {
+  require start < squares.size
+
+  first_row = first_row_for(squares[start])
+  var end: Size = start + 1
+  while end < squares.size and may_be_at(squares[end], first_row + end - start, height, rule) {
+    end += 1
+  }
+
+  end
+}
+
 // What a break does wrong, from the least harm to the most.
-type Flaw = clean | splits_word | strands_mark | strands_guide
+type Flaw = clean | splits_word | cuts_run | strands_mark | strands_guide
 
-fn flaw_at(squares: [Square], end: Size) -> Flaw {
-  require 0 < end <= squares.size
-
-  next = squares.get(end) else return :clean
+// What a break before the square at `at` does to marks and guides.
+fn edge_flaw_at(squares: [Square], at: Size) -> Flaw {
+  if at == 0 { return :clean }
+  next = squares.get(at) else return :clean
   if next.bond is :guide { return :strands_guide }
-  if not next.may_start or not squares[end - 1].may_end { return :strands_mark }
+  if not next.may_start or not squares[at - 1].may_end { return :strands_mark }
   if next.bond is :word { :splits_word } else { :clean }
 }
 
+fn strands_nothing(squares: [Square], at: Size) -> Bool {
+  edge_flaw_at(squares, at) is :clean | :splits_word
+}
+
+fn continues_run(squares: [Square], chars: [Char], at: Size) -> Bool {
+  at > 0 and squares.get(at) is some(square) and runs.continues_at(chars, square.start)
+}
+
+// Whether a break before `at` is inside a run that a column could hold, with the marks and guides
+// that cling to it. Any other run has to be cut somewhere, so moving it would only waste paper.
+fn cuts_short_run(squares: [Square], chars: [Char], at: Size, height: Height, rule: Rule) -> Bool {
+  if not continues_run(squares, chars, at) { return false }
+
+  // A run may be as long as its paragraph, so look no further than a column reaches.
+  var first: Size = at - 1, end: Size = at + 1
+  while end - first <= height and continues_run(squares, chars, first) { first -= 1 }
+  while end - first <= height and continues_run(squares, chars, end) { end += 1 }
+  if end - first > height { return false }
+
+  for start in reverse max(first - height, 0)..=first {
+    if strands_nothing(squares, start) {
+      for foot in end..=furthest_end(squares, start, height, rule) {
+        if strands_nothing(squares, foot) { return true }
+      }
+
+      return false
+    }
+  }
+
+  false
+}
+
+fn flaw_at(squares: [Square], chars: [Char], end: Size, height: Height, rule: Rule) -> Flaw {
+  if strands_nothing(squares, end) and cuts_short_run(squares, chars, end, height, rule) {
+    return :cuts_run
+  }
+
+  edge_flaw_at(squares, end)
+}
+
 // Returns the longest column from `start` among those whose breaks do the least harm.
-fn next_column(squares: [Square], start: Size, height: Height, rule: Rule) -> Column {
+fn next_column(
+  squares: [Square],
+  chars: [Char],
+  start: Size,
+  height: Height,
+  rule: Rule,
+) -> Column {
   require start < squares.size
   claim result.start == start < result.end <= squares.size
   claim keeps_edges_clear(squares, result, height)
@@ -39,18 +103,24 @@ fn next_column(squares: [Square], start: Size, height: Height, rule: Rule) -> Co
   claim has_best_break(squares, result, height, rule)
   claim wastes_no_square(squares, result, height)
 
-  first_row = if squares[start].may_start { 0 } else { 1 }
-  var best: Size = start + 1, end: Size = start + 1
-  while end < squares.size and may_be_at(squares[end], first_row + end - start, height, rule) {
-    end += 1
-    if Int(flaw_at(squares, end)) <= Int(flaw_at(squares, best)) { best = end }
+  furthest = furthest_end(squares, start, height, rule)
+  var best = furthest, least = flaw_at(squares, chars, furthest, height, rule)
+  for end in reverse start + 1..furthest {
+    if least is :clean { break }
+    flaw = flaw_at(squares, chars, end, height, rule)
+    if Int(flaw) < Int(least) { (best, least) = (end, flaw) }
   }
 
-  Column { start, end: best, first_row }
+  Column { start, end: best, first_row: first_row_for(squares[start]) }
 }
 
 // An empty paragraph still takes a column.
-pub fn break_into_columns(squares: [Square], height: Height, rule: Rule) -> List<Column> {
+pub fn break_into_columns(
+  squares: [Square],
+  chars: [Char],
+  height: Height,
+  rule: Rule,
+) -> List<Column> {
   claim share_out(squares, result)
   claim every column in result { keeps_edges_clear(squares, column, height) }
   claim every column in result { fits(squares, column, column.end, height, rule) }
@@ -61,7 +131,7 @@ pub fn break_into_columns(squares: [Square], height: Height, rule: Rule) -> List
 
   var columns = List<Column>(), start: Size = 0
   while start < squares.size {
-    column = next_column(squares, start, height, rule)
+    column = next_column(squares, chars, start, height, rule)
     columns.push(column)
     start = column.end
   }

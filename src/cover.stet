@@ -54,7 +54,7 @@ fn block_in(box: Box, source: Paragraph, tables: Tables, widest_lane: Int) -> Bl
   filled = squares.fill(source, tables)
   var rows: Height = usual_rows
   loop {
-    broken = break_into_columns(filled, rows, :push)
+    broken = break_into_columns(filled, source.chars, rows, :push)
     is_narrow = broken.size * lanes_per_column * box.height <= lanes_per_square * rows * box.width
     if not is_narrow and Height.of(rows + 1) is some(more) {
       rows = more

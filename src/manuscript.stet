@@ -34,7 +34,7 @@ fn flow_of(line: Line, on: Paper) -> Frozen<Flow> {
   claim is_layout_of(result.value, line.paragraph, on)
 
   filled = squares.fill(line.paragraph, on.tables)
-  broken = break_into_columns(filled, on.height, on.rule)
+  broken = break_into_columns(filled, line.paragraph.chars, on.height, on.rule)
   Frozen.of(Flow { squares: filled, columns: broken })
 }
 

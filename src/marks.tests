@@ -42,8 +42,9 @@ test "they have every bracket and quotation mark that opens or closes" {
 
 // Returns how many squares each column has, on paper that's three squares high.
 fn column_sizes(line: Str, rule: Rule) -> List<Int> {
-  filled = squares.fill(Paragraph.plain(line), Tables.usual())
-  break_into_columns(filled, 3, rule).map(column => column.end - column.start)
+  source = Paragraph.plain(line)
+  filled = squares.fill(source, Tables.usual())
+  break_into_columns(filled, source.chars, 3, rule).map(column => column.end - column.start)
 }
 
 test "each mark that may not start a column hangs or is pushed, and may end one" {
