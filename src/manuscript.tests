@@ -40,43 +40,93 @@ table Letter | text: Str {
   stop       | "。"
   closing    | "」"
   opening    | "「"
+  latin      | "a"
+  leader     | "…"
 }
 
 fn may_not_start(letter: Letter) -> Bool { letter is :stop | :closing }
 
-// Returns none if some column has no allowed break.
-fn by_hand(letters: [Letter], height: Int, rule: Rule) -> List<Text>? {
-  var found = List<Text>(), rest = copy letters
+// Returns how many letters the marks allow in the first column, or 0 if they allow no break.
+fn count_by_marks(rest: [Letter], height: Int, rule: Rule) -> Int {
+  if may_not_start(rest[0]) { return 0 }
+  var count = min(height, rest.size), waiting = 0
+  while rest.get(count + waiting) is some(next) and may_not_start(next) { waiting += 1 }
+
+  if count == height and rest[count - 1] is :opening {
+    count -= 1
+  } else if rule is :hang and waiting <= 2 {
+    count += waiting
+  }
+
+  while 0 < count < rest.size and (may_not_start(rest[count]) or rest[count - 1] is :opening) {
+    count -= 1
+  }
+
+  count
+}
+
+// If that cuts a run, the writer tries it in the next column, and moves it if it's whole there.
+fn count_by_hand(rest: [Letter], height: Int, rule: Rule) -> Int {
+  count = count_by_marks(rest, height, rule)
+  cut = rest.get(count) else return count
+  if cut is not :latin | :leader or rest.get(count - 1) != cut { return count }
+
+  var start = count, end = count
+  while rest.get(end) == cut { end += 1 }
+  while rest.get(start - 1) == cut { start -= 1 }
+  while rest.get(start - 1) == :opening { start -= 1 }
+  if start + count_by_marks(rest[start..], height, rule) >= end { start } else { count }
+}
+
+// Expects nothing if some column has no allowed break.
+fn expect_as_by_hand(letters: [Letter], on: Paper) {
+  var expected = List<Text>(), rest = copy letters
   while not rest.is_empty() {
-    if may_not_start(rest[0]) { return none }
-    var count = min(height, rest.size), waiting = 0
-    while rest.get(count + waiting) is some(next) and may_not_start(next) { waiting += 1 }
-
-    if count == height and rest[count - 1] is :opening {
-      count -= 1
-    } else if rule is :hang and waiting <= 2 {
-      count += waiting
-    }
-
-    while 0 < count < rest.size and (may_not_start(rest[count]) or rest[count - 1] is :opening) {
-      count -= 1
-    }
-
-    if count == 0 { return none }
-    found.push(rest[..count].map(letter => letter.text).join(""))
+    count = count_by_hand(rest, on.height, on.rule)
+    if count == 0 { return }
+    expected.push(rest[..count].map(letter => letter.text).join(""))
     rest.remove_range(0, count)
   }
 
-  found
+  expect Manuscript.new(Document.read(expected.join("")), on).column_texts() == expected
 }
 
 test "every text of seven letters is laid out as it would be by hand" {
   on = Paper { height: each(3, 4), rule: each(Rule.all) }
+  alphabet: [Letter; 4] = each(
+    [Letter.kana, :stop, :closing, :opening],
+    [Letter.kana, :stop, :latin, :opening],
+    [Letter.kana, :stop, :latin, :leader],
+  )
   for number in 0..4.pow(7) {
-    letters = List.filled_by(7, digit => Letter.all[number / 4.pow(digit) % 4])
-    expected = by_hand(letters, on.height, on.rule) else continue
-    text = letters.map(letter => letter.text).join("")
-    expect Manuscript.new(Document.read(text), on).column_texts() == expected
+    expect_as_by_hand(List.filled_by(7, digit => alphabet[number / 4.pow(digit) % 4]), on)
+  }
+}
+
+type Length = Int where 1 <= it <= 10
+type ShortHeight = Int where 3 <= it <= 9
+
+test "so is a longer one, with runs on both sides of a column's length" (
+  stretches: List<(Letter, Length)>,
+  height: ShortHeight,
+  rule: Rule,
+) {
+  var letters: List<Letter> = [:kana]
+  for (letter, length) in stretches {
+    letters.grow_by(if letter is :kana | :latin | :leader { length } else { 1 }, letter)
+  }
+
+  expect_as_by_hand(letters, Paper { height, rule })
+}
+
+test "wherever a run falls, it's in one column if it fits one" {
+  on = Paper { height: each(3..=8), rule: each(Rule.all) }
+  for (run, size) in [("3.14", 4), ("１，２００", 5), ("v1.2.3", 6), ("Win11", 4), ("———", 3)] {
+    for before in 0..=on.height {
+      text = "{"あ".repeat(before)}{run}だ"
+      found = Manuscript.new(Document.read(text), on).column_texts()
+      expect size > on.height or found.any(column => column.contains(run))
+    }
   }
 }
 
