@@ -138,6 +138,17 @@ test "the delivered sheets have all of the text, clear edges, and each guide bes
   }
 }
 
+test "a run that moves leaves blank squares and a column that ended early, and a long one doesn't" {
+  (file, columns, ended_early) = each(
+    ("それは2026年の冬だ", "それは|２０２６年|の冬だ|", 1),
+    ("答えは約3.14だ", "答えは約|３．１４だ", 1),
+    ("あのPythonだ", "あのＰｙｔ|ｈｏｎだ", 0),
+  )
+  out = text(Manuscript.new(Document.read(file), Paper { height: 5, width: 2 }))
+  expect read_columns(out, 5, 2).map(column => column.join("")).join("|") == columns
+  expect out.contains("margin: 0\n") and out.contains("whole: {ended_early}\n")
+}
+
 test "a line separator, as a word processor may paste, is delivered as 〓" {
   out = exported("あいう{each("\u{2028}", "\u{2029}")}え", :hang)
   expect out.contains("|〓|  |あ|") and not out.contains("?")

@@ -553,3 +553,48 @@ test "Ctrl-W counts the title's and the author's 〓 once each, and Ctrl-E doesn
     press(open("essay.txt --columns 1"), export_pages, "Exported 2 sheets (2 drawn as 〓) to")
   })
 }
+
+test "the report counts a column that a run has left, and the pages show the same columns"
+    with scenarios {
+  with_essay(() => {
+    write_file("essay.txt", "それは2026年の冬だ")
+    command = "essay.txt --columns 2 --rule {each("hang", "push")}"
+    report = run_command("{command} --squares 5 --print").stdout
+    expect report.starts_with("Sheets used: 2\n") and report.contains("Columns used: 3\n")
+    expect report.contains("keep a word whole: 1\n")
+    expect read_pages(run_command("{command} --squares 5 --pages").stdout)
+        .map(page => page.columns())
+      == [["そ/れ/は", "2/0/2/6/年"], ["の/冬/だ", ""]]
+
+    taller = run_command("{command} --squares 7 --print").stdout
+    expect taller.starts_with("Sheets used: 1\n") and taller.contains("keep a word whole: 0\n")
+    expect read_pages(run_command("{command} --squares 7 --pages").stdout)
+        .map(page => page.columns())
+      == [["そ/れ/は/2/0/2/6", "年/の/冬/だ"]]
+  })
+}
+
+// Returns each row of a sheet of two columns, as its left square and its right.
+fn squares_on(process: HostProcess) -> List<Text> {
+  screen(process).lines().filter(line => line.contains("│")).map(line => {
+    parts = line.split_text("│").list()
+    "{parts[1].trim()}/{parts[3].trim()}"
+  })
+}
+
+test "a run moves as it's typed and comes back as it's deleted, and nothing is added to the file"
+    with scenarios {
+  with_essay(() => {
+    write_file("essay.txt", "それは20")
+    process = open("essay.txt --squares 5 --columns 2")
+    expect squares_on(process) == ["/そ", "/れ", "/は", "/20", "/"]
+
+    press(process, "\x1b[1;5F2", "col 2 sq 4")
+    expect squares_on(process) == ["２/そ", "０/れ", "２/は", "/∙", "/∙"]
+    press(process, save, "Saved")
+    expect read_file("essay.txt") == "それは202"
+
+    press(process, "\x7f", "col 1 sq 5")
+    expect squares_on(process) == ["/そ", "/れ", "/は", "/20", "/"]
+  })
+}

@@ -94,6 +94,7 @@ table Piece   | spelled: Str {
   kana        | "あいう"
   number      | "１2月"
   latin       | "a<&'"
+  runs        | "SQL3.1……"
   marks       | "。」"
   opening     | "「"
   long_vowel  | "ー"
@@ -181,6 +182,11 @@ test "with a title or an author, a cover comes first" {
 
   alone = pages_of("［＃{each("題名", "著者")}：夜］\n山")
   expect alone.size == 2 and alone[0].strips() == ["夜"]
+}
+
+test "a run stays whole on the cover too" {
+  front = pages_of("［＃{each("題名", "著者")}：{"あ".repeat(18)}Linux］\n山")[0]
+  expect front.strips() == ["あ".repeat(18), "Linux"]
 }
 
 test "the cover lies as the sheets do, and counts only them" {
