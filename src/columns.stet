@@ -1,5 +1,8 @@
 // Breaks a paragraph's squares into columns. The claims use the terms in columns_spec.stet.
-import ./columns_spec { fits, has_best_break, keeps_edges_clear, share_out, wastes_no_square }
+import ./columns_spec {
+  could_be_column, could_hold, cuts_run, is_inside_run, is_run, fits, has_best_break,
+  keeps_edges_clear, share_out, wastes_no_square,
+}
 import ./paper { Height, Rule, max_hanging }
 import ./runs
 import ./squares { Square }
@@ -26,6 +29,16 @@ fn first_row_for(square: Square) -> Int {
 // Returns the end of the most squares that a column from `start` could hold.
 fn furthest_end(squares: [Square], start: Size, height: Height, rule: Rule) -> Size {
   require start < squares.size
+  claim start < result <= squares.size
+  claim every end in start + 1..=squares.size {
+    (end <= result) == fits(
+      squares,
+      Column { start, end, first_row: first_row_for(squares[start]) },
+      end,
+      height,
+      rule,
+    )
+  }
 
   first_row = first_row_for(squares[start])
   var end: Size = start + 1
@@ -52,6 +65,25 @@ fn strands_nothing(squares: [Square], at: Size) -> Bool {
   edge_flaw_at(squares, at) is :clean | :splits_word
 }
 
+// Whether a column could hold the squares `first..end`, with the marks and guides that cling to
+// them.
+fn has_room_for(squares: [Square], first: Size, end: Size, height: Height, rule: Rule) -> Bool {
+  require first < end <= squares.size
+  claim result == could_hold(squares, first, end, height, rule)
+
+  var top = first
+  while not strands_nothing(squares, top) {
+    if first - top > height { return false }
+    top -= 1
+  }
+
+  for foot in end..=furthest_end(squares, top, height, rule) {
+    if strands_nothing(squares, foot) { return true }
+  }
+
+  false
+}
+
 fn continues_run(squares: [Square], chars: [Char], at: Size) -> Bool {
   at > 0 and squares.get(at) is some(square) and runs.continues_at(chars, square.start)
 }
@@ -59,25 +91,15 @@ fn continues_run(squares: [Square], chars: [Char], at: Size) -> Bool {
 // Whether a break before `at` is inside a run that a column could hold, with the marks and guides
 // that cling to it. Any other run has to be cut somewhere, so moving it would only waste paper.
 fn cuts_short_run(squares: [Square], chars: [Char], at: Size, height: Height, rule: Rule) -> Bool {
+  claim result == cuts_run(squares, chars, at, height, rule)
+
   if not continues_run(squares, chars, at) { return false }
 
   // A run may be as long as its paragraph, so look no further than a column reaches.
   var first: Size = at - 1, end: Size = at + 1
   while end - first <= height and continues_run(squares, chars, first) { first -= 1 }
   while end - first <= height and continues_run(squares, chars, end) { end += 1 }
-  if end - first > height { return false }
-
-  for start in reverse max(first - height, 0)..=first {
-    if strands_nothing(squares, start) {
-      for foot in end..=furthest_end(squares, start, height, rule) {
-        if strands_nothing(squares, foot) { return true }
-      }
-
-      return false
-    }
-  }
-
-  false
+  end - first <= height and has_room_for(squares, first, end, height, rule)
 }
 
 fn flaw_at(squares: [Square], chars: [Char], end: Size, height: Height, rule: Rule) -> Flaw {
@@ -100,12 +122,19 @@ fn next_column(
   claim result.start == start < result.end <= squares.size
   claim keeps_edges_clear(squares, result, height)
   claim fits(squares, result, result.end, height, rule)
-  claim has_best_break(squares, result, height, rule)
-  claim wastes_no_square(squares, result, height)
+  claim has_best_break(squares, chars, result, height, rule)
+  claim wastes_no_square(squares, chars, result, height, rule)
 
   furthest = furthest_end(squares, start, height, rule)
   var best = furthest, least = flaw_at(squares, chars, furthest, height, rule)
   for end in reverse start + 1..furthest {
+    invariant start < best <= furthest and end <= best
+    invariant least == flaw_at(squares, chars, best, height, rule)
+    invariant every later in end..=furthest {
+      Int(flaw_at(squares, chars, later, height, rule))
+        >= Int(least) + (if later > best { 1 } else { 0 })
+    }
+
     if least is :clean { break }
     flaw = flaw_at(squares, chars, end, height, rule)
     if Int(flaw) < Int(least) { (best, least) = (end, flaw) }
@@ -124,8 +153,8 @@ pub fn break_into_columns(
   claim share_out(squares, result)
   claim every column in result { keeps_edges_clear(squares, column, height) }
   claim every column in result { fits(squares, column, column.end, height, rule) }
-  claim every column in result { has_best_break(squares, column, height, rule) }
-  claim every column in result { wastes_no_square(squares, column, height) }
+  claim every column in result { has_best_break(squares, chars, column, height, rule) }
+  claim every column in result { wastes_no_square(squares, chars, column, height, rule) }
 
   if squares.is_empty() { return [Column { start: 0, end: 0, first_row: 0 }] }
 

@@ -1,6 +1,7 @@
 // What a well-broken column is, in terms that share no code with the columns module.
 import ./columns { Column }
 import ./paper { Rule }
+import ./runs
 import ./squares { Square }
 
 spec fn row_of(column: Column, at: Int) -> Int { column.first_row + at - column.start }
@@ -37,36 +38,115 @@ spec fn obeys_tables(squares: [Square], end: Int) -> Bool {
   squares[end - 1].may_end and squares[end].may_start and keeps_guide_with_letter(squares, end)
 }
 
-// It isn't inside a guided word, either.
-spec fn is_clean(squares: [Square], end: Int) -> Bool {
-  obeys_tables(squares, end) and (not 0 < end < squares.size or squares[end].bond is :free)
+// A break at `at` falls between two characters of one run.
+pub spec fn is_inside_run(squares: [Square], chars: [Char], at: Int) -> Bool {
+  0 < at < squares.size and runs.continues_at(chars, squares[at].start)
 }
 
-// The break at `end` has one of those three merits that the one at `other` lacks.
-spec fn is_better(squares: [Square], end: Int, other: Int) -> Bool {
-  (is_clean(squares, end) and not is_clean(squares, other))
+// The squares `first..end` are the whole of one run.
+pub spec fn is_run(squares: [Square], chars: [Char], first: Int, end: Int) -> Bool {
+  not is_inside_run(squares, chars, first)
+    and not is_inside_run(squares, chars, end)
+    and every at in first + 1..end { is_inside_run(squares, chars, at) }
+}
+
+// The squares `start..end` could be a column of their own, and both of its breaks obey the tables.
+pub spec fn could_be_column(
+  squares: [Square],
+  start: Int,
+  end: Int,
+  height: Int,
+  rule: Rule,
+) -> Bool {
+  0 <= start < end <= squares.size
+    and obeys_tables(squares, start)
+    and obeys_tables(squares, end)
+    and fits(
+      squares,
+      Column { start, end, first_row: if squares[start].may_start { 0 } else { 1 } },
+      end,
+      height,
+      rule,
+    )
+}
+
+// Such a column could have the squares `first..end` in it.
+pub spec fn could_hold(squares: [Square], first: Int, end: Int, height: Int, rule: Rule) -> Bool {
+  any top in 0..=first {
+    any foot in end..=squares.size { could_be_column(squares, top, foot, height, rule) }
+  }
+}
+
+// A break at `at` cuts a run that has no more squares than a column, and that one could hold.
+pub spec fn cuts_run(squares: [Square], chars: [Char], at: Int, height: Int, rule: Rule) -> Bool {
+  any first in 0..at {
+    any end in at + 1..=squares.size {
+      is_run(squares, chars, first, end)
+        and end - first <= height
+        and could_hold(squares, first, end, height, rule)
+    }
+  }
+}
+
+// A break at `end` obeys the tables, and cuts no such run.
+spec fn keeps_runs(squares: [Square], chars: [Char], end: Int, height: Int, rule: Rule) -> Bool {
+  obeys_tables(squares, end) and not cuts_run(squares, chars, end, height, rule)
+}
+
+// It isn't inside a guided word, either.
+spec fn is_clean(squares: [Square], chars: [Char], end: Int, height: Int, rule: Rule) -> Bool {
+  keeps_runs(squares, chars, end, height, rule)
+    and (not 0 < end < squares.size or squares[end].bond is :free)
+}
+
+// The break at `end` has one of those four merits that the one at `other` lacks.
+spec fn is_better(
+  squares: [Square],
+  chars: [Char],
+  end: Int,
+  other: Int,
+  height: Int,
+  rule: Rule,
+) -> Bool {
+  (is_clean(squares, chars, end, height, rule)
+      and not is_clean(squares, chars, other, height, rule))
+    or (keeps_runs(squares, chars, end, height, rule)
+      and not keeps_runs(squares, chars, other, height, rule))
     or (obeys_tables(squares, end) and not obeys_tables(squares, other))
     or (keeps_guide_with_letter(squares, end) and not keeps_guide_with_letter(squares, other))
 }
 
 // No break that fits is better than the column's, and every later one is worse. That leaves just
 // one place where it can end, so it hangs all that it may, and pushes no more than it must.
-pub spec fn has_best_break(squares: [Square], column: Column, height: Int, rule: Rule) -> Bool {
+pub spec fn has_best_break(
+  squares: [Square],
+  chars: [Char],
+  column: Column,
+  height: Int,
+  rule: Rule,
+) -> Bool {
   every end in column.start + 1..=squares.size {
     if fits(squares, column, end, height, rule) {
-      not is_better(squares, end, column.end)
-        and (end <= column.end or is_better(squares, column.end, end))
+      not is_better(squares, chars, end, column.end, height, rule)
+        and (end <= column.end or is_better(squares, chars, column.end, end, height, rule))
     }
   }
 }
 
 // No paper is wasted: a column only stops short of its foot if its paragraph ends there, or for the
-// sake of a mark or a guide just where its foot would be.
-pub spec fn wastes_no_square(squares: [Square], column: Column, height: Int) -> Bool {
+// sake of a mark, a guide or a run that fits a column, just where its foot would be.
+pub spec fn wastes_no_square(
+  squares: [Square],
+  chars: [Char],
+  column: Column,
+  height: Int,
+  rule: Rule,
+) -> Bool {
   foot = column.start + height - 1 - column.first_row
   if column.end > foot or column.end == squares.size { return true }
   (squares.get(foot) is some(last) and not last.may_end)
     or (squares.get(foot + 1) is some(next) and (not next.may_start or next.bond is not :free))
+    or cuts_run(squares, chars, foot + 1, height, rule)
 }
 
 // Every square is in exactly one column, in order. An empty paragraph has one empty column.

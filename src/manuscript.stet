@@ -26,7 +26,7 @@ spec fn is_layout_of(flow: Flow, source: Paragraph, on: Paper) -> Bool {
     and every column in flow.columns {
       keeps_edges_clear(flow.squares, column, on.height)
         and fits(flow.squares, column, column.end, on.height, on.rule)
-        and has_best_break(flow.squares, column, on.height, on.rule)
+        and has_best_break(flow.squares, source.chars, column, on.height, on.rule)
     }
 }
 
