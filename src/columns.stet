@@ -1,7 +1,7 @@
 // Breaks a paragraph's squares into columns. The claims use the terms in columns_spec.stet.
 import ./columns_spec {
   could_be_column, could_hold, cuts_run, is_inside_run, is_run, fits, has_best_break,
-  keeps_edges_clear, share_out, wastes_no_square,
+  keeps_edges_clear, share_out, spares_runs, wastes_no_square,
 }
 import ./paper { Height, Rule, max_hanging }
 import ./runs
@@ -124,6 +124,9 @@ fn next_column(
   claim fits(squares, result, result.end, height, rule)
   claim has_best_break(squares, chars, result, height, rule)
   claim wastes_no_square(squares, chars, result, height, rule)
+  claim if spares_runs(squares, chars, start, height, rule) {
+    spares_runs(squares, chars, result.end, height, rule)
+  }
 
   furthest = furthest_end(squares, start, height, rule)
   var best = furthest, least = flaw_at(squares, chars, furthest, height, rule)
@@ -155,11 +158,14 @@ pub fn break_into_columns(
   claim every column in result { fits(squares, column, column.end, height, rule) }
   claim every column in result { has_best_break(squares, chars, column, height, rule) }
   claim every column in result { wastes_no_square(squares, chars, column, height, rule) }
+  claim every column in result { spares_runs(squares, chars, column.end, height, rule) }
 
   if squares.is_empty() { return [Column { start: 0, end: 0, first_row: 0 }] }
 
   var columns = List<Column>(), start: Size = 0
   while start < squares.size {
+    invariant spares_runs(squares, chars, start, height, rule)
+
     column = next_column(squares, chars, start, height, rule)
     columns.push(column)
     start = column.end

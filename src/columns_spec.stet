@@ -149,6 +149,42 @@ pub spec fn wastes_no_square(
     or cuts_run(squares, chars, foot + 1, height, rule)
 }
 
+// The squares `top..foot` could be a column of their own without cutting any run, however long.
+pub spec fn is_phrase(
+  squares: [Square],
+  chars: [Char],
+  top: Int,
+  foot: Int,
+  height: Int,
+  rule: Rule,
+) -> Bool {
+  could_be_column(squares, top, foot, height, rule)
+    and not is_inside_run(squares, chars, top)
+    and not is_inside_run(squares, chars, foot)
+}
+
+// A break at `at` doesn't cut a run that fits a column, if there's any such way to leave it whole.
+// This says nothing of how breaks are ranked.
+pub spec fn spares_runs(
+  squares: [Square],
+  chars: [Char],
+  at: Int,
+  height: Int,
+  rule: Rule,
+) -> Bool {
+  every first in 0..at {
+    every end in at + 1..=squares.size {
+      every top in 0..=first {
+        every foot in end..=squares.size {
+          not (is_run(squares, chars, first, end)
+            and end - first <= height
+            and is_phrase(squares, chars, top, foot, height, rule))
+        }
+      }
+    }
+  }
+}
+
 // Every square is in exactly one column, in order. An empty paragraph has one empty column.
 pub spec fn share_out(squares: [Square], columns: [Column]) -> Bool {
   columns.size > 0

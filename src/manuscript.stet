@@ -2,7 +2,7 @@
 part proofs/manuscript
 
 import ./columns { Column, break_into_columns }
-import ./columns_spec { fits, has_best_break, keeps_edges_clear, share_out }
+import ./columns_spec { fits, has_best_break, keeps_edges_clear, share_out, spares_runs }
 import ./document { Change, Document, Line, Position }
 import ./paper { Paper }
 import ./paragraph { Paragraph }
@@ -27,6 +27,7 @@ spec fn is_layout_of(flow: Flow, source: Paragraph, on: Paper) -> Bool {
       keeps_edges_clear(flow.squares, column, on.height)
         and fits(flow.squares, column, column.end, on.height, on.rule)
         and has_best_break(flow.squares, source.chars, column, on.height, on.rule)
+        and spares_runs(flow.squares, source.chars, column.end, on.height, on.rule)
     }
 }
 
