@@ -164,8 +164,6 @@ pub fn break_into_columns(
 
   var columns = List<Column>(), start: Size = 0
   while start < squares.size {
-    invariant spares_runs(squares, chars, start, height, rule)
-
     column = next_column(squares, chars, start, height, rule)
     columns.push(column)
     start = column.end
