@@ -55,6 +55,22 @@ The usual 20-square column fits a terminal of 80 by 24. From 46 rows, every squa
 guides run downward, as above. The terminal needs a Japanese font, and has to draw characters of
 ambiguous width, such as │, one cell wide.
 
+## What's kept whole
+
+Each of these runs stays in one column, on the screen, in both exports and on the cover:
+
+- A stretch of the letters A to Z and digits, in either case and at either width, as in Linux, ＳＱＬ,
+  IPv6 and 2026. One point or comma between two digits is part of it, as in 3.14 and 1,200. Anything
+  else ends it, including a space or a hyphen.
+- Two or more in a row of the same one of …, ― (U+2015) and — (U+2014).
+
+Where a column's end would cut a run, the whole run moves to the next column. The screen marks the
+squares that it leaves with ∙, and the report counts that column as ended early. Nothing is added to
+the file.
+
+A run of more squares than a column has doesn't move, and is cut. So is one that no column could hold
+along with the marks and guides that cling to it, such as Linux。 on 5 squares with pushing.
+
 ## Printing
 
 1. Press Ctrl-T to give the title and your name, and then Ctrl-W.
@@ -95,9 +111,15 @@ the mark may still be the first or the last thing written in its column. No key 
 
 **Where a column ends (2).** Only marks that may not start a column hang, two at most, and only if
 hanging was chosen. A column ends at the last of the best breaks that fit. Best is one that obeys
-the tables and keeps guided words whole, then one that obeys the tables, then one that keeps a
-letter with its own part of a guide, and then any. So a column is only short at the end of a
-paragraph, or for a mark or a guide at its foot.
+the tables and keeps runs and guided words whole, then one that obeys the tables and keeps runs
+whole, then one that obeys the tables, then one that keeps a letter with its own part of a guide, and
+then any. So a column is only short at the end of a paragraph, or for a mark, a guide or a run at its
+foot.
+
+**Runs (14, 15).** A run of no more squares than a column has is never cut, if some column could hold
+it without breaking the tables, parting a letter from its guide or cutting another run. A run that's
+longer, or that no column could hold with its marks and guides, has no effect on where a column ends.
+*Which characters make a run is only tested, and so are the runs on the cover.*
 
 **Guides (3).** When text replaces a selection or goes in at the caret, in one paragraph or over
 several, the characters and guides afterward are exactly those that NOTES.md describes, and other
@@ -147,8 +169,8 @@ other effects and what's on the pages (10, 11).
 
 - The usual tables are written out a second time, and each of their marks is tried at both edges.
   Their brackets are checked against Unicode's.
-- The layout is compared with a by-hand model, and generated exports are read back square by square.
-  That includes the count of letters drawn as 〓.
+- The layout, with its runs, is compared with a by-hand model, and generated exports are read back
+  square by square. That includes the count of letters drawn as 〓.
 - The pages of generated texts are read back by where each letter is among the rules, and compared
   with the screen. They're built as Stet's `Html`, which escapes all text, and markup is tried in the
   text, a guide, the title and the author. **No test uses a browser,** so how one draws and prints
@@ -165,4 +187,4 @@ other effects and what's on the pages (10, 11).
   first save.
 - test/run.stet edits and exports a million characters in the built program, and test/links.stet
   saves, exports and rescues an essay that's reached through links. test/rescue.stet removes the
-  working folder.
+  working folder, and test/runs.stet exports a million characters of runs.
