@@ -103,34 +103,43 @@ such as a FAT stick, the copy is only as private as the mount is.
 The numbers are those of the rules in NOTES.md. Each of these holds for any text, grid and tables,
 whenever the code returns: it isn't proved that nothing panics.
 
-**Marks at the edges (1).** No mark of the table for starts is in a top square. No mark of the table
-for ends is in a bottom square or the margin, and nor is a blank square that makes room for its
-guide. Where no break can help, as when a paragraph begins with 。, the edge square is left blank, so
-the mark may still be the first or the last thing written in its column. No key changes the tables.
-*What's in the usual tables, and reading the options, are only tested.*
+Rules 1 to 5, 14 and 15 are proved of the layout: which square of which sheet each character goes in.
+*Drawing that layout and its count of sheets, on the screen and in both exports, is only tested. So
+is which characters share a square, as a letter and its accents or a pair of digits do. These proofs
+leave out the cover, whose runs and guides are only tested.*
+
+**Marks at the edges (1).** A mark that may not start a column is never in a top square. A mark that
+may not end one is never in a bottom square or the margin, and nor is a blank square that makes room
+for its guide. Where no break can help, as when a paragraph begins with 。, the edge square is left
+blank, so the mark may still be the first or the last thing written in its column. No key changes the
+tables of marks. *What's in the usual tables, and reading the options, are only tested.*
 
 **Where a column ends (2).** Only marks that may not start a column hang, two at most, and only if
-hanging was chosen. A column ends at the last of the best breaks that fit. Best is one that obeys
-the tables and keeps runs and guided words whole, then one that obeys the tables and keeps runs
-whole, then one that obeys the tables, then one that keeps a letter with its own part of a guide, and
-then any. So a column is only short at the end of a paragraph, or for a mark, a guide or a run at its
-foot.
+hanging was chosen. A column is only short at the end of a paragraph, or for a mark, a guide or a run
+at its foot. It ends at the last clean break that fits. If there's none, it takes the last break that
+does the least harm. From least to most, the harms are:
 
-**Runs (14, 15).** A run of no more squares than a column has is never cut, if some column could hold
-it without breaking the tables, parting a letter from its guide or cutting another run. A run that's
-longer, or that no column could hold with its marks and guides, has no effect on where a column ends.
-*Which characters make a run is only tested, and so are the runs on the cover.*
+1. Splitting a guided word.
+2. Cutting a run that a column could hold.
+3. Breaking just before a mark that may not start a column, or just after one that may not end it.
+4. Parting a letter from its own part of a guide.
 
-**Guides (3).** When text replaces a selection or goes in at the caret, in one paragraph or over
-several, the characters and guides afterward are exactly those that NOTES.md describes, and other
-paragraphs are untouched. That covers typing, Enter, joining lines, deleting, cutting and pasting. A
-copy has the guides of just the words that are wholly in it. Adding or removing a guide leaves those
-that it doesn't overlap, and no two guides share a character. On the paper, each guide begins beside
-its word's first square, and is written whole beside that word and at most one square more. None of
-it is beside a kanji outside its word. Its squares count as one word when columns are broken. *What
-a key or a paste puts in, what Backspace and Delete take, and which word and reading Ctrl-R offers
-are only tested. So are which characters count as kanji, how a guide is shared among its squares,
-and how many blank squares space its word out.*
+**Runs (14, 15).** A run that fits in a column is never cut, if some column could hold it without
+harms 3 and 4 and without cutting another run. A run that's longer than a column, or that no column
+could hold with its marks and guides, has no effect on where a column ends. *Which characters make a
+run is only tested.*
+
+**Guides, as you edit (3).** Putting text in at the caret, or in place of a selection, leaves exactly
+the characters and guides that NOTES.md describes, and doesn't touch other paragraphs. Typing, Enter,
+deleting, cutting and pasting all work that way. A copy has the guides of just the words that are
+wholly in it. Adding or removing a guide leaves those that it doesn't overlap, and no two guides share
+a character. *What a key or a paste puts in, what Backspace and Delete take, and which word and
+reading Ctrl-R offers are only tested.*
+
+**Guides, on the paper (3).** Each guide begins beside its word's first square, and is written whole
+beside that word and at most one square more. None of it is beside a kanji outside its word. Its
+squares count as one word when columns are broken. *Which characters count as kanji, how a guide is
+shared among its squares, and how many blank squares space its word out are only tested.*
 
 **The grid (4).** Changing the grid or the rule doesn't change the text, its guides or the caret's
 place in it, and no key changes the text while the grid is being chosen. Each paragraph's columns
@@ -139,28 +148,32 @@ are always those of its current text on the current paper.
 **Every character, and the sheets used (5).** Read in order, the columns hold every character of
 every paragraph once and in order. The columns counted end with the last one that has anything but
 spaces and tabs in its squares or its lane, and the sheets counted are the fewest that hold them.
-*Which characters share a square, as a letter and its accents or a pair of digits do, is only tested.
-So is drawing the columns and the count, on the screen and in the export.*
 
-**Keeping your writing (7, 8, 9).** A key only quits with unsaved changes if it's Ctrl-D at the question,
-and only overwrites changes made elsewhere if it's Ctrl-O at theirs. The text only counts as saved
-once the whole of it has been written to its file, and never after a save that failed. If the editor
-ends with unsaved changes without being quit, a rescue is tried. One that succeeds has written the
-whole text to a new, private file, and only a save or an export writes any other kind. Each change
-to the text returns the one that undoes it. *Knowing that there are unsaved changes, the undo
-history, where a rescue goes and that it succeeds if either folder can be written, that an export
-spares the text's file, and that a file's notation reads back as it was written are only tested.*
+**Saving and quitting (7, 9).** A key only quits with unsaved changes if it's Ctrl-D at the question.
+A save only overwrites changes made elsewhere if you press Ctrl-O at that question. The text only
+counts as saved once a save has succeeded, and stops counting as saved when one fails. Each edit of
+the text comes with a change that exactly undoes it. *It's only tested that a saved or rescued file
+has all of your writing and opens again as it was. So are knowing that there are unsaved changes, the
+history behind Ctrl-Z and Ctrl-Y, and that an export spares the essay's file.*
+
+**Rescues (8).** If the editor's screen closes with unsaved changes, and you didn't quit, a rescue is
+tried. One that succeeds has made a new, private file, and only a save or an export writes any other
+kind. *Where a rescue goes, and that it succeeds if either folder can be written, are only tested.*
+It isn't proved that the editor gets that far, and **it doesn't always.** If it's still busy, or its
+terminal is still frozen, 5 seconds after a signal or a closed terminal, it ends with no rescue
+(see REVIEWS.md). Only SIGTERM, SIGINT, SIGHUP and SIGQUIT lead to a rescue at all.
 
 **The title and the author (12).** Changing them leaves the text and its guides as they were, and
 replacing text or changing a guide or the grid leaves them as they were. *That all three open again
 as they were saved is only tested.*
 
 **Fitting the page (13).** The grid, its lanes and the room for hanging marks are at least 10 mm from
-the edges, and below the heading's space. Squares are 12 mm at most, no larger ones fit inside
-margins of 10.5 mm, and a page is only portrait if that gives larger ones. On the cover, every
-character of the title and the author has a square. Their squares and lanes are at least 10 mm from
-the edges, and are clear of each other and of the count. *Placing each letter within those bounds,
-writing it out as HTML, and fitting the heading's letters to its space are only tested.*
+the edges, and below the heading's space. Squares are as large as fits inside margins of 10.5 mm, up
+to 12 mm, and a page is only portrait if that gives larger ones. On the cover, every character of the
+title and the author has a square, though it isn't proved to be large enough to read. Their squares
+and lanes are at least 10 mm from the edges, and are clear of each other and of the count. *Placing
+each letter within those bounds, writing it out as HTML, and fitting the heading's letters to its
+space are only tested.*
 
 ## What's only tested
 
