@@ -67,3 +67,68 @@ I saw each of these. They look deliberate, or an owner could fairly want them.
   aimed at the essay, and `--print` piped into itself.
 
 I didn't see the pages in a browser, since there was none, or try a disk that has no modes.
+
+## 2027-01-09, a second look, at 8e0ce7f
+
+One small bug, on the pages. I found no other that loses writing or gives a wrong count. The code
+hasn't changed since the review above, so its bug is still open, and is the worse of the two.
+
+### Bug: straight quotation marks aren't turned on the pages
+
+**Input.** A file that holds `"はい"と“はい”と(はい)と'はい'`, exported with `--pages`.
+
+**The right answer** has all eight marks turned. NOTES.md says "Brackets, quotation marks, dashes, ー
+and … are turned, at either width."
+
+**What it did.** “, ”, ( and ) have the class `vertical`, which turns them. Each `"` and `'` has the
+class `across`, which stands it upright as it does a Latin letter. A title's are the same on the
+cover. I saw this in the HTML, since there's no browser here.
+
+### For the owner to decide
+
+I saw each of these. They look deliberate, or an owner could fairly want them.
+
+- **Cut text never leaves the editor.** Ctrl-X and Ctrl-C don't reach the system's clipboard, and
+  neither the help nor README.md says so. Cut a paragraph to move it to another essay, save and quit:
+  it's gone, and Ctrl-V in the next run pastes nothing.
+- **When the file was changed elsewhere, no key keeps both versions.** Ctrl-O replaces the other one
+  with no copy, and the refused save makes no rescue of yours, though a failed save does.
+- **Nothing points to a rescue after a closed terminal.** Opening the essay again shows the old text,
+  with no word of the `NAME.rescued-1.txt` beside it.
+- **A private essay's exports aren't private.** With the essay at mode 600 and the usual umask, Ctrl-E
+  and Ctrl-W make files of mode 644 that hold all of it.
+- **Some everyday marks aren't in the usual tables.** On 5 squares, あい100％だ is あい100 | ％だ,
+  あいうえ＜注＞ ends a column with ＜, and あい＜注意＞だ starts one with ＞. A straight `"` may be at either edge.
+- **The point of .NET counts as a full stop.** On 5 squares, あいうえお.NETだ hangs it below お, and NET
+  starts the next column.
+- **Some invisible letters use paper with no 〓 or warning.** 400 of あ, a line break and a soft hyphen
+  (U+00AD), as a paste from the web may bring, count as 2 sheets. The second has only that character.
+  U+3164 counts in the same way.
+- **Ctrl-S does nothing, and doesn't say so,** in the help and at the questions of Ctrl-P, Ctrl-R and
+  Ctrl-T. Ctrl-Q still asks afterward.
+- **Editing a very long paragraph takes much memory.** 1,000 Backspaces in one of 20,000 characters
+  took 160 MB, and 500 in one of 400,000 took 1.5 GB.
+
+### What I tried
+
+I looked mostly where the first review didn't.
+
+- The text export against the pages, square by square and with guides, for about 6,300 random texts
+  on grids of 3 to 99 squares and 1 to 99 columns. They always agreed. So did the report's sheets,
+  characters and hanging marks, when counted again.
+- About 190 sessions of random edits, guides, titles, cuts and changes of grid in the built program.
+  Each of about 3,000 moves went the way of its key, with the cursor on the screen. Each saved file
+  gave the session's own exports when opened again, and undoing and then redoing everything gave back
+  the same bytes.
+- Two signals in quick succession, a signal along with a closed terminal, and closing the terminal
+  under bash, with SIGHUP ignored and while the editor was stopped. Each one rescued the text.
+- Keys typed ahead through Ctrl-R and Ctrl-T, line breaks and pastes at their questions, and a
+  character or a guide that arrived in pieces.
+- Options before the file, names in Shift JIS, hidden names, missing folders, a locked file and a
+  limit on a file's size.
+- Variant kanji, half-width kana and emoji in tmux, resizing it, and terminals of 0 by 0 and 1,000 by
+  300.
+- 20,000 characters typed as plain keys, which took 3 s, and 50,000 edits in one session, after which
+  a key took about 2 ms.
+
+I didn't see the pages in a browser, use a real input method, or run as a user other than root.
