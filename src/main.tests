@@ -206,6 +206,18 @@ fn type_and_close(arguments: Str, letter: Str) -> HostProcess {
   process
 }
 
+test "other signals end the editor with a rescue too, unless the text was saved" with scenarios {
+  with_home("e.txt", () => {
+    is_saved = each(false, true)
+    process = open("e.txt")
+    press(process, "大事", "│事│")
+    if is_saved { press(process, save, "Saved") }
+    process.signal(each(:usr1, :usr2, :alrm, :xcpu))
+    expect process.wait_for_exit(5s) is not none
+    expect read_file("e.rescued-1.txt") == (if is_saved { none } else { "大事山" })
+  })
+}
+
 test "only the writer can read a rescue, whoever can read the essay" with scenarios {
   with_home("essay.txt", () => {
     set_mode("essay.txt", each(0o600, 0o644))

@@ -1,6 +1,8 @@
 // Runs the built program on a terminal of its own, for the scripts in this folder.
 import exec
+import net { Net }
 import tasks
+import unix
 import extra/tui
 
 // `screen` is a terminal emulator, which the program's output is played on.
@@ -50,6 +52,19 @@ pub fn Session.finish(edit self, keys: Str) {
 
 // Ends the program as closing its window would.
 pub fn Session.hang_up(self) {
-  _ = Exec.signal(@child, :hup, group: false)
+  @signal(:hup)
   if not @wait_for_end() is :killed(..) { panic("it didn't end by the signal") }
+}
+
+pub fn Session.signal(self, kind: unix.SignalKind) { _ = Exec.signal(@child, kind, group: false) }
+
+// Closes the terminal, with whatever is in it unread.
+pub fn Session.close(self) {
+  if Exec.stream(@child, :input) is some(terminal) { Net.close(terminal) }
+}
+
+pub fn Session.expect_end(self) {
+  if tasks.limit_waits(30s, () => exec.wait_for_end(@child)) is :timed_out {
+    panic("it didn't end")
+  }
 }
