@@ -1,6 +1,8 @@
 // These tests run the real main on a simulated machine, so waiting takes no time.
 import file_details
 import system
+import tasks
+import unix
 import extra/tui
 import server/scenarios {
   HostProcess, becomes_true, main_host, read_file, run_command, set_disk_fault, start_command,
@@ -215,6 +217,89 @@ test "other signals end the editor with a rescue too, unless the text was saved"
     process.signal(each(:usr1, :usr2, :alrm, :xcpu))
     expect process.wait_for_exit(5s) is not none
     expect read_file("e.rescued-1.txt") == (if is_saved { none } else { "大事山" })
+  })
+}
+
+fn each_signal() -> unix.SignalKind { each(:term, :hup, :int, :quit, :usr1, :usr2, :alrm, :xcpu) }
+
+test "a rescue doesn't wait for a key that never finishes" with scenarios {
+  with_home("e.txt", () => {
+    write_file("hung.txt", "")
+    process = open("e.txt --out hung.txt")
+    press(process, "大事", "│事│")
+    set_disk_fault(:stalled("hung.txt"))
+    process.type_text("\x05")
+    _ = tasks.sleep(1s)
+    process.signal(each_signal())
+    expect becomes_true(5s, () => read_file("e.rescued-1.txt") == "大事山")
+    set_disk_fault(:ok)
+    expect process.wait_for_exit(10s) is not none and read_file("e.rescued-2.txt") is none
+  })
+}
+
+test "nor does a second signal cut short a rescue to a slow disk" with scenarios {
+  with_home("e.txt", () => {
+    process = open("e.txt")
+    press(process, "大事", "│事│")
+    set_disk_fault(:slow(1s))
+    process.signal(each(:term, :int, :usr1))
+    _ = tasks.sleep(500ms)
+    process.signal(each_signal())
+    expect process.wait_for_exit(10s) is not none
+    expect read_file("e.rescued-1.txt") == "大事山" and read_file("e.rescued-2.txt") is none
+  })
+}
+
+test "whatever the screen shows of keys that race with a signal is in the rescue" with scenarios {
+  with_home("e.txt", () => {
+    process = open("e.txt")
+    press(process, "大", "│大│")
+    set_disk_fault(:slow(100ms))
+    letters = "あいうえおかきくけこ".char_list()
+    (signal_at, signal) = (each(0, 1, 5), each_signal())
+    for index, letter in letters {
+      process.type_text("{letter}")
+      if index == signal_at { process.signal(signal) }
+      _ = tasks.sleep(30ms)
+    }
+
+    expect process.wait_for_exit(10s) is not none
+    rescued = read_file("e.rescued-1.txt") else ""
+    expect rescued.starts_with("大") and rescued.ends_with("山")
+    for letter in letters {
+      expect rescued.contains("{letter}") or not process.terminal_output().contains("{letter}")
+    }
+  })
+}
+
+table Edit   | keys: Str {
+  letter     | "川"
+  line_break | "\r"
+  backspace  | "\x7f"
+  paste      | "\x1b[200~海《うみ》\x1b[201~"
+  titles     | "\x14夜\r葵\r"
+  undo       | "\x1a"
+  redo       | "\x19"
+  save       | "\x13"
+}
+
+test "after any edits, a signal rescues what a save would write, and only if it's unsaved" (
+  edits: List<Edit>,
+) with scenarios {
+  with_home("e.txt", () => {
+    write_file("twin.txt", "山")
+    keys = edits.first_items(12).map(edit_made => edit_made.keys).join("")
+    (process, twin) = (open("e.txt"), open("twin.txt"))
+    press(process, "{keys}\x07", "export the sheets")
+    press(process, "\x07", "^G help")
+    is_unsaved = screen(process).contains("*e.txt")
+    process.signal(:usr1)
+    twin.type_text("{keys}{save}{quit}")
+    expect process.wait_for_exit(5s) is not none and twin.wait_for_exit(5s) == 0
+
+    rescued = read_file("e.rescued-1.txt")
+    expect (rescued is not none) == is_unsaved
+    expect (rescued else read_file("e.txt")) == read_file("twin.txt")
   })
 }
 

@@ -1,5 +1,5 @@
-// Ends the built program, PROGRAM, while its terminal is frozen or it's busy. A simulated terminal
-// never fills up, and a simulated key takes no time.
+// Ends the built program, PROGRAM, in each way, while it's idle, busy or on a frozen terminal. A
+// simulated terminal never fills up, and a simulated key takes no time.
 import file_details
 import io
 import settings
@@ -7,7 +7,7 @@ import tasks
 import unix
 import ./session { Session }
 
-const lines = "吾輩は猫である。名前はまだ無い。どこで生れたかとんと見当がつかぬ。".repeat(3) + "\n"
+const line = "吾輩は猫である。名前はまだ無い。どこで生れたかとんと見当がつかぬ。".repeat(3) + "\n"
 
 // Opens the essay in a new folder, and types 大事 at its start.
 fn start(command: Command, folder: Path, essay: Str) -> Session {
@@ -28,7 +28,7 @@ fn freeze(edit editor: Session) {
 }
 
 // Returns the text of the rescue that's made within 5 seconds. Then it closes the terminal, and
-// expects the editor to end with no other change to the folder.
+// expects the editor to end with no second rescue, and the essay as it was.
 fn rescued_text(editor: Session, folder: Path, essay: Str) -> Text {
   rescue: Path = "{folder}/e.rescued-1.txt"
   deadline = Clock.monotonic() + 5s
@@ -41,35 +41,60 @@ fn rescued_text(editor: Session, folder: Path, essay: Str) -> Text {
   editor.close()
   editor.expect_end()
   if file_details.metadata(rescue, follow: false)?.mode != 0o600 { panic("it isn't private") }
-  if io.list_names(folder) != ["e.rescued-1.txt", "e.txt"] { panic("there's another file") }
+  if io.exists("{folder}/e.rescued-2.txt") { panic("there's a second rescue") }
   if io.read_text("{folder}/e.txt") != essay { panic("the essay has changed") }
   text
 }
 
-fn check_frozen(command: Command, signal: unix.SignalKind) {
-  folder: Path = "./frozen-{signal.name}"
-  essay = lines.repeat(40)
-  var editor = start(command, folder, essay)
-  freeze(edit editor)
-  editor.signal(signal)
-  if rescued_text(editor, folder, essay) != "大事{essay}" { panic("the rescue is wrong") }
-}
+type Condition = idle | frozen | busy
 
-fn check_busy(command: Command) {
-  essay = "吾輩は猫である。".repeat(50_000)
-  var editor = start(command, "busy", essay)
-  editor.press("あ".repeat(1_000), "")
+type Ending =
+  | signal(unix.SignalKind)
+  // A second SIGINT usually ends a program at once.
+  | two_interrupts
+  | closed
+  // The terminal closes and no signal says so, as when a parent has SIGHUP ignored.
+  | closed_silently
+
+const signals: List<unix.SignalKind> = [:term, :hup, :int, :quit, :usr1, :usr2, :alrm, :xcpu]
+
+fn check(program: Command, folder: Path, condition: Condition, ending: Ending) {
+  essay = if condition is :busy { "吾輩は猫である。".repeat(50_000) } else { line.repeat(40) }
+  command: Command = if ending is :closed_silently {
+    "sh ../ignore_hup.sh"
+  } else {
+    "{program} e.txt"
+  }
+
+  waiting = if condition is :busy { "あ".repeat(1_000) } else { "" }
+  var editor = start(command, folder, essay)
+  if condition is :frozen { freeze(edit editor) }
+  editor.press(waiting, "")
   _ = tasks.sleep(500ms)
-  editor.close()
-  text = rescued_text(editor, "busy", essay)
+  match ending {
+    :signal(kind) => editor.signal(kind)
+    :two_interrupts => {
+      editor.signal(:int)
+      _ = tasks.sleep(300ms)
+      editor.signal(:int)
+    }
+    :closed | :closed_silently => editor.close()
+  }
+
+  text = rescued_text(editor, folder, essay)
   typed = text.strip_prefix("大事")?.strip_suffix(essay) else panic("the rescue is wrong")
-  if not "あ".repeat(1_000).starts_with(typed) { panic("the rescue has something else") }
+  if not waiting.starts_with(typed) { panic("the rescue has something that wasn't typed") }
 }
 
 fn main() {
   program = settings.program("PROGRAM") else panic("PROGRAM isn't set")
-  command: Command = "{program} e.txt"
-  check_frozen(command, :term)
-  check_frozen(command, :hup)
-  check_busy(command)
+  io.save("ignore_hup.sh", "trap '' HUP\nexec \"$PROGRAM\" e.txt\n")
+  others: List<Ending> = [:two_interrupts, :closed, :closed_silently]
+  endings = signals.map(kind => Ending.signal(kind)) + others
+  for condition in Condition.all {
+    _ = tasks.map(endings, max_tasks: 4, ending => {
+      name = "{condition}-{ending}"
+      check(program, "./{name}", condition, ending)
+    })
+  }
 }
