@@ -19,6 +19,8 @@
 7. My writing isn't lost: what I save opens again as it was, and quitting doesn't discard it unasked.
 8. If the editor ends with unsaved writing that I didn't choose to discard, and either the working
    folder or the state folder can be written, the writing is in a new file that only I can read.
+   A closed terminal, or a signal that README.md names, never loses writing that the screen had
+   shown in my text, even if the editor is stalled or busy.
 9. An export, as text or as pages, never writes to the essay's own file, even through a link or
    before that file is made.
 10. On the pages, every letter and guide is on the same sheet, in the same column and at the same
@@ -78,6 +80,8 @@
 - A rescue replaces nothing, and has mode 600 on any disk that keeps modes. A very long NAME is cut
   short. The state folder is made only when a rescue needs it, with mode 700. A working folder on
   a disk without modes, such as a FAT stick, isn't avoided.
+- Once a rescue has begun, the editor takes no more keys, and repeating the signal doesn't cut it
+  short. A save that's still under way doesn't count yet, so there may be a rescue as well.
 - An empty or relative XDG_STATE_HOME counts as unset.
 - If neither folder can take the copy after a failed save, the text isn't printed, since it's still
   in the editor. If the bottom line cuts a copy's path short, the whole path is shown above it.

@@ -95,8 +95,19 @@ copied to a new `NAME.rescued-N.txt` that only you can read and write. Look for 
 2. If that couldn't be written, `$XDG_STATE_HOME/genko`, or `~/.local/state/genko` if that variable
    isn't set.
 
-If neither can be written when the editor ends, the text is printed. On a disk that has no modes,
-such as a FAT stick, the copy is only as private as the mount is.
+The signals are SIGTERM, SIGHUP, SIGINT, SIGQUIT, SIGUSR1, SIGUSR2, SIGALRM and SIGXCPU. One rescue is
+made within 5 seconds, even if the terminal is frozen or the editor is busy. It has every edit that
+the screen had shown, though keys that were still waiting may be dropped.
+
+These limits remain:
+
+- SIGKILL, any other signal that ends a program, a power cut and running out of memory leave no
+  rescue. An editor that's stopped, as by SIGSTOP, makes its rescue once it's continued.
+- A disk that's slow or has hung delays the rescue for as long as it takes to answer.
+- If neither folder can be written when the editor ends, the text is printed. That needs a terminal
+  that works, and an editor that's free within 5 seconds of the signal.
+- A guide, a title or an author that's still at its question isn't in the rescue.
+- On a disk that has no modes, such as a FAT stick, the copy is only as private as the mount is.
 
 ## What's proved
 
@@ -156,12 +167,12 @@ the text comes with a change that exactly undoes it. *It's only tested that a sa
 has all of your writing and opens again as it was. So are knowing that there are unsaved changes, the
 history behind Ctrl-Z and Ctrl-Y, and that an export spares the essay's file.*
 
-**Rescues (8).** If the editor's screen closes with unsaved changes, and you didn't quit, a rescue is
-tried. One that succeeds has made a new, private file, and only a save or an export writes any other
-kind. *Where a rescue goes, and that it succeeds if either folder can be written, are only tested.*
-It isn't proved that the editor gets that far, and **it doesn't always.** If it's still busy, or its
-terminal is still frozen, 5 seconds after a signal or a closed terminal, it ends with no rescue
-(see REVIEWS.md). Only SIGTERM, SIGINT, SIGHUP and SIGQUIT lead to a rescue at all.
+**Rescues (8).** Unsaved text is only drawn once the rescuer has that version of it, and the rescuer
+takes no more once a rescue has begun. Its copy is only discarded if you quit. When the editor ends,
+a rescue of any copy that it holds is tried. One that succeeds has made a new, private file, and only
+a save or an export writes any other kind. *It's only tested that a signal or a closed terminal
+starts a rescue in time while the editor is stalled or busy, and that each change gives the text a
+new version. So are where a rescue goes, and that it succeeds if either folder can be written.*
 
 **The title and the author (12).** Changing them leaves the text and its guides as they were, and
 replacing text or changing a guide or the grid leaves them as they were. *That all three open again
@@ -195,9 +206,11 @@ other effects and what's on the pages (10, 11).
 - The caret's direction is checked on generated texts, and each moving key against the cursor on
   the screen.
 - The program runs on a simulated machine with a full or failing disk, a power cut, signals, a closed
-  terminal, a second editor and folders that can't be written.
+  terminal, a second editor and folders that can't be written. Each signal also comes during a key
+  that never finishes, among other keys and during a rescue.
 - Each export is tried under each pair of names, through links of each kind, before and after the
   first save.
 - test/run.stet edits and exports a million characters in the built program, and test/links.stet
   saves, exports and rescues an essay that's reached through links. test/rescue.stet removes the
-  working folder, and test/runs.stet exports a million characters of runs.
+  working folder, and test/runs.stet exports a million characters of runs. test/stalled.stet sends
+  each signal, and closes the terminal, while the editor is idle, busy and on a frozen terminal.

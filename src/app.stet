@@ -1,6 +1,6 @@
 // The state of the interface around the editor.
 import ./desk { Scroll }
-import ./document { Range }
+import ./document { Document, Range }
 import ./editor { Editor }
 
 // What the keys do at the moment.
@@ -33,6 +33,14 @@ pub data App {
 }
 
 pub fn App.is_modified(self) -> Bool { @editor.version != @saved_version }
+
+pub fn App.unsaved(self) -> Frozen<Document>? {
+  if @is_modified() { Frozen.of(@editor.sheets.document) } else { none }
+}
+
+pub fn App.unsaved_version(self) -> Int? {
+  if @is_modified() { @editor.version } else { none }
+}
 
 pub fn App.clear_notice(edit self) {
   @notice.clear()

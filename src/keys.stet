@@ -181,7 +181,7 @@ fn save(edit state: App, files: Files, overwrites: Bool = false) -> Bool {
 // There's no Save As, so a file that can't be written would otherwise leave no way to keep the
 // text.
 fn rescue_after(edit state: App, problem: io.Error) {
-  state.rescue_path = storage.rescue(state) catch _ {
+  state.rescue_path = storage.rescue(state.name, state.editor.sheets.document) catch _ {
     state.notice = "Not saved: {problem}"
     return
   }

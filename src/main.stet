@@ -14,6 +14,7 @@ import ./manuscript { Manuscript }
 import ./marks { Tables }
 import ./pages
 import ./paper { Height, Paper, Rule, Width }
+import ./rescue { Drafts, Keeper, Outcome }
 import ./storage { Files }
 import ./view
 
@@ -41,6 +42,11 @@ Options is cli.Cli {
 claim never uses ui.quit except [keys.handle]
 claim never uses storage.save except [keys.handle]
 
+// Nor is anything shown, or its copy let go, behind the back of the claims below.
+claim never uses view.show except [show_if_kept]
+claim never uses Drafts.keep except [show_if_kept]
+claim never uses Drafts.discard except [run_editor]
+
 // Apart from the essay and its exports, every file that's written is a new one, and is private.
 claim never uses files except [
   files.read,
@@ -62,41 +68,67 @@ fn Options.paper(self) -> Paper {
   Paper { height: @squares, width: @columns, rule: @rule, tables }
 }
 
-// Takes over the terminal, runs the view until it ends, and then puts the terminal back.
-fn run_on_screen(edit state: App, files: Files) -> ui.Ending {
+// One pass of the view. Once a rescue has begun, it shows nothing and drops the waiting keys.
+fn show_if_kept(edit state: App, files: Files) {
+  // No text is shown until a rescue would have it.
+  claim before view.show(shown, _) {
+    Drafts.has(shown.unsaved_version()) returned true
+      or Drafts.keep(shown.unsaved_version(), shown.unsaved()) returned true
+  }
+
+  // Each key takes several passes, and a long text is only copied for one.
+  version = state.unsaved_version()
+  if Drafts.has(version) or Drafts.keep(version, state.unsaved()) {
+    view.show(edit state, files)
+  } else {
+    ui.intercept_keys(_ => true)
+  }
+}
+
+fn run_editor(take state: App, files: Files) {
+  // The text is only let go if the writer quit.
+  claim before Drafts.discard() { ui.run returned :quit }
+
   // With the mouse left alone, the terminal's own selection and paste work as usual.
   options = ui.Options { uses_mouse: false }
-  (ending, received) = terminal.full_screen(time_to_stop, screen => with ScreenIo = screen.io() {
-    ui.run(edit state, options, (edit draft, edit provider) => with ui.View = edit provider {
-      view.show(edit draft, files)
-    })
+  ending = ui.run(edit state, options, (edit draft, edit provider) => with ui.View = edit provider {
+    show_if_kept(edit draft, files)
+  })
+
+  if ending is :quit { Drafts.discard() }
+}
+
+// Takes over the terminal, runs the editor until it ends, and then puts the terminal back.
+fn run_on_screen(state: App, files: Files) {
+  claim run_editor never called or rescue.guard called
+
+  (_, received) = terminal.full_screen(time_to_stop, screen => {
+    rescue.guard(state.name, () => with ScreenIo = screen.io() { run_editor(state, files) })
   }) catch e {
     fail Failure { message: "can't use the terminal: {e}" }
   }
 
-  // If a signal stopped the program, it exits by that signal once main has returned.
+  // If a signal came as the screen opened or closed, the program exits by it once main has
+  // returned.
   if received is some(signal) { Signals.exit_with_signal(signal) }
-  ending
 }
 
-// Keeps the text when the editor has ended without asking what to do with it.
-fn rescue(state: App) {
-  claim if state.is_modified() { storage.rescue called }
-
-  if not state.is_modified() { return }
-  name = storage.rescue(state) catch e {
-    Console.print(state.editor.sheets.document.file_text())
-    fail Failure { message: "can't save your changes, so the text is printed above: {e}" }
+// Says what became of the text, and returns the exit code.
+fn report(outcome: Outcome) -> u8 {
+  match outcome {
+    :quit => return 0
+    :nothing_unsaved => {}
+    :copied(path) => Log.line("genko: your unsaved text is in {path}")
+    :not_copied(unsaved, problem) => {
+      Console.print(unsaved.file_text())
+      fail Failure { message: "can't save your changes, so the text is printed above: {problem}" }
+    }
   }
 
-  Log.line("genko: your unsaved text is in {name}")
+  1
 }
 
 fn run(options: Options) -> u8 {
-  // However the editor ends, if the writer didn't quit it, it tries to rescue the text.
-  claim after run_on_screen(_, _) returned ending { ending is :quit or rescue called }
-  claim after run_on_screen(_, _) failed _ { rescue called }
-
   path = options.file.path()
   if options.print or options.pages {
     sheets = Manuscript.new(Document.read(io.read_text(path)), options.paper())
@@ -106,7 +138,7 @@ fn run(options: Options) -> u8 {
     return 0
   }
 
-  var state = storage.open(path, options.file.text(), options.paper())
+  state = storage.open(path, options.file.text(), options.paper())
   sheets: Path = if options.out is some(out) {
     out.path()
   } else {
@@ -114,14 +146,14 @@ fn run(options: Options) -> u8 {
   }
 
   files = Files { text: path, sheets, pages: "./{storage.stem(state.name)}.sheets.html" }
-  ending = run_on_screen(edit state, files) catch failure {
-    rescue(state)
-    fail failure
-  }
+  with Drafts = Keeper.new() {
+    run_on_screen(state, files) catch failure {
+      _ = report(Drafts.outcome())
+      fail failure
+    }
 
-  if ending is :quit { return 0 }
-  rescue(state)
-  1
+    report(Drafts.outcome())
+  }
 }
 
 fn main() -> u8 {

@@ -5,6 +5,7 @@ import io
 import settings
 import unicode
 import ./app { App }
+import ./document { Document }
 import ./editor { Editor }
 import ./export
 import ./pages
@@ -111,15 +112,13 @@ pub fn stem(name: Str) -> Text { (name.cut_last('/').1 else name).trim_suffix(".
 
 // Copies the text to the working folder, or else to the state folder, and returns where it is. The
 // user hasn't asked for this, so it replaces nothing, and nobody else may read it.
-pub fn rescue(state: App) -> Text {
+pub fn rescue(name: Str, unsaved: Document) -> Text {
   claim if succeeds {
-    any io.save_new_private(_, bytes, _) returned _ {
-      bytes == state.editor.sheets.document.file_text().bytes
-    }
+    any io.save_new_private(_, bytes, _) returned _ { bytes == unsaved.file_text().bytes }
   }
 
-  start = Text(stem(state.name).first_bytes(max_stem_bytes))
-  text = state.editor.sheets.document.file_text()
+  start = Text(stem(name).first_bytes(max_stem_bytes))
+  text = unsaved.file_text()
   path = save_numbered(text, number => "./{start}.rescued-{number}.txt") catch problem {
     folder = state_folder() else fail problem
     io.make_private_folders(folder)

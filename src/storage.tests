@@ -9,7 +9,7 @@ fn expect_rescues(name: Str) {
   var state = open("./{name}", name, Paper {})
   state.editor.paste("川")
 
-  copies = List.filled_by(10, _ => rescue(state))
+  copies = List.filled_by(10, _ => rescue(name, state.editor.sheets.document))
   expect Set.of(copies).size == 10 and io.read_text("./{name}") == "山"
   for rescued in copies { expect io.read_text("./{rescued}") == "川山" }
 }
