@@ -69,7 +69,7 @@ pub fn Editor.set_paper(edit self, take on: Paper) {
   claim @undo_steps == old @undo_steps and @redo_steps == old @redo_steps
   claim identical(@sheets.paper, on)
 
-  @sheets = Manuscript.new(@sheets.document, on)
+  @sheets = Manuscript.new(copy @sheets.document.value, on)
   @put_caret(Caret { position: @caret.position })
 }
 

@@ -40,7 +40,8 @@ fn flow_of(line: Line, on: Paper) -> Frozen<Flow> {
 }
 
 pub type Manuscript {
-  pub readonly document: Document,
+  // This is shared, since the screen's loop copies it for each key, and the rescuer keeps it.
+  pub readonly document: Frozen<Document>,
   pub readonly paper: Paper,
   pub readonly flows: List<Frozen<Flow>>,
   // The number of columns up to the end of each paragraph.
@@ -76,11 +77,11 @@ fn column_ends_of(flows: [Frozen<Flow>]) -> List<Size> {
 }
 
 pub fn Manuscript.new(take text: Document, take on: Paper) -> Manuscript {
-  claim result.document == text and identical(result.paper, on)
+  claim result.document.value == text and identical(result.paper, on)
 
   flows = text.lines.map(line => flow_of(line.value, on))
   column_ends = column_ends_of(flows)
-  Manuscript { document: text, paper: on, flows, column_ends }
+  Manuscript { document: Frozen.of(text), paper: on, flows, column_ends }
 }
 
 // Makes the change, and returns the one that undoes it.
@@ -91,7 +92,7 @@ pub fn Manuscript.apply(edit self, change: Change) -> Change {
   claim result.end <= @document.lines.size
     and @document.lines[..result.first] + result.lines + @document.lines[result.end..] == before
 
-  undo = @document.apply(change)
+  undo = @document.edit_value(text => text.apply(change))
   after = @flows.split_off(change.end)
   @flows.truncate(change.first)
   @flows.append(change.lines.map(line => flow_of(line.value, @paper)))
@@ -108,7 +109,7 @@ pub fn Manuscript.swap_titles(edit self, titles: Titles) -> Titles {
   claim @document.lines == (old @document).lines and @flows == old @flows
 
   before = copy @document.titles
-  @document.set_titles(titles)
+  @document.edit_value(text => text.set_titles(titles))
   before
 }
 
