@@ -245,3 +245,11 @@ test "a 〓 below a blank top square, or in the margin, is at the square that th
   (file, square) = each(("\u{200b}", 2), ("あいう\u{200b}", 4))
   expect text(Manuscript.new(Document.read(file), on)).contains("sheet 1 col 1 sq {square})\n")
 }
+
+test "invisible letters are counted as 〓, in a guide too, but a variant of a kanji isn't" {
+  expect on_usual_paper("山\u{ad}川\u{3164}\u{ffa0}海")
+    .contains("Drawn as 〓: 3 (first at sheet 1 col 1 sq 2)\n")
+  expect on_usual_paper("山《や\u{ad}》").contains("Drawn as 〓: 1 (first at sheet 1 col 1 sq 1)\n")
+  variant = on_usual_paper("葛\u{e0100}城")
+  expect variant.contains("Characters: 2\n") and not variant.contains("〓")
+}

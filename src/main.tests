@@ -515,6 +515,24 @@ test "the report and Ctrl-E count the letters that are drawn as 〓, but not one
   })
 }
 
+test "a soft hyphen that takes a sheet is shown and counted as 〓" with scenarios {
+  with_essay(() => {
+    file = "{"あ".repeat(400)}\n\u{ad}"
+    write_file("essay.txt", file)
+    process = open("essay.txt")
+    press(process, "\x1b[1;5F", "│〓│")
+    press(process, "\x05", "Exported 2 sheets (1 drawn as 〓)")
+    printed = run_command("essay.txt --print").stdout
+    expect read_file("essay.sheets.txt") == printed and printed.count("|〓|") == 1
+    expect printed.starts_with("Sheets used: 2\n") and printed.contains("Columns used: 21\n")
+    expect exported_report()[8..] == ["Drawn as 〓: 1 (first at sheet 2 col 1 sq 1)"]
+    press(process, export_pages, "Exported 2 sheets (1 drawn as 〓) to ./essay.sheets.html")
+    expect exported_pages()[1].columns()[0] == "〓"
+    press(process, "川{save}", "Saved")
+    expect read_file("essay.txt") == "{file}川"
+  })
+}
+
 const titles = "［＃題名：夜の保守］\n［＃著者：五十嵐《いがらし》\u{3000}葵］\n"
 const give_titles = "\x14\u{3000}夜の保守\r五十嵐《いがらし》\u{3000}葵\r"
 
