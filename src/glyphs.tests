@@ -11,6 +11,11 @@ test "what a terminal can't show is drawn as 〓" {
   expect of_letter(each("\x1b", "\u{9b}", "\u{3099}", "\u{202e}", "\u{200b}")) == "〓"
 }
 
+test "a selector or a joiner doesn't make a visible letter 〓" {
+  letter = each("葛\u{e0100}", "あ\u{200d}", "A\u{fe0e}", "\u{115f}\u{1161}", "\u{1100}\u{1160}")
+  expect of_letter(letter).starts_with(letter) and printed_letter(letter).text == letter
+}
+
 test "every letter takes two cells" (text: Text) {
   for letter in unicode.graphemes(text) { expect tui.display_width(of_letter(letter)) == 2 }
 }

@@ -2,6 +2,7 @@ import extra/tui { Frame }
 import ./desk { Scroll }
 import ./document { Document }
 import ./editor { Editor }
+import ./export
 import ./notation
 import ./pages_reader { Cell, Page, read_pages }
 import ./paper { Rule }
@@ -231,5 +232,57 @@ test "however long they are, the cover has all of both, inside the margins and a
     } else {
       next.x >= letter.x + letter.side()
     }
+  }
+}
+
+// Returns both exports of an essay with this letter in its title, its author, its text and a guide.
+fn exports_with(letter: Str) -> (Text, Text, Int) {
+  file = "［＃題名：{letter}］\n［＃著者：｜葵《{letter}》］\n{letter}｜山《{letter}》"
+  sheets = Manuscript.new(Document.read(file), Paper { height: 3, width: 1 })
+  (export.text(sheets), html(sheets).into_text(), missing_from_titles(sheets))
+}
+
+test "every default ignorable character is delivered and counted as U+200B is, wherever it is" {
+  set_time_limit(120s)
+  expected = exports_with("\u{200b}")
+  expect expected.0.contains("Drawn as 〓: 2 ") and expected.2 == 2
+  for code in 0..=0x10ffff {
+    if Char.of(u32(code)) is some(char) and unicode.is_default_ignorable(char) {
+      expect exports_with("{char}") == expected
+    }
+  }
+}
+
+table Inkless    | spelled: Str {
+  line_break     | "\n"
+  space          | " "
+  full_width     | "\u{3000}"
+  no_break       | "\u{a0}"
+  tab            | "\t"
+  no_width       | "\u{200b}"
+  soft_hyphen    | "\u{ad}"
+  joiner         | "\u{200d}"
+  selector       | "\u{fe0f}"
+  kanji_selector | "\u{e0100}"
+  filler         | "\u{3164}"
+  narrow_filler  | "\u{ffa0}"
+  leading_filler | "\u{115f}"
+  vowel_filler   | "\u{1160}"
+}
+
+test "a text with no ink only uses paper as far as its last 〓, and each is counted" (
+  pieces: List<Inkless>,
+  is_guide: Bool,
+) {
+  inkless = pieces.first_items(20).map(piece => piece.spelled).join("")
+  file: Text = if is_guide { "｜\u{3000}《 {inkless.replace("\n", "")}》" } else { inkless }
+  sheets = Manuscript.new(Document.read(file), Paper { height: 3, width: 1 })
+  if sheets.sheets_used() == 0 { return }
+
+  found = read_pages(html(sheets).text())
+  counts = found.map(each => each.letters.count(letter => letter.text == "〓"))
+  expect counts.last() != 0 and export.missing_from(sheets)?.count == counts.sum()
+  for each in found {
+    expect each.letters.all(letter => letter.text == "〓" or unicode.trim(letter.text).is_empty())
   }
 }
