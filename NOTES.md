@@ -32,6 +32,7 @@
 14. A run, such as 2026, SQL or ……, that fits in a column isn't cut by a column's end, unless rules
     1 to 3 call for the cut.
 15. A text with no such run is laid out as if there were no rule about runs.
+16. An invisible letter never uses paper without being shown and counted as 〓.
 
 ## Other rules
 - Only a number of exactly two digits is paired, at either width. The 14 of 3.14 isn't.
@@ -71,6 +72,9 @@
   spaces uses no sheets. Later spaces stay in the text, and the caret reaches them. A guide of only
   spaces counts as spaces.
 - A space is one of any width. U+200B has none and is drawn as 〓, so it uses paper.
+- A letter is invisible if it's made only of characters that Unicode calls default ignorable, or is
+  a space with such characters joined to it. It's treated as U+200B is, in a guide, the title and the
+  author too. A character that Unicode counts as a symbol, such as the blank Braille cell, isn't.
 - A file that isn't UTF-8 is refused.
 - Saving asks before it replaces changes that were made elsewhere. An export replaces the last one.
 - Until the essay's file is made, an export is also refused if its name differs from the essay's only

@@ -48,8 +48,9 @@ file's first lines, `［＃題名：…］` and then `［＃著者：…］`. An
 | Ctrl-S, Ctrl-Q | Save and quit |
 | Ctrl-G or F1 | Help, with the tables in force |
 
-A letter that can't be shown, such as a U+200B pasted from the web, is drawn as 〓. Ctrl-E and Ctrl-W
-say how many there are, and the last line of Ctrl-E's report says where the first one is.
+A letter that's invisible or can't be shown, such as a U+200B or a soft hyphen pasted from the web, is
+drawn as 〓. Ctrl-E and Ctrl-W say how many there are, and the last line of Ctrl-E's report says where
+the first one is.
 
 The usual 20-square column fits a terminal of 80 by 24. From 46 rows, every square is ruled and the
 guides run downward, as above. The terminal needs a Japanese font, and has to draw characters of
@@ -189,12 +190,14 @@ space are only tested.*
 ## What's only tested
 
 Besides what's named above, all of the caret (6) is only tested, and so are the screen, the keys'
-other effects and what's on the pages (10, 11).
+other effects, what's on the pages (10, 11) and which letters are drawn as 〓 (16).
 
 - The usual tables are written out a second time, and each of their marks is tried at both edges.
   Their brackets are checked against Unicode's.
 - The layout, with its runs, is compared with a by-hand model, and generated exports are read back
   square by square. That includes the count of letters drawn as 〓.
+- Each default ignorable character is exported in the text, a guide, the title and the author, and so
+  are generated texts of nothing but spaces and such characters.
 - The pages of generated texts are read back by where each letter is among the rules, and compared
   with the screen. They're built as Stet's `Html`, which escapes all text, and markup is tried in the
   text, a guide, the title and the author. **No test uses a browser,** so how one draws and prints

@@ -55,9 +55,16 @@ fn half_width(digit: Char) -> Char {
   if digit is '０'..='９' { shifted(digit, -full_width_offset) } else { digit }
 }
 
+// A space with a joiner or a selector counts too, since it uses paper where a plain one wouldn't.
+fn is_invisible(letter: Str) -> Bool {
+  letter.chars.any(char => unicode.is_default_ignorable(char))
+    and letter.chars.all(char => unicode.is_default_ignorable(char) or char.is_space())
+}
+
 // Returns one letter as exactly two cells of the terminal, or none if it can't be shown.
 fn in_two_cells(letter: Str, is_vertical: Bool) -> Text? {
   if letter == "\t" { return "  " }
+  if is_invisible(letter) { return none }
   var shown = Text(letter)
   if letter.char_list() is [char] {
     shown = "{if is_vertical { upright(full_width(char)) } else { full_width(char) }}"
