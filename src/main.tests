@@ -91,6 +91,16 @@ test "a new file is made by the first save, and opens again" with scenarios {
   })
 }
 
+test "in a paste that isn't marked, CR LF is one line break, and any other CR or LF is one too"
+    with scenarios {
+  with_essay(() => {
+    (keys, saved) =
+      each(("山\r\n川\r\n\r\n海", "山\n川\n\n海"), ("山\r\r川\n\n海\n\r空", "山\n\n川\n\n海\n\n空"))
+    press(open("new.txt"), "{keys}{save}", "Saved")
+    expect read_file("new.txt") == saved
+  })
+}
+
 test "quitting with unsaved changes asks first" with scenarios {
   with_essay(() => {
     process = open("essay.txt")
