@@ -356,3 +356,56 @@ test "whatever is pressed on any screen, the text and its titles would open agai
     expect screen.state.is_modified() or screen.file() == sample
   }
 }
+
+// Each key is sent by itself, and each CR as this.
+fn after_strokes(strokes: [Stroke], enter: [Str]) -> (App, Text) {
+  var screen = Screen.new(sample)
+  for stroke in strokes {
+    if stroke is :enter {
+      for keys in enter { _ = screen.press(keys) }
+    } else {
+      _ = screen.press(stroke.keys)
+    }
+  }
+
+  shown = screen.press("").text()
+  (screen.state, shown)
+}
+
+test "CR LF does just what CR does, in the text and at every question" (strokes: List<Stroke>) {
+  opening: List<Stroke> = each([], [:guide], [:titles], [:titles, :enter], [:paper], [:help])
+  pressed = [Stroke.down] + opening + [Stroke.enter] + strokes.first_items(15)
+  (alone, shown) = after_strokes(pressed, ["\r"])
+  (paired, shown_paired) = after_strokes(pressed, ["\r", "\n"])
+  expect paired.editor == alone.editor and shown_paired == shown
+}
+
+type Pasted = letter | cr | lf
+
+test "plain keys make the lines that a marked paste would, however they're split up" (
+  pasted: List<Pasted>,
+  is_at_once: Bool,
+) {
+  keys = pasted.first_items(20).map(key => match key {
+    :letter => "山"
+    :cr => "\r"
+    :lf => "\n"
+  })
+
+  var typed = Screen.new(""), marked = Screen.new("")
+  if is_at_once {
+    _ = typed.press(keys.join(""))
+  } else {
+    for key in keys { _ = typed.press(key) }
+  }
+
+  _ = marked.press("\x1b[200~{keys.join("")}\x1b[201~")
+  expect typed.file() == marked.file()
+}
+
+test "an LF is a line break of its own if anything came after the CR" {
+  var screen = Screen.new("")
+  between = each(down, "\x1b", "\x0c", "\x1b[15~", "\x1b[200~山\x1b[201~")
+  for keys in ["\r", between, "\n"] { _ = screen.press(keys) }
+  expect screen.file().count("\n") == 2
+}
