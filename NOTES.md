@@ -62,6 +62,9 @@
 - Text typed inside a guided word joins the word, and text typed at either end doesn't. Enter inside
   one leaves the guide on the first half, and so does a paste that has a line break or a guide.
   Deleting part of a word leaves its whole guide on the rest. A copy of part of a word has no guide.
+- A paste that the terminal doesn't mark counts as typing. An LF straight after a CR, with no key
+  between, is part of the same Enter, however late it comes and even if that Enter answered a
+  question. Any other CR or LF in the text is a line break.
 - Without a ｜, a guide belongs only to kanji, so ＡＰＩ《エーピーアイ》 is ordinary text.
 - Typed 《, 》 and ｜ are ordinary characters. Where they would be misread as a guide, they're saved as
   Aozora Bunko's notes, such as ※［＃縦線、1-1-35］.

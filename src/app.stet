@@ -22,6 +22,8 @@ pub data App {
   // The version of the text that the file holds, which is none after a save that failed.
   saved_version: Int? = 0,
   mode: Mode = :writing,
+  // Whether the last key was a CR.
+  follows_cr: Bool = false,
   typed_reading: Text = "",
   typed_title: Text = "",
   typed_author: Text = "",

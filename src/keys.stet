@@ -57,6 +57,10 @@ pub fn handle(edit state: App, event: Event, files: Files) -> Bool {
   // No key changes the tables.
   claim identical(state.editor.sheets.paper.tables, old state.editor.sheets.paper.tables)
 
+  // A paste that the terminal doesn't mark as one may end its lines with CR LF, which is one Enter.
+  follows_cr = replace(edit state.follows_cr, event is :key(:enter | :char('\r'), _))
+  if follows_cr and event is :key(:char('\n'), _) | :key(:char('j'), :ctrl) { return true }
+
   if event is :paste(text) and state.mode is :writing {
     state.clear_notice()
     state.editor.paste(text)
