@@ -59,6 +59,16 @@ test "a letter is given the stance that it has in vertical print" {
     == "山 vertical, 、 vertical, ( vertical, A across, 12 across, ｡ corner, B across, ー vertical, c across"
 }
 
+test "straight quotation marks are turned as curly ones are, on the cover and the sheets" {
+  file = "［＃題名：\"春\"］\n\"はい\"と“はい”とO'Neil"
+  found = pages_of(file).map(each => each.letters.filter(letter => letter.class == "vertical"))
+  expect found.map(turned => turned.map(letter => letter.text).join(""))
+    == ["\"春\"", "\"はい\"と“はい”と'"]
+
+  printed = export.text(Manuscript.new(Document.read(file), Paper {}))
+  expect printed.count("|\u{ff02}|") == 2 and printed.count("|＇|") == 1
+}
+
 // Returns the two cells of the screen from this one on, without any sign that isn't writing.
 fn on_screen(rows: [Str], x: Int, y: Int) -> Text {
   var at = 0, found = ""
