@@ -67,6 +67,16 @@ test "every mark that the screen turns or moves is turned or moved on a page" {
   }
 }
 
+test "so is everything that Unicode calls a quotation mark" {
+  ranges = unicode.property_ranges("Quotation_Mark") else panic("Unicode has that property")
+  for range in ranges.chunks(2) {
+    for code in range[0]..=range[1] {
+      mark = Char.of(u32(code)) else panic("it's a character")
+      expect printed_letter("{mark}").stance is :vertical
+    }
+  }
+}
+
 test "Latin letters and the other narrow ones stand upright on a page" {
   expect printed_letter(each("A", "é", "7", "?", "ｱ", "ｶﾞ", "Ω")).stance is :across
 }
