@@ -126,6 +126,7 @@
 - Letters are the text's own, except that a pair of digits is half width, a tab is a space, and what
   the screen draws as 〓 is 〓. Ctrl-W counts those of the title and the author once each, including
   those in their guides.
-- Brackets, quotation marks, dashes, ー and … are turned, at either width. A narrow ､, ｡ or comma sits at
-  the upper right, and any other narrow letter stands upright.
+- Brackets, quotation marks, dashes, ー and … are turned, at either width. So are " and ', even as an
+  apostrophe. A narrow ､, ｡ or comma sits at the upper right, and any other narrow letter stands
+  upright.
 - If no sheets are used, Ctrl-W and `--pages` refuse, even with a title. Both ignore `--out`.

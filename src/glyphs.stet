@@ -121,7 +121,7 @@ pub type Stance =
 pub data Printed { text: Text, stance: Stance }
 
 fn is_turned(char: Char) -> Bool {
-  char is 'ｰ' | '…' | '‥' | '─' | '~'
+  char is 'ｰ' | '…' | '‥' | '─' | '~' | '"' | '\''
     or unicode.category(char) is :open_punctuation | :close_punctuation | :initial_punctuation
       | :final_punctuation | :dash_punctuation
 }
