@@ -491,6 +491,26 @@ test "an essay whose name is a long title is rescued too" with scenarios {
   })
 }
 
+test "and is exported under as much of its name as fits" with scenarios {
+  name = "{"あ".repeat(82)}.txt"
+  with_home(name, () => {
+    process = open(name)
+    press(process, "\x05", "Exported 1 sheet")
+    expect read_file("{"あ".repeat(81)}.sheets.txt") == run_command("{name} --print").stdout
+    process.type_text("{export_pages}{quit}")
+    expect process.wait_for_exit(1s) == 0 and read_file(name) == "山"
+    expect read_file("{"あ".repeat(81)}.sheets.html") == run_command("{name} --pages").stdout
+  })
+}
+
+test "an export that fails says why, even if its path is long" with scenarios {
+  with_home("e.txt", () => {
+    process = open("e.txt --out {"あ".repeat(40)}/x.txt")
+    press(process, "\x05", "Not exported")
+    expect screen(process).contains("no such file or folder")
+  })
+}
+
 test "a leftover indent isn't counted on the screen, and the caret still reaches it"
     with scenarios {
   with_essay(() => {
