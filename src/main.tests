@@ -503,6 +503,28 @@ test "and is exported under as much of its name as fits" with scenarios {
   })
 }
 
+test "under any long name, an export has the most of it that fits, unless that's the essay's file"
+    with scenarios {
+  set_time_limit(120s)
+  (letter, ending) = (each("a", "あ", "𠮷"), each("", ".txt", ".sheets.txt", ".sheets.html"))
+  (size, is_made) = (each(243, 244, 247, 248, 249, 254, 255), each(false, true))
+  letters = letter.repeat((size - ending.size) / letter.size)
+  name = "b".repeat(size - ending.size - letters.size) + letters + ending
+  with_essay(() => {
+    if is_made { write_file(name, "山") }
+    process = open(name)
+    for (key, suffix) in [("\x05", ".sheets.txt"), (export_pages, ".sheets.html")] {
+      var start = Text(name.trim_suffix(".txt"))
+      while start.size + suffix.size > 255 { _ = start.pop() }
+      is_own = start + suffix == name
+      press(process, "川", "^G help")
+      press(process, key, if is_own { "that would replace the text" } else { "Exported 1 sheet" })
+      expect is_own or (read_file(start + suffix) is some(sheets) and sheets.contains("川"))
+      expect read_file(name) == (if is_made { "山" } else { none })
+    }
+  })
+}
+
 test "an export that fails says why, even if its path is long" with scenarios {
   with_home("e.txt", () => {
     process = open("e.txt --out {"あ".repeat(40)}/x.txt")

@@ -1,3 +1,4 @@
+import io
 import system { FakeDisk }
 import extra/tui { Frame }
 import ./editor { Editor }
@@ -14,7 +15,11 @@ const shift_down = "\x1b[1;2B"
 const to_end = "\x1b[1;5F"
 
 // The view, running with no terminal.
-type Screen { state: App, session: ui.Session }
+type Screen {
+  state: App,
+  session: ui.Session,
+  files: Files = Files { text: "essay.txt", sheets: "sheets.txt", pages: "sheets.html" },
+}
 
 fn Screen.new(
   file: Str,
@@ -29,9 +34,7 @@ fn Screen.new(
 
 fn Screen.press(edit self, keys: Str) -> Frame {
   @session.send_keys(keys)
-  @session.render((edit provider) => with ui.View = edit provider {
-    show(edit @state, Files { text: "essay.txt", sheets: "sheets.txt", pages: "sheets.html" })
-  })
+  @session.render((edit provider) => with ui.View = edit provider { show(edit @state, @files) })
 }
 
 // Returns the letter that the terminal's cursor is on.
@@ -408,4 +411,28 @@ test "an LF is a line break of its own if anything came after the CR" {
   between = each(down, "\x1b", "\x0c", "\x1b[15~", "\x1b[200~山\x1b[201~")
   for keys in ["\r", between, "\n"] { _ = screen.press(keys) }
   expect screen.file().count("\n") == 2
+}
+
+test "whatever the path, a write that fails shows all of its reason on 80 columns" (
+  name: Text,
+  repeats: u8,
+) {
+  io.save("plain.txt", "")
+  folder = each("gone", "plain.txt")
+  path = system.any_path("{folder}/{"{name}あ".repeat(repeats)}/x.txt")
+  var reason = ""
+  io.save(path, "") catch problem { reason = "{problem.reason}" }
+
+  (key, outcome) = each(("\x05", "Not exported"), ("\x17", "Not exported"), ("\x13", "Not saved"))
+  if each(false, true) { Fs.denied = ["essay.rescued-1.txt"] }
+  var screen = Screen.new("山")
+  screen.files = if key == "\x13" {
+    Files { ..screen.files, text: path }
+  } else {
+    Files { ..screen.files, sheets: path, pages: path }
+  }
+
+  shown = screen.press(key).text()
+  expect not reason.is_empty() and shown.contains(reason) and shown.contains(outcome)
+  expect not screen.press("\x1b").text().contains(reason)
 }
