@@ -21,8 +21,8 @@
    folder or the state folder can be written, the writing is in a new file that only I can read.
    A closed terminal, or a signal that README.md names, never loses writing that the screen had
    shown in my text, even if the editor is stalled or busy.
-9. An export, as text or as pages, never writes to the essay's own file, even through a link or
-   before that file is made.
+9. An export, as text or as pages, never writes to the essay's own file, even through a link,
+   before that file is made or under a name that was cut short.
 10. On the pages, every letter and guide is on the same sheet, in the same column and at the same
     square as on the screen.
 11. Nothing that I write is taken as markup.
@@ -80,6 +80,8 @@
   author too. A character that Unicode counts as a symbol, such as the blank Braille cell, isn't.
 - A file that isn't UTF-8 is refused.
 - Saving asks before it replaces changes that were made elsewhere. An export replaces the last one.
+- A long NAME is cut for each export separately, and may be cut between a letter and its accent. If
+  that gives the essay's own name, the export is refused.
 - Until the essay's file is made, an export is also refused if its name differs from the essay's only
   in case or in how a letter is encoded, since some disks take those for one name.
 - After any save that fails or is refused, the text counts as unsaved until one succeeds, even if it

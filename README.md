@@ -48,6 +48,9 @@ file's first lines, `［＃題名：…］` and then `［＃著者：…］`. An
 | Ctrl-S, Ctrl-Q | Save and quit |
 | Ctrl-G or F1 | Help, with the tables in force |
 
+Where an export's usual name would pass 255 bytes, NAME is cut to the most whole characters that fit.
+Two essays whose long names begin alike may then share an export, so that one's replaces the other's.
+
 A letter that's invisible or can't be shown, such as a U+200B or a soft hyphen pasted from the web, is
 drawn as 〓. Ctrl-E and Ctrl-W say how many there are, and the last line of Ctrl-E's report says where
 the first one is.
@@ -212,7 +215,7 @@ other effects, what's on the pages (10, 11) and which letters are drawn as 〓 (
   terminal, a second editor and folders that can't be written. Each signal also comes during a key
   that never finishes, among other keys and during a rescue.
 - Each export is tried under each pair of names, through links of each kind, before and after the
-  first save.
+  first save, and under names of up to 255 bytes.
 - test/run.stet edits and exports a million characters in the built program, and test/links.stet
   saves, exports and rescues an essay that's reached through links. test/rescue.stet removes the
   working folder, and test/runs.stet exports a million characters of runs. test/stalled.stet sends

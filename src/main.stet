@@ -142,10 +142,11 @@ fn run(options: Options) -> u8 {
   sheets: Path = if options.out is some(out) {
     out.path()
   } else {
-    "./{storage.stem(state.name)}.sheets.txt"
+    "./{storage.stem_before(".sheets.txt", state.name)}.sheets.txt"
   }
 
-  files = Files { text: path, sheets, pages: "./{storage.stem(state.name)}.sheets.html" }
+  html: Path = "./{storage.stem_before(".sheets.html", state.name)}.sheets.html"
+  files = Files { text: path, sheets, pages: html }
   with Drafts = Keeper.new() {
     run_on_screen(state, files) catch failure {
       _ = report(Drafts.outcome())

@@ -11,7 +11,10 @@ import ./export
 import ./pages
 import ./paper { Paper }
 
-// The usual file systems allow a name 255 bytes, and this leaves room for a rescue's ending.
+// The usual file systems allow a name this many.
+const max_name_bytes = 255
+
+// This leaves room for a rescue's ending.
 const max_stem_bytes = 230
 
 // The essay's file, and the ones that its sheets are exported to, as text and as pages.
@@ -108,7 +111,14 @@ fn saved_at(path: Path) -> Path {
 }
 
 // Returns essay for notes/essay.txt.
-pub fn stem(name: Str) -> Text { (name.cut_last('/').1 else name).trim_suffix(".txt") }
+fn stem(name: Str) -> Text { (name.cut_last('/').1 else name).trim_suffix(".txt") }
+
+// Returns as much of the stem as fits in a file's name with this ending.
+pub fn stem_before(ending: Str, name: Str) -> Text {
+  require ending.size <= max_name_bytes
+
+  stem(name).first_bytes(max_name_bytes - ending.size)
+}
 
 // Copies the text to the working folder, or else to the state folder, and returns where it is. The
 // user hasn't asked for this, so it replaces nothing, and nobody else may read it.
