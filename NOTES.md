@@ -94,6 +94,8 @@
 - An empty or relative XDG_STATE_HOME counts as unset.
 - If neither folder can take the copy after a failed save, the text isn't printed, since it's still
   in the editor. If the bottom line cuts a copy's path short, the whole path is shown above it.
+- When a save or an export fails, its reason can be read on 80 columns. The path before it is cut
+  short to make room, or if the bottom line names a copy, the reason is shown above that line.
 - Quitting doesn't look at the file again, so only Ctrl-S finds that another program has replaced it.
 - The grid isn't remembered. Each run starts from the options, or from 20 by 20 with hanging.
 - With nothing selected, Ctrl-C is the same as Ctrl-Q.

@@ -31,6 +31,8 @@ pub data App {
   notice: Text = "",
   // The rescue that the notice names, if it names one.
   rescue_path: Text = "",
+  // Why a file couldn't be written, if the notice ends with that.
+  reason: Text = "",
   scroll: Scroll = Scroll {},
 }
 
@@ -47,4 +49,5 @@ pub fn App.unsaved_version(self) -> Int? {
 pub fn App.clear_notice(edit self) {
   @notice.clear()
   @rescue_path.clear()
+  @reason.clear()
 }

@@ -185,6 +185,7 @@ fn save(edit state: App, files: Files, overwrites: Bool = false) -> Bool {
 // There's no Save As, so a file that can't be written would otherwise leave no way to keep the
 // text.
 fn rescue_after(edit state: App, problem: io.Error) {
+  state.reason = "{problem.reason}"
   state.rescue_path = storage.rescue(state.name, state.editor.sheets.document) catch _ {
     state.notice = "Not saved: {problem}"
     return
@@ -198,7 +199,10 @@ fn export(edit state: App, files: Files, format: Format) {
     state.notice = match e {
       storage.WouldReplaceText(_) => "Not exported: that would replace the text itself"
       pages.NoSheets(_) => "Not exported: {pages.no_sheets_reason}"
-      io.Error(problem) => "Not exported: {problem}"
+      io.Error(problem) => {
+        state.reason = "{problem.reason}"
+        "Not exported: {problem}"
+      }
     }
 
     return

@@ -48,14 +48,28 @@ fn bar(message: Str) {
   ui.row(style: prompt_style, () => ui.label(" {message}", width: :fill))
 }
 
-// If the bar cuts a rescue's path short, the whole of it goes above.
+// Cuts a notice to this many columns. A path gives way to the reason after it, unless it's a
+// rescue's.
+fn fitted_notice(state: App, columns: Size) -> Text {
+  ending = ": {state.reason}"
+  room = columns - tui.display_width(ending)
+  can_make_room = state.rescue_path.is_empty() and room > "Not exported".size
+  if can_make_room and state.notice.strip_suffix(ending) is some(start) {
+    return tui.truncate(start, room) + ending
+  }
+
+  tui.truncate(state.notice, columns)
+}
+
+// If the bar cuts a rescue's path or a reason short, the whole of it goes above.
 fn notice_bar(state: App) {
   ui.with_size(height: :auto, (columns, _) => {
-    if not unicode.truncate(state.notice, columns - 1).contains(state.rescue_path) {
-      ui.text(state.rescue_path, style: prompt_style)
+    line = fitted_notice(state, max(columns - 1, 0))
+    for needed in [state.rescue_path, state.reason] {
+      if not line.contains(needed) { ui.text(needed, style: prompt_style) }
     }
 
-    bar(state.notice)
+    bar(line)
   })
 }
 

@@ -436,3 +436,10 @@ test "whatever the path, a write that fails shows all of its reason on 80 column
   expect not reason.is_empty() and shown.contains(reason) and shown.contains(outcome)
   expect not screen.press("\x1b").text().contains(reason)
 }
+
+test "on a narrower screen, the reason doesn't crowd out what went wrong" {
+  var screen = Screen.new("山", (each(24..=50), 24))
+  screen.files.sheets = "gone/sheets.txt"
+  shown = screen.press("\x05").text()
+  expect shown.contains("Not exported") and shown.contains("no such file or folder")
+}
