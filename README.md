@@ -220,3 +220,4 @@ other effects, what's on the pages (10, 11) and which letters are drawn as 〓 (
   saves, exports and rescues an essay that's reached through links. test/rescue.stet removes the
   working folder, and test/runs.stet exports a million characters of runs. test/stalled.stet sends
   each signal, and closes the terminal, while the editor is idle, busy and on a frozen terminal.
+  test/names.stet exports essays with long names.
