@@ -1,10 +1,8 @@
 # Notes
 
 ## Open questions about the spec
-- Should a run stay whole even if that leaves a forbidden mark first or last in a column? On 5 squares
-  with pushing, Linux。 can't have both. Rules 1 to 3 outrank rule 14 for now, so it's Linu | x。,
-  and not Linux and then 。 below a blank square. It only arises where a run and its marks need more
-  than a column.
+- Should a character that looks blank, but that Unicode counts as a symbol, be drawn as 〓 too? The
+  blank Braille cell (U+2800) is one. For now it isn't, so it can use a sheet with no warning.
 
 ## Rules that must always hold
 1. A mark that may not start a column is never at the top of one, and a mark that may not end a
@@ -77,7 +75,7 @@
 - A space is one of any width. U+200B has none and is drawn as 〓, so it uses paper.
 - A letter is invisible if it's made only of characters that Unicode calls default ignorable, or is
   a space with such characters joined to it. It's treated as U+200B is, in a guide, the title and the
-  author too. A character that Unicode counts as a symbol, such as the blank Braille cell, isn't.
+  author too.
 - A file that isn't UTF-8 is refused.
 - Saving asks before it replaces changes that were made elsewhere. An export replaces the last one.
 - A long NAME is cut for each export separately, and may be cut between a letter and its accent. If
@@ -108,7 +106,8 @@
   and a letter whose guide runs on beside it. So with pushing, even a run that ends in the bottom
   square moves if 。 follows.
 - If no column could hold all of that, the run is treated as one that's too long. It doesn't move,
-  since it would be cut anyway.
+  since it would be cut anyway. Rules 1 to 3 outrank rule 14, so Linux。 on 5 squares with pushing is
+  Linu | x。.
 - On the cover, a run has to fit the cover's columns, which have 20 squares or more on any grid.
 
 ### The title and the author
