@@ -49,7 +49,7 @@ file's first lines, `［＃題名：…］` and then `［＃著者：…］`. An
 | Ctrl-G or F1 | Help, with the tables in force |
 
 Where an export's usual name would pass 255 bytes, NAME is cut to the most whole characters that fit.
-Two essays whose long names begin alike may then share an export, so that one's replaces the other's.
+Two essays whose long names begin alike may then share an export, and each replaces the other's.
 
 A letter that's invisible or can't be shown, such as a U+200B or a soft hyphen pasted from the web, is
 drawn as 〓. Ctrl-E and Ctrl-W say how many there are, and the last line of Ctrl-E's report says where
@@ -172,11 +172,12 @@ has all of your writing and opens again as it was. So are knowing that there are
 history behind Ctrl-Z and Ctrl-Y, and that an export spares the essay's file.*
 
 **Rescues (8).** Unsaved text is only drawn once the rescuer has that version of it, and the rescuer
-takes no more once a rescue has begun. Its copy is only discarded if you quit. When the editor ends,
-a rescue of any copy that it holds is tried. One that succeeds has made a new, private file, and only
-a save or an export writes any other kind. *It's only tested that a signal or a closed terminal
-starts a rescue in time while the editor is stalled or busy, and that each change gives the text a
-new version. So are where a rescue goes, and that it succeeds if either folder can be written.*
+takes no more once a rescue has begun. It's only left without a copy if nothing is unsaved or you
+quit. When the editor ends, a rescue of any copy that it holds is tried. One that succeeds has made a
+new, private file, and only a save or an export writes any other kind. *It's only tested that a signal
+or a closed terminal starts a rescue in time while the editor is stalled or busy, and that each change
+gives the text a new version. So are where a rescue goes, and that it succeeds if either folder can be
+written.*
 
 **The title and the author (12).** Changing them leaves the text and its guides as they were, and
 replacing text or changing a guide or the grid leaves them as they were. *That all three open again

@@ -46,6 +46,7 @@ claim never uses storage.save except [keys.handle]
 claim never uses view.show except [show_if_kept]
 claim never uses Drafts.keep except [show_if_kept]
 claim never uses Drafts.discard except [run_editor]
+claim never uses Drafts.seize except [rescue.guard]
 
 // Apart from the essay and its exports, every file that's written is a new one, and is private.
 claim never uses files except [
@@ -70,11 +71,16 @@ fn Options.paper(self) -> Paper {
 
 // One pass of the view. Once a rescue has begun, it shows nothing and drops the waiting keys.
 fn show_if_kept(edit state: App, files: Files) {
-  // No text is shown until a rescue would have it.
+  // No unsaved text is shown until a rescue would have it.
   claim before view.show(shown, _) {
-    Drafts.has(shown.unsaved_version()) returned true
-      or Drafts.keep(shown.unsaved_version(), shown.unsaved()) returned true
+    if shown.is_modified() {
+      Drafts.has(some(shown.editor.version)) returned true
+        or Drafts.keep(some(shown.editor.version), some(shown.editor.sheets.document)) returned true
+    }
   }
+
+  // The copy is only emptied once nothing is unsaved.
+  claim before Drafts.keep(_, kept) { (kept is none) == not (old state).is_modified() }
 
   // Each key takes several passes, and a long text is only copied for one.
   version = state.unsaved_version()

@@ -33,7 +33,11 @@ pub type Keeper {
 
 pub fn Keeper.new() -> Keeper { Keeper {} }
 
-fn Keeper.has(self, version: Int?) -> Bool { not @is_seized and @version == version }
+fn Keeper.has(self, version: Int?) -> Bool {
+  claim if result { @version == version and not @is_seized }
+
+  not @is_seized and @version == version
+}
 
 // Returns false if it's too late for a rescue to have this text.
 fn Keeper.keep(edit self, version: Int?, take unsaved: Frozen<Document>?) -> Bool {
