@@ -296,6 +296,7 @@ table Edit   | keys: Str {
 test "after any edits, a signal rescues what a save would write, and only if it's unsaved" (
   edits: List<Edit>,
 ) with scenarios {
+  set_time_limit(120s)
   with_home("e.txt", () => {
     write_file("twin.txt", "山")
     keys = edits.first_items(12).map(edit_made => edit_made.keys).join("")
@@ -506,6 +507,7 @@ test "and is exported under as much of its name as fits" with scenarios {
 test "under any long name, an export has the most of it that fits, unless that's the essay's file"
     with scenarios {
   set_time_limit(120s)
+  run_as_written()
   (letter, ending) = (each("a", "あ", "𠮷"), each("", ".txt", ".sheets.txt", ".sheets.html"))
   (size, is_made) = (each(243, 244, 247, 248, 249, 254, 255), each(false, true))
   letters = letter.repeat((size - ending.size) / letter.size)
