@@ -1,9 +1,5 @@
 # Notes
 
-## Open questions about the spec
-- Should a character that looks blank, but that Unicode counts as a symbol, be drawn as 〓 too? The
-  blank Braille cell (U+2800) is one. For now it isn't, so it can use a sheet with no warning.
-
 ## Rules that must always hold
 1. A mark that may not start a column is never at the top of one, and a mark that may not end a
    column is never at the foot of one.
@@ -14,7 +10,8 @@
 5. Every character, but for spaces at the very end, is on the sheets once and in order. The last
    sheet isn't blank, and the export says how many there are.
 6. The caret goes the way that the arrow points.
-7. My writing isn't lost: what I save opens again as it was, and quitting doesn't discard it unasked.
+7. My writing isn't lost: my text, title and author each open again as I saved them, and quitting
+   doesn't discard them unasked.
 8. If the editor ends with unsaved writing that I didn't choose to discard, and either the working
    folder or the state folder can be written, the writing is in a new file that only I can read.
    A closed terminal, or a signal that README.md names, never loses writing that the screen had
@@ -24,29 +21,30 @@
 10. On the pages, every letter and guide is on the same sheet, in the same column and at the same
     square as on the screen.
 11. Nothing that I write is taken as markup.
-12. My title, author and text each open again as I saved them.
-13. Everything on a page stays 10 mm from the paper's edges. A title or an author is never cut off,
+12. Everything on a page stays 10 mm from the paper's edges. A title or an author is never cut off,
     and never runs over the grid.
-14. A run, such as 2026, SQL or ……, that fits in a column isn't cut by a column's end, unless rules
+13. A run, such as 2026, SQL or ……, that fits in a column isn't cut by a column's end, unless rules
     1 to 3 call for the cut.
-15. A text with no such run is laid out as if there were no rule about runs.
-16. An invisible letter never uses paper without being shown and counted as 〓.
+14. An invisible letter never uses paper without being shown and counted as 〓.
 
 ## Other rules
-- Only a number of exactly two digits is paired, at either width. The 14 of 3.14 isn't.
+
+### Squares and columns
+- Only a number of exactly two digits is paired, at either width. The 14 of 3.14 isn't. Every other
+  letter takes a square, including a Latin one.
 - A pair is kept off an edge if either of its digits is in that edge's table. A letter that's made of
   several characters, as ｶﾞ is, goes by the first of them.
-- Every other letter takes a square, including a Latin one. A character that a terminal can't show
-  in two cells is drawn as 〓, and is saved as it was.
-- The report's last line counts those letters, if there are any, and so does Ctrl-E. A guide's letters
-  count at the square that they're beside, and a typed 〓 doesn't count. The first one's place is
-  given as the bottom line would give it, so a hanging one's square is past the column's last.
-- The export pads ○, ※, ①, ℃, “ and the like as one cell wide, as the screen does.
-- Any mark that may not start a column may hang, two at most, as in 。」. A longer run is pushed, and
-  so is an opening bracket.
-- An opening bracket that ends a paragraph moves to the next column only from the bottom square.
-- Where no break can help, as when a paragraph begins with 。, the edge square is left blank. The
-  export counts the top squares that are.
+- Even with hanging, three or more marks in a row are pushed, and so is an opening bracket. One that
+  ends a paragraph moves to the next column only from the bottom square.
+- If no break is clean, a column ends at the one that does the least harm. From least to most, the
+  harms are splitting a guided word, cutting a run that a column could hold, breaking beside a
+  forbidden mark (which still stays out of the edge square), and parting a letter from its own guide.
+- The exported sheets, the report and the screen's count of sheets all stop at the last column used,
+  so a text of only spaces uses no sheets. Later spaces stay in the text, and the caret reaches them.
+  A space is one of any width, and a guide of only spaces counts as spaces.
+- The text export pads ○, ※, ①, ℃, “ and the like as one cell wide, as the screen does.
+
+### Guides
 - Two letters of a guide fit beside a square. A longer guide runs on beside one square of the plain
   text that follows, unless that's a kanji. Beyond that, its word is spaced out with blank squares.
 - A guided word moves to the next column whole. It's split only if no column could hold it with the
@@ -54,49 +52,10 @@
   phrase that's longer than a column begins a new one, and fills all that it can of each.
 - A letter's guide that fills a column stays whole, even if that leaves a 「 alone in the column
   before, though never in its bottom square.
-- If no break is clean, splitting a guided word comes first, then cutting a run, then a break beside a
-  forbidden mark (which still stays out of the edge square), and parting a letter from its own guide
-  comes last.
 - Text typed inside a guided word joins the word, and text typed at either end doesn't. Enter inside
   one leaves the guide on the first half, and so does a paste that has a line break or a guide.
-  Deleting part of a word leaves its whole guide on the rest. A copy of part of a word has no guide.
-- A paste that the terminal doesn't mark counts as typing. An LF straight after a CR, with no key
-  between, is part of the same Enter, however late it comes and even if that Enter answered a
-  question. Any other CR or LF in the text is a line break.
+  Deleting part of a word leaves its whole guide on the rest.
 - Without a ｜, a guide belongs only to kanji, so ＡＰＩ《エーピーアイ》 is ordinary text.
-- Typed 《, 》 and ｜ are ordinary characters. Where they would be misread as a guide, they're saved as
-  Aozora Bunko's notes, such as ※［＃縦線、1-1-35］.
-- Paragraphs that weren't edited are saved as they were read. In an edited one, every guide gets its
-  ｜. A byte-order mark is kept. Line breaks are saved as CR LF if the file had any, and otherwise LF.
-- The columns used end with the last one that holds a guide, or anything but spaces and tabs. The
-  exported sheets, the report and the screen's count of sheets all stop there, so a text of only
-  spaces uses no sheets. Later spaces stay in the text, and the caret reaches them. A guide of only
-  spaces counts as spaces.
-- A space is one of any width. U+200B has none and is drawn as 〓, so it uses paper.
-- A letter is invisible if it's made only of characters that Unicode calls default ignorable, or is
-  a space with such characters joined to it. It's treated as U+200B is, in a guide, the title and the
-  author too.
-- A file that isn't UTF-8 is refused.
-- Saving asks before it replaces changes that were made elsewhere. An export replaces the last one.
-- A long NAME is cut for each export separately, and may be cut between a letter and its accent. If
-  that gives the essay's own name, the export is refused.
-- Until the essay's file is made, an export is also refused if its name differs from the essay's only
-  in case or in how a letter is encoded, since some disks take those for one name.
-- After any save that fails or is refused, the text counts as unsaved until one succeeds, even if it
-  wasn't edited.
-- A rescue replaces nothing, and has mode 600 on any disk that keeps modes. A very long NAME is cut
-  short. The state folder is made only when a rescue needs it, with mode 700. A working folder on
-  a disk without modes, such as a FAT stick, isn't avoided.
-- Once a rescue has begun, the editor takes no more keys, and repeating the signal doesn't cut it
-  short. A save that's still under way doesn't count yet, so there may be a rescue as well.
-- An empty or relative XDG_STATE_HOME counts as unset.
-- If neither folder can take the copy after a failed save, the text isn't printed, since it's still
-  in the editor. If the bottom line cuts a copy's path short, the whole path is shown above it.
-- When a save or an export fails, its reason can be read on 80 columns. The path before it is cut
-  short to make room, or if the bottom line names a copy, the reason is shown above that line.
-- Quitting doesn't look at the file again, so only Ctrl-S finds that another program has replaced it.
-- The grid isn't remembered. Each run starts from the options, or from 20 by 20 with hanging.
-- With nothing selected, Ctrl-C is the same as Ctrl-Q.
 
 ### Runs
 - A run is measured in squares, so a pair of digits counts once, and a guide's blank squares count.
@@ -105,10 +64,51 @@
 - A run takes along what clings to it: an opening bracket before it, a mark that's pushed after it,
   and a letter whose guide runs on beside it. So with pushing, even a run that ends in the bottom
   square moves if 。 follows.
-- If no column could hold all of that, the run is treated as one that's too long. It doesn't move,
-  since it would be cut anyway. Rules 1 to 3 outrank rule 14, so Linux。 on 5 squares with pushing is
-  Linu | x。.
 - On the cover, a run has to fit the cover's columns, which have 20 squares or more on any grid.
+
+### Letters that are drawn as 〓
+- A letter is drawn as 〓 if a terminal can't show it in two cells, or if it's invisible: made only of
+  characters that Unicode calls default ignorable, or a space with such characters joined to it. That
+  holds in the text, a guide, the title and the author, and on the pages too. Such a letter uses
+  paper, and is saved as it was.
+- The counts leave out a typed 〓, and take a guide's letters at the square that they're beside. Only
+  Ctrl-W counts those of the title, the author and their guides, once each. The report gives the
+  first one's place as the bottom line would, so a hanging one's square is past the column's last.
+
+### Keys
+- A paste that the terminal doesn't mark counts as typing. An LF straight after a CR, with no key
+  between, is part of the same Enter, however late it comes and even if that Enter answered a
+  question. Any other CR or LF in the text is a line break.
+- With nothing selected, Ctrl-C is the same as Ctrl-Q.
+- Any key that leaves Ctrl-R's question, such as Ctrl-C, leaves Ctrl-T's as Esc does.
+- The grid isn't remembered. Each run starts from the options, or from 20 by 20 with hanging.
+
+### The essay's file
+- A file that isn't UTF-8 is refused.
+- Typed 《, 》 and ｜ are ordinary characters. Where they would be misread as a guide, they're saved as
+  Aozora Bunko's notes, such as ※［＃縦線、1-1-35］.
+- Paragraphs that weren't edited are saved as they were read. In an edited one, every guide gets its
+  ｜. A byte-order mark is kept. Line breaks are saved as CR LF if the file had any, and otherwise LF.
+- After any save that fails or is refused, the text counts as unsaved until one succeeds, even if it
+  wasn't edited.
+- Quitting doesn't look at the file again, so only Ctrl-S finds that another program has replaced it.
+- When a save or an export fails, its reason can be read on 80 columns. The path before it is cut
+  short to make room, or if the bottom line names a copy, the reason is shown above that line.
+
+### Exports
+- An export replaces the last one.
+- A long NAME is cut for each export separately, and may be cut between a letter and its accent.
+- Until the essay's file is made, an export is refused if its name differs from the essay's only in
+  case or in how a letter is encoded, since some disks take those for one name.
+
+### Rescues
+- A rescue's NAME is cut to the most whole characters that fit in 230 bytes.
+- The state folder is made only when a rescue needs it, with mode 700. An empty or relative
+  XDG_STATE_HOME counts as unset.
+- Once a rescue has begun, the editor takes no more keys, and repeating the signal doesn't cut it
+  short. A save that's still under way doesn't count yet, so there may be a rescue as well.
+- If neither folder can take the copy after a failed save, the text isn't printed, since it's still
+  in the editor. If the bottom line cuts a copy's path short, the whole path is shown above it.
 
 ### The title and the author
 - Changing them is one edit, and accepting both unchanged is none. They take no squares, and change
@@ -118,17 +118,15 @@
   changes either.
 - Where the text's first line would be misread as one of theirs, its ［ is saved as Aozora Bunko's
   ※［＃始め角括弧、1-1-46］. Anywhere else, that note is ordinary text.
-- Any key that leaves Ctrl-R's question, such as Ctrl-C, leaves Ctrl-T's as Esc does.
 
 ### The pages
 - The margins are 10.5 mm, which leaves room for a rule's thickness and a browser's rounding.
 - A lane is half a square wide. With hanging, there's room for two marks below every grid, so
   pushing may give larger squares. The heading's height is fixed, so a title never shrinks the grid.
 - The cover isn't a sheet, and has no number. Its title and author each shrink to stay in one column
-  for up to 20 squares, and wrap after that. Its count runs across the foot.
-- Letters are the text's own, except that a pair of digits is half width, a tab is a space, and what
-  the screen draws as 〓 is 〓. Ctrl-W counts those of the title and the author once each, including
-  those in their guides.
+  for up to 20 squares, and wrap after that, with pushing even if the sheets hang. Its count runs
+  across the foot.
+- Letters are the text's own, except that a pair of digits is half width and a tab is a space.
 - Brackets, quotation marks, dashes, ー and … are turned, at either width. So are " and ', even as an
   apostrophe. A narrow ､, ｡ or comma sits at the upper right, and any other narrow letter stands
   upright.

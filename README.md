@@ -53,7 +53,8 @@ Two essays whose long names begin alike may then share an export, and each repla
 
 A letter that's invisible or can't be shown, such as a U+200B or a soft hyphen pasted from the web, is
 drawn as 〓. Ctrl-E and Ctrl-W say how many there are, and the last line of Ctrl-E's report says where
-the first one is.
+the first one is. The blank Braille cell (U+2800) is an ordinary letter, so it can use a sheet with
+no warning.
 
 The usual 20-square column fits a terminal of 80 by 24. From 46 rows, every square is ruled and the
 guides run downward, as above. The terminal needs a Japanese font, and has to draw characters of
@@ -72,8 +73,8 @@ Where a column's end would cut a run, the whole run moves to the next column. Th
 squares that it leaves with ∙, and the report counts that column as ended early. Nothing is added to
 the file.
 
-A run of more squares than a column has doesn't move, and is cut. So is one that no column could hold
-along with the marks and guides that cling to it, such as Linux。 on 5 squares with pushing.
+A run that no column could hold, along with the marks and guides that cling to it, doesn't move, and
+is cut where it stands. So Linux。 on 5 squares with pushing is Linu | x。.
 
 ## Printing
 
@@ -118,7 +119,7 @@ These limits remain:
 The numbers are those of the rules in NOTES.md. Each of these holds for any text, grid and tables,
 whenever the code returns: it isn't proved that nothing panics.
 
-Rules 1 to 5, 14 and 15 are proved of the layout: which square of which sheet each character goes in.
+Rules 1 to 5 and 13 are proved of the layout: which square of which sheet each character goes in.
 *Drawing that layout and its count of sheets, on the screen and in both exports, is only tested. So
 is which characters share a square, as a letter and its accents or a pair of digits do. These proofs
 leave out the cover, whose runs and guides are only tested.*
@@ -132,15 +133,10 @@ tables of marks. *What's in the usual tables, and reading the options, are only 
 **Where a column ends (2).** Only marks that may not start a column hang, two at most, and only if
 hanging was chosen. A column is only short at the end of a paragraph, or for a mark, a guide or a run
 at its foot. It ends at the last clean break that fits. If there's none, it takes the last break that
-does the least harm. From least to most, the harms are:
+does the least harm, as NOTES.md ranks them.
 
-1. Splitting a guided word.
-2. Cutting a run that a column could hold.
-3. Breaking just before a mark that may not start a column, or just after one that may not end it.
-4. Parting a letter from its own part of a guide.
-
-**Runs (14, 15).** A run that fits in a column is never cut, if some column could hold it without
-harms 3 and 4 and without cutting another run. A run that's longer than a column, or that no column
+**Runs (13).** A run that fits in a column is never cut, if some column could hold it without
+the two worst harms and without cutting another run. A run that's longer than a column, or that no column
 could hold with its marks and guides, has no effect on where a column ends. *Which characters make a
 run is only tested.*
 
@@ -179,11 +175,11 @@ or a closed terminal starts a rescue in time while the editor is stalled or busy
 gives the text a new version. So are where a rescue goes, and that it succeeds if either folder can be
 written.*
 
-**The title and the author (12).** Changing them leaves the text and its guides as they were, and
+**The title and the author (7).** Changing them leaves the text and its guides as they were, and
 replacing text or changing a guide or the grid leaves them as they were. *That all three open again
 as they were saved is only tested.*
 
-**Fitting the page (13).** The grid, its lanes and the room for hanging marks are at least 10 mm from
+**Fitting the page (12).** The grid, its lanes and the room for hanging marks are at least 10 mm from
 the edges, and below the heading's space. Squares are as large as fits inside margins of 10.5 mm, up
 to 12 mm, and a page is only portrait if that gives larger ones. On the cover, every character of the
 title and the author has a square, though it isn't proved to be large enough to read. Their squares
@@ -194,7 +190,7 @@ space are only tested.*
 ## What's only tested
 
 Besides what's named above, all of the caret (6) is only tested, and so are the screen, the keys'
-other effects, what's on the pages (10, 11) and which letters are drawn as 〓 (16).
+other effects, what's on the pages (10, 11) and which letters are drawn as 〓 (14).
 
 - The usual tables are written out a second time, and each of their marks is tried at both edges.
   Their brackets are checked against Unicode's.
