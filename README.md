@@ -213,8 +213,8 @@ other effects, what's on the pages (10, 11) and which letters are drawn as 〓 (
   that never finishes, among other keys and during a rescue.
 - Each export is tried under each pair of names, through links of each kind, before and after the
   first save, and under names of up to 255 bytes.
-- test/run.stet edits and exports a million characters in the built program, and test/links.stet
+- test/long_essay.stet edits and exports a million characters in the built program, and test/links.stet
   saves, exports and rescues an essay that's reached through links. test/rescue.stet removes the
-  working folder, and test/runs.stet exports a million characters of runs. test/stalled.stet sends
+  working folder, and test/long_runs.stet exports a million characters of runs. test/stalled.stet sends
   each signal, and closes the terminal, while the editor is idle, busy and on a frozen terminal.
-  test/names.stet exports essays with long names.
+  test/long_names.stet exports essays with long names.
