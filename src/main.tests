@@ -9,9 +9,10 @@ import server/scenarios {
   write_file,
 }
 import ./pages_reader { Page, read_pages }
-
-const save = "\x13"
-const quit = "\x11"
+import /test/keyboard {
+  backspace, ctrl_c, ctrl_d, ctrl_e, ctrl_end, ctrl_g, ctrl_o, ctrl_p, ctrl_q, ctrl_s, ctrl_t,
+  ctrl_u, ctrl_w, ctrl_y, ctrl_z, escape, marked_paste, up,
+}
 
 const essay = "あいう。漢字《かんじ》\n"
 
@@ -41,7 +42,7 @@ test "a file is shown, and Ctrl-Q quits" with scenarios {
   with_essay(() => {
     process = open("essay.txt")
     press(process, "", "│漢│かん")
-    process.type_text(quit)
+    process.type_text(ctrl_q)
     expect process.wait_for_exit(1s) == 0
   })
 }
@@ -84,8 +85,8 @@ test "a new file is made by the first save, and opens again" with scenarios {
     process = open("new.txt")
     press(process, "山", "*new.txt")
     expect read_file("new.txt") is none
-    press(process, save, "Saved")
-    press(process, "川{save}{quit}", "")
+    press(process, ctrl_s, "Saved")
+    press(process, "川{ctrl_s}{ctrl_q}", "")
     expect process.wait_for_exit(1s) == 0 and read_file("new.txt") == "山川"
     press(open("new.txt"), "", "│川│")
   })
@@ -96,7 +97,7 @@ test "in a paste that isn't marked, CR LF is one line break, and any other CR or
   with_essay(() => {
     (keys, saved) =
       each(("山\r\n川\r\n\r\n海", "山\n川\n\n海"), ("山\r\r川\n\n海\n\r空", "山\n\n川\n\n海\n\n空"))
-    press(open("new.txt"), "{keys}{save}", "Saved")
+    press(open("new.txt"), "{keys}{ctrl_s}", "Saved")
     expect read_file("new.txt") == saved
   })
 }
@@ -104,14 +105,14 @@ test "in a paste that isn't marked, CR LF is one line break, and any other CR or
 test "quitting with unsaved changes asks first" with scenarios {
   with_essay(() => {
     process = open("essay.txt")
-    press(process, "新{quit}", "Unsaved changes")
-    press(process, "\x1b", "*essay.txt")
-    press(process, "\x03", "Unsaved changes")
-    process.type_text("\x04")
+    press(process, "新{ctrl_q}", "Unsaved changes")
+    press(process, escape, "*essay.txt")
+    press(process, ctrl_c, "Unsaved changes")
+    process.type_text(ctrl_d)
     expect process.wait_for_exit(1s) == 0 and read_file("essay.txt") == essay
 
     again = open("essay.txt")
-    again.type_text("新{quit}{save}")
+    again.type_text("新{ctrl_q}{ctrl_s}")
     expect again.wait_for_exit(1s) == 0 and read_file("essay.txt") == "新あいう。｜漢字《かんじ》\n"
   })
 }
@@ -119,8 +120,8 @@ test "quitting with unsaved changes asks first" with scenarios {
 test "it asks too after an undo goes back past the last save" with scenarios {
   with_essay(() => {
     process = open("essay.txt")
-    press(process, "新{save}", "Saved")
-    press(process, "\x1a{quit}", "Unsaved changes")
+    press(process, "新{ctrl_s}", "Saved")
+    press(process, "{ctrl_z}{ctrl_q}", "Unsaved changes")
   })
 }
 
@@ -130,7 +131,7 @@ test "a save survives a power cut, and one that's cut short leaves the file as i
     process = open("essay.txt")
     press(process, "新", "*essay.txt")
     simulate(() => {
-      process.type_text(save)
+      process.type_text(ctrl_s)
       _ = becomes_true(5s, () => screen(process).lower_ascii().contains("saved"))
     })
 
@@ -145,18 +146,18 @@ test "a save that fails says so, and doesn't quit" with scenarios {
   with_essay(() => {
     process = open("essay.txt")
     set_disk_fault(:full)
-    press(process, "新{quit}{save}", "Not saved")
+    press(process, "新{ctrl_q}{ctrl_s}", "Not saved")
     expect process.exit_code() is none and read_file("essay.txt") == essay
     set_disk_fault(:ok)
-    press(process, save, "Saved")
+    press(process, ctrl_s, "Saved")
   })
 }
 
 test "of two editors that save at once, one wins and the other is asked" with scenarios {
   with_essay(() => {
     (first, second) = (open("new.txt"), open("new.txt"))
-    first.type_text("一{save}")
-    second.type_text("二{save}")
+    first.type_text("一{ctrl_s}")
+    second.type_text("二{ctrl_s}")
     expect becomes_true(
       5s,
       () => [first, second].all(process => screen(process).lower_ascii().contains("saved")),
@@ -166,7 +167,7 @@ test "of two editors that save at once, one wins and the other is asked" with sc
     expect read_file("new.txt") == (if first_won { "一" } else { "二" })
     loser = if first_won { second } else { first }
     press(loser, "", "changed elsewhere")
-    press(loser, "\x0f", "Saved")
+    press(loser, ctrl_o, "Saved")
     expect read_file("new.txt") == (if first_won { "二" } else { "一" })
   })
 }
@@ -223,7 +224,7 @@ test "other signals end the editor with a rescue too, unless the text was saved"
     is_saved = each(false, true)
     process = open("e.txt")
     press(process, "大事", "│事│")
-    if is_saved { press(process, save, "Saved") }
+    if is_saved { press(process, ctrl_s, "Saved") }
     process.signal(each(:usr1, :usr2, :alrm, :xcpu))
     expect process.wait_for_exit(5s) is not none
     expect read_file("e.rescued-1.txt") == (if is_saved { none } else { "大事山" })
@@ -238,7 +239,7 @@ test "a rescue doesn't wait for a key that never finishes" with scenarios {
     process = open("e.txt --out hung.txt")
     press(process, "大事", "│事│")
     set_disk_fault(:stalled("hung.txt"))
-    process.type_text("\x05")
+    process.type_text(ctrl_e)
     _ = tasks.sleep(1s)
     process.signal(each_signal())
     expect becomes_true(5s, () => read_file("e.rescued-1.txt") == "大事山")
@@ -285,12 +286,12 @@ test "whatever the screen shows of keys that race with a signal is in the rescue
 table Edit   | keys: Str {
   letter     | "川"
   line_break | "\r"
-  backspace  | "\x7f"
-  paste      | "\x1b[200~海《うみ》\x1b[201~"
-  titles     | "\x14夜\r葵\r"
-  undo       | "\x1a"
-  redo       | "\x19"
-  save       | "\x13"
+  backspace  | backspace
+  paste      | marked_paste("海《うみ》")
+  titles     | "{ctrl_t}夜\r葵\r"
+  undo       | ctrl_z
+  redo       | ctrl_y
+  save       | ctrl_s
 }
 
 test "after any edits, a signal rescues what a save would write, and only if it's unsaved" (
@@ -301,11 +302,11 @@ test "after any edits, a signal rescues what a save would write, and only if it'
     write_file("twin.txt", "山")
     keys = edits.first_items(12).map(edit_made => edit_made.keys).join("")
     (process, twin) = (open("e.txt"), open("twin.txt"))
-    press(process, "{keys}\x07", "export the sheets")
-    press(process, "\x07", "^G help")
+    press(process, "{keys}{ctrl_g}", "export the sheets")
+    press(process, ctrl_g, "^G help")
     is_unsaved = screen(process).contains("*e.txt")
     process.signal(:usr1)
-    twin.type_text("{keys}{save}{quit}")
+    twin.type_text("{keys}{ctrl_s}{ctrl_q}")
     expect process.wait_for_exit(5s) is not none and twin.wait_for_exit(5s) == 0
 
     rescued = read_file("e.rescued-1.txt")
@@ -341,7 +342,7 @@ test "if the working folder can't be written, the rescue goes to the state folde
 test "so does the copy after a save that failed" with scenarios {
   with_home("essay.txt", () => {
     set_mode(".", 0o555)
-    press(open("essay.txt"), "川{save}", "copied to {state_folder}/essay.rescued-1.txt")
+    press(open("essay.txt"), "川{ctrl_s}", "copied to {state_folder}/essay.rescued-1.txt")
     expect read_file("{state_folder}/essay.rescued-1.txt") == "川山"
   })
 }
@@ -372,9 +373,9 @@ test "whatever stops a rescue in one folder, the writing is in a private file th
 
     rescued = "{folder}/essay.rescued-1.txt"
     if occasion is :failed_save {
-      press(process, save, "Not saved")
+      press(process, ctrl_s, "Not saved")
       expect screen(process).replace("\n", "").contains(rescued)
-      press(process, "\x1b", "^G help")
+      press(process, escape, "^G help")
       expect not screen(process).contains("rescued")
     } else {
       if occasion is :signal { process.signal(:hup) } else { process.close_input() }
@@ -411,9 +412,9 @@ test "Ctrl-E exports what's on the screen, and reports the sheets used" with sce
   with_essay(() => {
     paper = "--squares 3 --columns 1"
     process = open("essay.txt {paper}")
-    press(process, "新\x05", "Exported 3 sheets to ./essay.sheets.txt")
+    press(process, "新{ctrl_e}", "Exported 3 sheets to ./essay.sheets.txt")
     expect read_file("essay.txt") == essay
-    press(process, save, "Saved")
+    press(process, ctrl_s, "Saved")
     expect read_file("essay.sheets.txt") == run_command("essay.txt --print {paper}").stdout
   })
 }
@@ -423,7 +424,7 @@ test "the editor uses the rule and the tables of the options, on a changed grid 
   with_essay(() => {
     option = each("--rule push", "--no-start い", "--no-end う")
     process = open("essay.txt --squares 4 {option}")
-    press(process, "\x10\x1b[A\r\x05", "Exported")
+    press(process, "{ctrl_p}{up}\r{ctrl_e}", "Exported")
     expect read_file("essay.sheets.txt")
       == run_command("essay.txt --print --squares 3 {option}").stdout
     expect read_file("essay.sheets.txt") != run_command("essay.txt --print --squares 3").stdout
@@ -432,9 +433,9 @@ test "the editor uses the rule and the tables of the options, on a changed grid 
 
 test "--out names the export, but never the text's own file" with scenarios {
   with_essay(() => {
-    press(open("essay.txt --out final.txt"), "\x05", "Exported 1 sheet to final.txt")
+    press(open("essay.txt --out final.txt"), ctrl_e, "Exported 1 sheet to final.txt")
     expect read_file("final.txt") is some(sheets) and sheets.starts_with("Sheets used: 1\n")
-    press(open("essay.txt --out ./essay.txt"), "\x05", "Not exported")
+    press(open("essay.txt --out ./essay.txt"), ctrl_e, "Not exported")
     expect read_file("essay.txt") == essay
     expect run_command("essay.txt --print --out final.txt").exit_code == 2
   })
@@ -443,9 +444,9 @@ test "--out names the export, but never the text's own file" with scenarios {
 test "nor that file if it hasn't been made yet" with scenarios {
   with_essay(() => {
     process = open("new.txt --out {each("new.txt", "./new.txt")}")
-    press(process, "山\x05", "Not exported")
+    press(process, "山{ctrl_e}", "Not exported")
     expect read_file("new.txt") is none
-    press(process, save, "Saved")
+    press(process, ctrl_s, "Saved")
   })
 }
 
@@ -453,17 +454,17 @@ test "nor through a link to the file that hasn't been made yet" with scenarios {
   with_essay(() => {
     main_host().run_function(() => file_details.make_symlink("new.txt", "link.txt"))
     process = open("new.txt --out link.txt")
-    press(process, "川\x05", "Not exported")
+    press(process, "川{ctrl_e}", "Not exported")
     expect read_file("new.txt") is none
-    press(process, save, "Saved")
-    press(process, "\x05", "Not exported")
+    press(process, ctrl_s, "Saved")
+    press(process, ctrl_e, "Not exported")
     expect read_file("new.txt") == "川"
   })
 }
 
 test "if only the essay's own file can't be written, a copy is kept" with scenarios {
   with_essay(() => {
-    press(open("gone/new.txt"), "山{save}", "Not saved, but copied to new.rescued-1.txt")
+    press(open("gone/new.txt"), "山{ctrl_s}", "Not saved, but copied to new.rescued-1.txt")
     expect read_file("new.rescued-1.txt") == "山"
   })
 }
@@ -473,9 +474,9 @@ test "once a save has found the file replaced, the text is unsaved even if it wa
   with_essay(() => {
     process = open("essay.txt")
     write_file("essay.txt", "an older draft")
-    press(process, save, "changed elsewhere")
-    press(process, "\x1b", "^G help")
-    press(process, quit, "Unsaved changes")
+    press(process, ctrl_s, "changed elsewhere")
+    press(process, escape, "^G help")
+    press(process, ctrl_q, "Unsaved changes")
     process.signal(:hup)
     expect process.wait_for_exit(10s) is not none
     expect read_file("essay.rescued-1.txt") == essay and read_file("essay.txt") == "an older draft"
@@ -496,9 +497,9 @@ test "and is exported under as much of its name as fits" with scenarios {
   name = "{"あ".repeat(82)}.txt"
   with_home(name, () => {
     process = open(name)
-    press(process, "\x05", "Exported 1 sheet")
+    press(process, ctrl_e, "Exported 1 sheet")
     expect read_file("{"あ".repeat(81)}.sheets.txt") == run_command("{name} --print").stdout
-    process.type_text("{export_pages}{quit}")
+    process.type_text("{ctrl_w}{ctrl_q}")
     expect process.wait_for_exit(1s) == 0 and read_file(name) == "山"
     expect read_file("{"あ".repeat(81)}.sheets.html") == run_command("{name} --pages").stdout
   })
@@ -515,7 +516,7 @@ test "under any long name, an export has the most of it that fits, unless that's
   with_essay(() => {
     if is_made { write_file(name, "山") }
     process = open(name)
-    for (key, suffix) in [("\x05", ".sheets.txt"), (export_pages, ".sheets.html")] {
+    for (key, suffix) in [(ctrl_e, ".sheets.txt"), (ctrl_w, ".sheets.html")] {
       var start = Text(name.trim_suffix(".txt"))
       while start.size + suffix.size > 255 { _ = start.pop() }
       is_own = start + suffix == name
@@ -530,7 +531,7 @@ test "under any long name, an export has the most of it that fits, unless that's
 test "an export that fails says why, even if its path is long" with scenarios {
   with_home("e.txt", () => {
     process = open("e.txt --out {"あ".repeat(40)}/x.txt")
-    press(process, "\x05", "Not exported")
+    press(process, ctrl_e, "Not exported")
     expect screen(process).contains("no such file or folder")
   })
 }
@@ -542,11 +543,11 @@ test "a leftover indent isn't counted on the screen, and the caret still reaches
     write_file("full.txt", file)
     process = open("full.txt")
     press(process, "", "| 1 sheet |")
-    press(process, "\x10", "Enter done | 1 sheet")
-    press(process, "\r\x1b[1;5F", "sheet 2 col 1 sq 2 | 20x20 hang | 1 sheet |")
-    press(process, "\x05", "Exported 1 sheet to")
+    press(process, ctrl_p, "Enter done | 1 sheet")
+    press(process, "\r{ctrl_end}", "sheet 2 col 1 sq 2 | 20x20 hang | 1 sheet |")
+    press(process, ctrl_e, "Exported 1 sheet to")
     press(process, "い", "| 2 sheets |")
-    press(process, save, "Saved")
+    press(process, ctrl_s, "Saved")
     expect read_file("full.txt") == "{file}い"
   })
 }
@@ -560,11 +561,11 @@ test "the report and Ctrl-E count the letters that are drawn as 〓, but not one
     with scenarios {
   with_essay(() => {
     write_file("essay.txt", "あ\u{200b}い〓｜山《や\u{200b}ま》")
-    press(open("essay.txt"), "\x05", "Exported 1 sheet (2 drawn as 〓) to ./essay.sheets.txt")
+    press(open("essay.txt"), ctrl_e, "Exported 1 sheet (2 drawn as 〓) to ./essay.sheets.txt")
     expect exported_report()[8..] == ["Drawn as 〓: 2 (first at sheet 1 col 1 sq 2)"]
 
     write_file("essay.txt", "あい〓")
-    press(open("essay.txt"), "\x05", "Exported 1 sheet to ./essay.sheets.txt")
+    press(open("essay.txt"), ctrl_e, "Exported 1 sheet to ./essay.sheets.txt")
     expect exported_report().size == 8
   })
 }
@@ -574,21 +575,21 @@ test "a soft hyphen that takes a sheet is shown and counted as 〓" with scenari
     file = "{"あ".repeat(400)}\n\u{ad}"
     write_file("essay.txt", file)
     process = open("essay.txt")
-    press(process, "\x1b[1;5F", "│〓│")
-    press(process, "\x05", "Exported 2 sheets (1 drawn as 〓)")
+    press(process, ctrl_end, "│〓│")
+    press(process, ctrl_e, "Exported 2 sheets (1 drawn as 〓)")
     printed = run_command("essay.txt --print").stdout
     expect read_file("essay.sheets.txt") == printed and printed.count("|〓|") == 1
     expect printed.starts_with("Sheets used: 2\n") and printed.contains("Columns used: 21\n")
     expect exported_report()[8..] == ["Drawn as 〓: 1 (first at sheet 2 col 1 sq 1)"]
-    press(process, export_pages, "Exported 2 sheets (1 drawn as 〓) to ./essay.sheets.html")
+    press(process, ctrl_w, "Exported 2 sheets (1 drawn as 〓) to ./essay.sheets.html")
     expect exported_pages()[1].columns()[0] == "〓"
-    press(process, "川{save}", "Saved")
+    press(process, "川{ctrl_s}", "Saved")
     expect read_file("essay.txt") == "{file}川"
   })
 }
 
 const titles = "［＃題名：夜の保守］\n［＃著者：五十嵐《いがらし》\u{3000}葵］\n"
-const give_titles = "\x14\u{3000}夜の保守\r五十嵐《いがらし》\u{3000}葵\r"
+const give_titles = "{ctrl_t}\u{3000}夜の保守\r五十嵐《いがらし》\u{3000}葵\r"
 
 test "the title and the author are saved, open again, and leave the text export alone"
     with scenarios {
@@ -596,14 +597,14 @@ test "the title and the author are saved, open again, and leave the text export 
     printed = run_command("essay.txt --print")
     process = open("essay.txt")
     press(process, give_titles, "*essay.txt")
-    press(process, save, "Saved")
+    press(process, ctrl_s, "Saved")
     expect read_file("essay.txt") == "{titles}山" and run_command("essay.txt --print") == printed
 
     again = open("essay.txt")
     expect screen(again).contains("│山│") and not screen(again).contains("夜")
-    press(again, "\x14", "Title  夜の保守")
-    press(again, "\x15\r", "Author  五十嵐《いがらし》\u{3000}葵")
-    press(again, "\x15\r{save}", "Saved")
+    press(again, ctrl_t, "Title  夜の保守")
+    press(again, "{ctrl_u}\r", "Author  五十嵐《いがらし》\u{3000}葵")
+    press(again, "{ctrl_u}\r{ctrl_s}", "Saved")
     expect read_file("essay.txt") == "山"
   })
 }
@@ -623,11 +624,11 @@ test "a title's line that's part of the text stays there when the author above i
     write_file("essay.txt", "［＃著者：葵］\n［＃題名：夜］\n山")
     printed = run_command("essay.txt --print")
     expect printed.stdout.contains("Columns used: 2\nCharacters: 8\n")
-    press(open("essay.txt"), "\x14\r\x15\r{save}", "Saved")
+    press(open("essay.txt"), "{ctrl_t}\r{ctrl_u}\r{ctrl_s}", "Saved")
     expect run_command("essay.txt --print") == printed
 
     again = open("essay.txt")
-    press(again, "\x14", "Title  type the title")
+    press(again, ctrl_t, "Title  type the title")
     press(again, "\r", "Author  type your name")
   })
 }
@@ -653,8 +654,6 @@ test "--pages is refused with --print, and if no sheets are used" with scenarios
   })
 }
 
-const export_pages = "\x17"
-
 test "Ctrl-W replaces NAME.sheets.html with what --pages prints, whatever --out says"
     with scenarios {
   with_essay(() => {
@@ -662,9 +661,9 @@ test "Ctrl-W replaces NAME.sheets.html with what --pages prints, whatever --out 
     write_file("essay.sheets.html", "earlier")
     paper = "--squares 5 --columns 2"
     process = open("essay.txt {paper} {each("", "--out final.txt")}")
-    press(process, export_pages, "Exported 2 sheets to ./essay.sheets.html")
+    press(process, ctrl_w, "Exported 2 sheets to ./essay.sheets.html")
     expect read_file("essay.sheets.html") == run_command("essay.txt --pages {paper}").stdout
-    press(process, "\x10\t\r{export_pages}", "Exported 3 sheets to ./essay.sheets.html")
+    press(process, "{ctrl_p}\t\r{ctrl_w}", "Exported 3 sheets to ./essay.sheets.html")
     expect read_file("essay.sheets.html")
       == run_command("essay.txt --pages {paper} --rule push").stdout
     expect read_file("final.txt") is none and read_file("essay.sheets.txt") is none
@@ -678,7 +677,7 @@ fn exported_pages() -> List<Page> {
 test "Ctrl-W uses the unsaved text, the changed grid and the tables of the options" with scenarios {
   with_essay(() => {
     process = open("essay.txt --squares 4 --columns 3 --no-end い")
-    press(process, "新\x10\x1b[A\r{export_pages}", "Exported 1 sheet")
+    press(process, "新{ctrl_p}{up}\r{ctrl_w}", "Exported 1 sheet")
     expect exported_pages().map(page => page.columns())
       == [["新/あ", "い/う/。", "漢(かん)/字(じ)"]]
     expect read_file("essay.txt") == essay
@@ -691,10 +690,10 @@ test "Ctrl-W leaves the last pages alone if no sheets are used, or the disk is f
     write_file("essay.txt", "［＃題名：夜］\n\u{3000}")
     write_file("essay.sheets.html", "earlier")
     process = open("essay.txt")
-    press(process, export_pages, "Not exported: nothing is written on the sheets")
+    press(process, ctrl_w, "Not exported: nothing is written on the sheets")
     press(process, "山", "│山│")
     set_disk_fault(:full)
-    press(process, export_pages, "Not exported")
+    press(process, ctrl_w, "Not exported")
     expect read_file("essay.sheets.html") == "earlier"
   })
 }
@@ -702,7 +701,7 @@ test "Ctrl-W leaves the last pages alone if no sheets are used, or the disk is f
 test "Ctrl-W doesn't reach the essay through a link" with scenarios {
   with_home("essay.txt", () => {
     main_host().run_function(() => file_details.make_symlink("essay.txt", "essay.sheets.html"))
-    press(open("essay.txt"), export_pages, "Not exported: that would replace the text itself")
+    press(open("essay.txt"), ctrl_w, "Not exported: that would replace the text itself")
     expect read_file("essay.txt") == "山"
   })
 }
@@ -712,14 +711,14 @@ test "Ctrl-W counts the title's and the author's 〓 once each, and Ctrl-E doesn
   with_essay(() => {
     write_file("essay.txt", "［＃題名：夜\u{200b}］\nあ\u{200b}い")
     process = open("essay.txt")
-    press(process, export_pages, "Exported 1 sheet (2 drawn as 〓) to ./essay.sheets.html")
+    press(process, ctrl_w, "Exported 1 sheet (2 drawn as 〓) to ./essay.sheets.html")
     [front, sheet] = exported_pages() else panic("there's a cover and a sheet")
     expect front.strips() == ["夜〓"] and sheet.texts() == ["夜〓", "1 / 1"]
     expect sheet.columns()[0] == "あ/〓/い"
-    press(process, "\x05", "Exported 1 sheet (1 drawn as 〓) to ./essay.sheets.txt")
+    press(process, ctrl_e, "Exported 1 sheet (1 drawn as 〓) to ./essay.sheets.txt")
 
     write_file("essay.txt", "［＃題名：〓］\n［＃著者：葵《あ\u{200b}》\x1b］\n山\n川")
-    press(open("essay.txt --columns 1"), export_pages, "Exported 2 sheets (2 drawn as 〓) to")
+    press(open("essay.txt --columns 1"), ctrl_w, "Exported 2 sheets (2 drawn as 〓) to")
   })
 }
 
@@ -758,12 +757,12 @@ test "a run moves as it's typed and comes back as it's deleted, and nothing is a
     process = open("essay.txt --squares 5 --columns 2")
     expect squares_on(process) == ["/そ", "/れ", "/は", "/20", "/"]
 
-    press(process, "\x1b[1;5F2", "col 2 sq 4")
+    press(process, "{ctrl_end}2", "col 2 sq 4")
     expect squares_on(process) == ["２/そ", "０/れ", "２/は", "/∙", "/∙"]
-    press(process, save, "Saved")
+    press(process, ctrl_s, "Saved")
     expect read_file("essay.txt") == "それは202"
 
-    press(process, "\x7f", "col 1 sq 5")
+    press(process, backspace, "col 1 sq 5")
     expect squares_on(process) == ["/そ", "/れ", "/は", "/20", "/"]
   })
 }

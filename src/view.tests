@@ -4,15 +4,13 @@ import extra/tui { Frame }
 import ./editor { Editor }
 import ./paper { Paper }
 import ./paragraph
+import /test/keyboard {
+  backspace, ctrl_c, ctrl_e, ctrl_end, ctrl_g, ctrl_home, ctrl_l, ctrl_p, ctrl_r, ctrl_s, ctrl_t,
+  ctrl_u, ctrl_v, ctrl_w, ctrl_x, ctrl_y, ctrl_z, delete, down, end_key, escape, f5, home_key, left,
+  marked_paste, page_down, page_up, right, shift_down, shift_left, shift_up, up,
+}
 
 with Fs, Disk, FileInfo, FileControl = FakeDisk.new()
-
-const up = "\x1b[A"
-const down = "\x1b[B"
-const right = "\x1b[C"
-const left = "\x1b[D"
-const shift_down = "\x1b[1;2B"
-const to_end = "\x1b[1;5F"
 
 // The view, running with no terminal.
 type Screen {
@@ -93,7 +91,7 @@ test "on a short screen, each square takes one row" {
 
 test "a screen that grows shows the columns that had scrolled away" {
   var screen = Screen.new(sample, (12, 24))
-  expect not screen.press(to_end).text().contains("漢")
+  expect not screen.press(ctrl_end).text().contains("漢")
   screen.session.resize((80, 24))
   expect screen.press("").text().contains("漢")
 }
@@ -117,12 +115,12 @@ test "each key moves the cursor the way that it points on the screen" {
     (down, "六", 0, 1),
     (left, "八", -1, 0),
     (right, "二", 1, 0),
-    ("\x1b[H", "四", 0, -1),
-    ("\x1b[F", "六", 0, 1),
-    ("\x1b[5~", "き", 1, 0),
-    ("\x1b[6~", "に", -1, 0),
-    ("\x1b[1;5H", "あ", 1, -1),
-    (to_end, " ", -1, 1),
+    (home_key, "四", 0, -1),
+    (end_key, "六", 0, 1),
+    (page_up, "き", 1, 0),
+    (page_down, "に", -1, 0),
+    (ctrl_home, "あ", 1, -1),
+    (ctrl_end, " ", -1, 1),
   )
   var screen = Screen.new("あいうかきくさしす一二三四五六七八九たちつなにぬ", on: Paper {
     height: 3,
@@ -137,13 +135,13 @@ test "each key moves the cursor the way that it points on the screen" {
 }
 
 table Move   | keys: Str {
-  up         | "\x1b[A"
-  down       | "\x1b[B"
-  right      | "\x1b[C"
-  left       | "\x1b[D"
-  foot       | "\x1b[F"
-  next_sheet | "\x1b[6~"
-  start      | "\x1b[1;5H"
+  up         | up
+  down       | down
+  right      | right
+  left       | left
+  foot       | end_key
+  next_sheet | page_down
+  start      | ctrl_home
 }
 
 type Columns = Int where 12 <= it <= 60
@@ -164,16 +162,16 @@ test "the cursor is on the caret's letter, at any size of screen" (
 
 test "a caret below two hanging marks is scrolled into view" {
   var screen = Screen.new("あ".repeat(20) + "。」", on: Paper {})
-  expect screen.press(to_end).cursor == (70, 22)
+  expect screen.press(ctrl_end).cursor == (70, 22)
 }
 
 fn Screen.file(self) -> Text { @state.editor.sheets.document.file_text() }
 
 test "keys and pastes edit the text" {
   var screen = Screen.new("")
-  _ = screen.press("あいx\x7f\r\x1b[200~山《やま》\rう\x1b[201~\nえ{up}\x1b[3~")
+  _ = screen.press("あいx{backspace}\r{marked_paste("山《やま》\rう")}\nえ{up}{delete}")
   expect screen.file() == "あい\n｜山《やま》\nう\n"
-  _ = screen.press("\x1a\x1a\x19")
+  _ = screen.press("{ctrl_z}{ctrl_z}{ctrl_y}")
   expect screen.file() == "あい\n｜山《やま》\nう\nえ"
 }
 
@@ -184,7 +182,7 @@ test "the cursor is on the second digit of a pair when the caret is between them
 
 test "the paper can be changed while the text flows again" {
   var screen = Screen.new("あいう。えお")
-  expect screen.press("\x10{up}{up}{right}")
+  expect screen.press("{ctrl_p}{up}{up}{right}")
     .text()
     .contains("3 squares  ←→ 2 columns  Tab hang  Enter done | 1 sheet")
   expect screen.press("\t").text().contains("Tab push  Enter done | 2 sheets")
@@ -193,13 +191,13 @@ test "the paper can be changed while the text flows again" {
 
 test "the arrows pull the sheet's bottom and left edges" {
   var screen = Screen.new("あ")
-  expect screen.press("\x10{down}{left}{left}").text().contains("5 squares  ←→ 5 columns")
+  expect screen.press("{ctrl_p}{down}{left}{left}").text().contains("5 squares  ←→ 5 columns")
 }
 
 test "no key changes the text or the caret while the paper is being chosen" (choices: List<u8>) {
   var screen = Screen.new(sample)
-  _ = screen.press("{down}{down}\x10")
-  presses: List<Text> = [up, down, left, right, "\t", "あ", "\x7f", "\x1a", "\x1b[200~貼\x1b[201~"]
+  _ = screen.press("{down}{down}{ctrl_p}")
+  presses: List<Text> = [up, down, left, right, "\t", "あ", backspace, ctrl_z, marked_paste("貼")]
   for choice in choices.first_items(30) {
     expect under_cursor(screen.press(presses[choice % presses.size])) == "字"
     expect screen.file() == sample and not screen.state.is_modified()
@@ -209,20 +207,20 @@ test "no key changes the text or the caret while the paper is being chosen" (cho
 test "Shift selects, and the selection can be copied, cut and pasted" {
   var screen = Screen.new("あいう")
   expect ui.highlighted_text(screen.press(shift_down + shift_down)).starts_with("あ\nい\n")
-  _ = screen.press("\x03{to_end}\x16{up}{up}{up}{shift_down}\x18{up}\x16")
+  _ = screen.press("{ctrl_c}{ctrl_end}{ctrl_v}{up}{up}{up}{shift_down}{ctrl_x}{up}{ctrl_v}")
   expect screen.file() == "あういあい" and not screen.session.has_quit()
 }
 
 test "Ctrl-R adds a guide, changes it and removes it" {
   var screen = Screen.new("")
-  asking = screen.press("\tの漢字\x12")
+  asking = screen.press("\tの漢字{ctrl_r}")
   expect ui.highlighted_text(asking).starts_with("漢\n字\n") and asking.cursor == (8, 23)
   expect screen.press("かんし\r").text().contains("│漢│か")
-  _ = screen.press("\x12\x7fじ\rだ")
+  _ = screen.press("{ctrl_r}{backspace}じ\rだ")
   expect screen.file() == "\u{3000}の｜漢字《かんじ》だ"
-  _ = screen.press("{up}\x12x\x1b")
+  _ = screen.press("{up}{ctrl_r}x{escape}")
   expect screen.file() == "\u{3000}の｜漢字《かんじ》だ"
-  _ = screen.press("\x12\x15\r")
+  _ = screen.press("{ctrl_r}{ctrl_u}\r")
   expect screen.file() == "\u{3000}の漢字だ"
 }
 
@@ -230,7 +228,7 @@ test "Ctrl-R offers its own word's reading, and not a neighbor's" {
   (downs, letter, reading) = each((2, "駅", ""), (4, "大", "おおさか"), (6, "城", "じょう"))
   var screen = Screen.new("｜東京《とうきょう》駅と｜大阪《おおさか》｜城《じょう》")
   expect under_cursor(screen.press(down.repeat(downs))) == letter
-  asking = screen.press("\x12").text()
+  asking = screen.press(ctrl_r).text()
   expect screen.state.typed_reading == reading and asking.contains("Guide  {reading}")
   _ = screen.press("\r")
   expect not screen.state.is_modified()
@@ -238,16 +236,16 @@ test "Ctrl-R offers its own word's reading, and not a neighbor's" {
 
 test "a selection within one paragraph can have a guide" {
   var screen = Screen.new("AI\nだ")
-  expect screen.press("\x12").text().contains("Put the caret on kanji")
-  _ = screen.press("{shift_down}{shift_down}\x12\x1b[200~エー\rアイ\n\x1b[201~\n\x1b\r\r")
+  expect screen.press(ctrl_r).text().contains("Put the caret on kanji")
+  _ = screen.press("{shift_down}{shift_down}{ctrl_r}{marked_paste("エー\rアイ\n")}\n{escape}\r\r")
   expect screen.file() == "｜AI《エー アイ》\nだ"
-  expect screen.press("{shift_down}\x12").text().contains("Put the caret on kanji")
+  expect screen.press("{shift_down}{ctrl_r}").text().contains("Put the caret on kanji")
 }
 
 test "Ctrl-T asks for the title and the author, and changing both is one edit" {
   var screen = Screen.new("山")
   before = paper_rows(screen.press(""), 12)
-  expect screen.press("\x14\u{3000}夜の保守").text().contains(" Title  \u{3000}夜の保守")
+  expect screen.press("{ctrl_t}\u{3000}夜の保守").text().contains(" Title  \u{3000}夜の保守")
   expect screen.press("\r五十嵐《いがらし》\u{3000}葵 ").text().contains(" Author  五十嵐")
   expect not screen.state.is_modified()
   after = screen.press("\r")
@@ -255,43 +253,43 @@ test "Ctrl-T asks for the title and the author, and changing both is one edit" {
 
   titled = "［＃題名：夜の保守］\n［＃著者：五十嵐《いがらし》\u{3000}葵］\n山"
   expect screen.file() == titled
-  _ = screen.press("\x1a")
+  _ = screen.press(ctrl_z)
   expect screen.file() == "山" and not screen.state.is_modified()
-  _ = screen.press("\x19")
+  _ = screen.press(ctrl_y)
   expect screen.file() == titled and screen.state.is_modified()
 }
 
 test "Esc at either question leaves both as they were, and they're offered again" {
   file = "［＃題名：夜］\n［＃著者：葵］\n山"
   var screen = Screen.new(file)
-  _ = screen.press("\x14{each("朝", "朝\r", "朝\r子")}")
-  expect screen.press(each("\x1b", "\x03")).text().contains("^G help")
+  _ = screen.press("{ctrl_t}{each("朝", "朝\r", "朝\r子")}")
+  expect screen.press(each(escape, ctrl_c)).text().contains("^G help")
   expect screen.file() == file and not screen.state.is_modified()
-  expect screen.press("\x14").text().ends_with("Title  夜")
+  expect screen.press(ctrl_t).text().ends_with("Title  夜")
   expect screen.press("\r").text().ends_with("Author  葵")
 }
 
 test "accepting both unchanged is no edit, whatever is in them" {
   name = each("夜", " 夜《よる》\u{3000}", "夜\t\x1b\u{2028}\u{200b}朝")
   var screen = Screen.new("［＃題名：{name}］\n［＃著者：{name}］\n山")
-  _ = screen.press("川\x1a\x14\r \r")
+  _ = screen.press("川{ctrl_z}{ctrl_t}\r \r")
   expect not screen.state.is_modified()
-  _ = screen.press("\x19")
+  _ = screen.press(ctrl_y)
   expect screen.file() == "［＃題名：{name}］\n［＃著者：{name}］\n川山"
 }
 
 test "a title is an undo step of its own, between two runs of typing" {
   var screen = Screen.new("")
-  _ = screen.press("あ\x14夜\r\rい")
+  _ = screen.press("あ{ctrl_t}夜\r\rい")
   for expected in ["［＃題名：夜］\nあい", "［＃題名：夜］\nあ", "あ", ""] {
     expect screen.file() == expected
-    _ = screen.press("\x1a")
+    _ = screen.press(ctrl_z)
   }
 }
 
 test "a title is one line, however a line break arrives" {
   var screen = Screen.new("山")
-  _ = screen.press("\x14\x1b[200~夜\rの\r\n保守\n\x1b[201~")
+  _ = screen.press("{ctrl_t}{marked_paste("夜\rの\r\n保守\n")}")
   screen.session.send_event(:key(:char(each('\n', '\r')), :plain))
   _ = screen.press("\r\r")
   expect screen.file() == "［＃題名：夜 の 保守］\n山"
@@ -299,10 +297,10 @@ test "a title is one line, however a line break arrives" {
 
 test "the help lists the keys and both tables, and typing there changes nothing" {
   var screen = Screen.new("あ")
-  page = screen.press("\x07い").text()
+  page = screen.press("{ctrl_g}い").text()
   expect page.contains("export the sheets") and page.contains("、。") and page.contains("「『")
   expect page.contains("^T         title and author") and page.contains("^W   export pages")
-  expect under_cursor(screen.press("\x1b")) == "あ" and screen.file() == "あ"
+  expect under_cursor(screen.press(escape)) == "あ" and screen.file() == "あ"
 }
 
 test "a long vowel in a guide lies the way that the guide is read" {
@@ -322,26 +320,26 @@ table Stroke  | keys: Str {
   digit       | "1"
   stop        | "。"
   voicing     | "\u{3099}"
-  guided      | "\x1b[200~「志《こころざしたかく》」\r\x1b[201~"
+  guided      | marked_paste("「志《こころざしたかく》」\r")
   enter       | "\r"
   tab         | "\t"
-  escape      | "\x1b"
-  backspace   | "\x7f"
-  delete      | "\x1b[3~"
-  up          | "\x1b[A"
-  down        | "\x1b[B"
-  left        | "\x1b[D"
-  select_up   | "\x1b[1;2A"
-  select_left | "\x1b[1;2D"
-  guide       | "\x12"
-  titles      | "\x14"
-  title_line  | "\x1b[200~［＃題名：夜］\r\x1b[201~"
-  paper       | "\x10"
-  help        | "\x07"
-  cut         | "\x18"
-  paste       | "\x16"
-  undo        | "\x1a"
-  redo        | "\x19"
+  escape      | escape
+  backspace   | backspace
+  delete      | delete
+  up          | up
+  down        | down
+  left        | left
+  select_up   | shift_up
+  select_left | shift_left
+  guide       | ctrl_r
+  titles      | ctrl_t
+  title_line  | marked_paste("［＃題名：夜］\r")
+  paper       | ctrl_p
+  help        | ctrl_g
+  cut         | ctrl_x
+  paste       | ctrl_v
+  undo        | ctrl_z
+  redo        | ctrl_y
 }
 
 test "whatever is pressed on any screen, the text and its titles would open again as they are" (
@@ -402,13 +400,13 @@ test "plain keys make the lines that a marked paste would, however they're split
     for key in keys { _ = typed.press(key) }
   }
 
-  _ = marked.press("\x1b[200~{keys.join("")}\x1b[201~")
+  _ = marked.press(marked_paste(keys.join("")))
   expect typed.file() == marked.file()
 }
 
 test "an LF is a line break of its own if anything came after the CR" {
   var screen = Screen.new("")
-  between = each(down, "\x1b", "\x0c", "\x1b[15~", "\x1b[200~山\x1b[201~")
+  between = each(down, escape, ctrl_l, f5, marked_paste("山"))
   for keys in ["\r", between, "\n"] { _ = screen.press(keys) }
   expect screen.file().count("\n") == 2
 }
@@ -423,10 +421,10 @@ test "whatever the path, a write that fails shows all of its reason on 80 column
   var reason = ""
   io.save(path, "") catch problem { reason = "{problem.reason}" }
 
-  (key, outcome) = each(("\x05", "Not exported"), ("\x17", "Not exported"), ("\x13", "Not saved"))
+  (key, outcome) = each((ctrl_e, "Not exported"), (ctrl_w, "Not exported"), (ctrl_s, "Not saved"))
   if each(false, true) { Fs.denied = ["essay.rescued-1.txt"] }
   var screen = Screen.new("山")
-  screen.files = if key == "\x13" {
+  screen.files = if key == ctrl_s {
     Files { ..screen.files, text: path }
   } else {
     Files { ..screen.files, sheets: path, pages: path }
@@ -434,12 +432,12 @@ test "whatever the path, a write that fails shows all of its reason on 80 column
 
   shown = screen.press(key).text()
   expect not reason.is_empty() and shown.contains(reason) and shown.contains(outcome)
-  expect not screen.press("\x1b").text().contains(reason)
+  expect not screen.press(escape).text().contains(reason)
 }
 
 test "on a narrower screen, the reason doesn't crowd out what went wrong" {
   var screen = Screen.new("山", (each(24..=50), 24))
   screen.files.sheets = "gone/sheets.txt"
-  shown = screen.press("\x05").text()
+  shown = screen.press(ctrl_e).text()
   expect shown.contains("Not exported") and shown.contains("no such file or folder")
 }

@@ -4,6 +4,7 @@ import file_details
 import io
 import settings
 import ./session { Session }
+import ./keyboard { ctrl_e, ctrl_q, ctrl_s, ctrl_w }
 
 // Adds to the essay that the command opens in home/, and expects the change in `kept`. The exports
 // and the rescue belong in home/ itself.
@@ -11,9 +12,9 @@ fn check(command: Command, kept: Path) {
   before = io.read_text(kept) catch io.Error { reason: :missing, .. } { "" }
   var editor = Session.new(command, folder: "home")
   editor.press("", "^G help")
-  editor.press("川\x13", "Saved")
-  editor.press("\x05", "Exported")
-  editor.press("\x17", "to ./essay.sheets.html")
+  editor.press("川{ctrl_s}", "Saved")
+  editor.press(ctrl_e, "Exported")
+  editor.press(ctrl_w, "to ./essay.sheets.html")
   editor.press("海", "│海│")
   editor.hang_up()
 
@@ -30,16 +31,16 @@ fn check(command: Command, kept: Path) {
 fn check_refused(
   command: Command,
   kept: Path,
-  export_key: Str = "\x05",
+  export_key: Str = ctrl_e,
   reason: Str = "that would replace",
 ) {
   var editor = Session.new(command, folder: "home")
   editor.press("", "^G help")
   editor.press("川{export_key}", "Not exported: {reason}")
   if io.exists(kept) { panic("the export made the essay's file") }
-  editor.press("\x13", "Saved")
+  editor.press(ctrl_s, "Saved")
   editor.press(export_key, "Not exported: that would replace")
-  editor.finish("\x11")
+  editor.finish(ctrl_q)
 
   if io.read_text(kept) != "川" { panic("the saved text is wrong") }
   io.remove(kept)
@@ -60,9 +61,9 @@ fn main() {
   // Until the essay is made, the limits themselves refuse a link at an export's usual name.
   file_details.make_symlink("new.txt", "home/new.sheets.html")
   denied = "\"./new.sheets.html\": access is denied"
-  check_refused("{program} new.txt", "home/new.txt", export_key: "\x17", reason: denied)
+  check_refused("{program} new.txt", "home/new.txt", export_key: ctrl_w, reason: denied)
   file_details.make_symlink("linked.sheets.html", "home/linked.txt")
-  check_refused("{program} linked.txt", "home/linked.sheets.html", export_key: "\x17")
+  check_refused("{program} linked.txt", "home/linked.sheets.html", export_key: ctrl_w)
 
   check("{program} ../drive/essay.txt", "drive/essay.txt")
   check("{program} Documents/essay.txt", "drive/essay.txt")

@@ -3,6 +3,7 @@
 import io
 import settings
 import ./session { Session }
+import ./keyboard { ctrl_e, ctrl_end, ctrl_p, ctrl_q, ctrl_r, ctrl_s, ctrl_t, ctrl_w }
 
 fn main() {
   program = settings.program("PROGRAM") else panic("PROGRAM isn't set")
@@ -17,12 +18,15 @@ fn main() {
   editor.press("", "hang | 2,500 sheets")
 
   // Go to the end, and add a word with a guide.
-  editor.press("\x1b[1;5F終\x12おわ\r", "│終│おわ")
+  editor.press("{ctrl_end}終{ctrl_r}おわ\r", "│終│おわ")
 
   // Give a title and an author, choose pushing, export both ways and save.
-  editor.press("\x14夜\r葵\r\x10\t\r\x05", "Exported 3,001 sheets to ./essay.sheets.txt")
-  editor.press("\x17", "Exported 3,001 sheets to ./essay.sheets.html")
-  editor.finish("\x13\x11")
+  editor.press(
+    "{ctrl_t}夜\r葵\r{ctrl_p}\t\r{ctrl_e}",
+    "Exported 3,001 sheets to ./essay.sheets.txt",
+  )
+  editor.press(ctrl_w, "Exported 3,001 sheets to ./essay.sheets.html")
+  editor.finish("{ctrl_s}{ctrl_q}")
 
   if io.read_text("essay.txt") != "［＃題名：夜］\n［＃著者：葵］\n{essay}｜終《おわ》" {
     panic("the saved text is wrong")

@@ -4,6 +4,7 @@ import exec
 import io
 import settings
 import ./session { Session }
+import ./keyboard { ctrl_e, ctrl_q, ctrl_w }
 
 fn open(program: Command, name: Str) -> Session {
   io.save("./{name}", "山")
@@ -17,8 +18,8 @@ fn main() {
 
   (name, start) = ("あ".repeat(82) + ".txt", "あ".repeat(81))
   var editor = open(program, name)
-  editor.press("\x05", "Exported 1 sheet")
-  editor.finish("\x17\x11")
+  editor.press(ctrl_e, "Exported 1 sheet")
+  editor.finish("{ctrl_w}{ctrl_q}")
   if not io.read_text("./{start}.sheets.txt").contains("|山|") { panic("the export is wrong") }
   if not io.read_text("./{start}.sheets.html").contains(">山<") { panic("the pages are wrong") }
   if io.read_text("./{name}") != "山" { panic("the essay has changed") }
@@ -26,7 +27,7 @@ fn main() {
   // Cutting this one's name for its pages gives its own name back.
   own = "{"い".repeat(81)}.sheets.html"
   editor = open(program, own)
-  editor.press("\x17", "Not exported: that would replace the text itself")
-  editor.finish("\x11")
+  editor.press(ctrl_w, "Not exported: that would replace the text itself")
+  editor.finish(ctrl_q)
   if io.read_text("./{own}") != "山" { panic("the pages replaced the essay") }
 }

@@ -3,6 +3,7 @@
 import io
 import settings
 import ./session { Session }
+import ./keyboard { ctrl_e, ctrl_q }
 
 fn main() {
   program = settings.program("PROGRAM") else panic("PROGRAM isn't set")
@@ -12,8 +13,8 @@ fn main() {
   io.save("runs.txt", words + "f".repeat(20 * 25_000))
 
   var editor = Session.new("{program} runs.txt")
-  editor.press("\x05", "Exported 3,750 sheets to ./runs.sheets.txt")
-  editor.finish("\x11")
+  editor.press(ctrl_e, "Exported 3,750 sheets to ./runs.sheets.txt")
+  editor.finish(ctrl_q)
 
   sheets = io.read_text("runs.sheets.txt")
   if not sheets.contains("Columns used: 75000\n") or not sheets.contains("whole: 25000\n") {

@@ -6,6 +6,7 @@ import settings
 import tasks
 import unix
 import ./session { Session }
+import ./keyboard { page_down, page_up }
 
 const line = "吾輩は猫である。名前はまだ無い。どこで生れたかとんと見当がつかぬ。".repeat(3) + "\n"
 
@@ -22,7 +23,7 @@ fn start(command: Command, folder: Path, essay: Str) -> Session {
 // Turns the pages without reading what's drawn, until the terminal can take no more.
 fn freeze(edit editor: Session) {
   for index in 0..20 {
-    editor.press(if index % 2 == 0 { "\x1b[6~" } else { "\x1b[5~" }, "")
+    editor.press(if index % 2 == 0 { page_down } else { page_up }, "")
     _ = tasks.sleep(100ms)
   }
 }
