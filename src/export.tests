@@ -1,4 +1,5 @@
 import ./document { Document }
+import ./frame_reader { text_at }
 import ./marks { Tables }
 import ./paper { Paper, Rule }
 
@@ -85,21 +86,12 @@ fn read_columns(out: Str, height: Height, width: Width) -> List<List<Text>> {
     for index in reverse 0..width {
       found.push(List.filled_by(height + 2, row => {
         x = index * 6
-        cell(rows, x + 1, 1 + 2 * row)
-          + cell(rows, x + 4, 1 + 2 * row)
-          + cell(rows, x + 4, 2 + 2 * row)
+        places = [(x + 1, 1 + 2 * row), (x + 4, 1 + 2 * row), (x + 4, 2 + 2 * row)]
+        places
+          .map(((at, y)) => text_at(rows, at, y, cells: 2, font: :japanese).replace(" ", ""))
+          .join("")
       }))
     }
-  }
-
-  found
-}
-
-fn cell(rows: [Str], x: Int, y: Int) -> Text {
-  var at = 0, found = ""
-  for char in (rows.get(y) else "").chars {
-    if x <= at < x + 2 and char != ' ' { found.push_char(char) }
-    at += if Int(char) < 128 { 1 } else { 2 }
   }
 
   found

@@ -3,6 +3,7 @@ import ./desk { Scroll }
 import ./document { Document }
 import ./editor { Editor }
 import ./export
+import ./frame_reader { text_at }
 import ./notation
 import ./pages_reader { Cell, Page, read_pages }
 import ./paper { Rule }
@@ -71,13 +72,7 @@ test "straight quotation marks are turned as curly ones are, on the cover and th
 
 // Returns the two cells of the screen from this one on, without any sign that isn't writing.
 fn on_screen(rows: [Str], x: Int, y: Int) -> Text {
-  var at = 0, found = ""
-  for letter in unicode.graphemes(rows.get(y) else "") {
-    if x <= at < x + 2 and letter is not "∙" | "↲" { found.add(letter) }
-    at += tui.display_width(letter)
-  }
-
-  unicode.trim(found)
+  unicode.trim(text_at(rows, x, y, cells: 2).replace("∙", "").replace("↲", ""))
 }
 
 // Reads a sheet from a screen that's tall enough to rule every square.

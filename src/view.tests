@@ -2,6 +2,7 @@ import io
 import system { FakeDisk }
 import extra/tui { Frame }
 import ./editor { Editor }
+import ./frame_reader { text_at }
 import ./paper { Paper }
 import ./paragraph
 import /test/keyboard {
@@ -39,13 +40,9 @@ fn Screen.press(edit self, keys: Str) -> Frame {
 fn under_cursor(frame: Frame) -> Text {
   (x, y) = frame.cursor else panic("the caret isn't on the screen")
   expect 0 <= x < frame.columns and 0 <= y < frame.rows
-  var at = 0
-  for char in frame.text().split('\n').list()[y].chars {
-    if at == x { return "{char}" }
-    at += tui.display_width("{char}")
-  }
-
-  " "
+  shown = frame.text()
+  letter = text_at(shown.lines(), x, y, cells: 1)
+  if letter.is_empty() { " " } else { letter }
 }
 
 const sample = "「漢字《かんじ》は。」\n12月に「あ」"
