@@ -14,11 +14,17 @@ import /test/keyboard {
   ctrl_u, ctrl_w, ctrl_y, ctrl_z, escape, marked_paste, up,
 }
 
-const essay = "あいう。漢字《かんじ》\n"
+const sample = "あいう。漢字《かんじ》\n"
 
-fn with_essay(scene: fn()) {
-  scenarios.run(main, autostart: false, files: [("essay.txt", essay)], scene)
+const home = "HOME=/home/writer"
+
+// Runs the scene on a machine that has these files, and these variables in its environment.
+fn with_files(files: [(Str, [u8])], variables: [Str] = [home], scene: fn()) {
+  scenarios.run(main, autostart: false, settings: variables, files, scene)
 }
+
+// The only file is essay.txt, which holds this text.
+fn with_essay(text: Str, scene: fn()) { with_files([("essay.txt", text)], scene: scene) }
 
 fn screen(process: HostProcess) -> Text {
   var pane = tui.Pane.new(80, 24, 0)
@@ -39,7 +45,7 @@ fn open(arguments: Str) -> HostProcess {
 }
 
 test "a file is shown, and Ctrl-Q quits" with scenarios {
-  with_essay(() => {
+  with_essay(sample, () => {
     process = open("essay.txt")
     press(process, "", "│漢│かん")
     process.type_text(ctrl_q)
@@ -48,7 +54,7 @@ test "a file is shown, and Ctrl-Q quits" with scenarios {
 }
 
 test "--print prints the sheets of the paper that the options describe" with scenarios {
-  with_essay(() => {
+  with_essay(sample, () => {
     print = "essay.txt --print --squares 3 --columns 1"
     expect run_command(print).stdout.starts_with("Sheets used: 2\nPaper: 3 squares x 1 columns")
     expect run_command("{print} --rule push").stdout.starts_with("Sheets used: 3\n")
@@ -58,7 +64,7 @@ test "--print prints the sheets of the paper that the options describe" with sce
 }
 
 test "a grid that's out of range is refused" with scenarios {
-  with_essay(() => {
+  with_essay(sample, () => {
     for option in ["--squares 2", "--squares 100", "--columns 0", "--rule squeeze"] {
       expect run_command("essay.txt --print {option}").exit_code == 2
     }
@@ -66,22 +72,21 @@ test "a grid that's out of range is refused" with scenarios {
 }
 
 test "a file that isn't UTF-8 is refused" with scenarios {
-  with_essay(() => {
-    write_file("old.txt", [0x82, 0xa0])
+  with_files([("old.txt", [0x82, 0xa0])], () => {
     result = run_command("old.txt", has_terminal: true)
     expect result.exit_code == 1 and scenarios.read_file_bytes("old.txt") == [0x82, 0xa0]
   })
 }
 
 test "it says so if there's no terminal" with scenarios {
-  with_essay(() => {
+  with_essay(sample, () => {
     result = run_command("essay.txt")
     expect result.exit_code == 1 and result.stderr.contains("can't use the terminal")
   })
 }
 
 test "a new file is made by the first save, and opens again" with scenarios {
-  with_essay(() => {
+  with_files([], () => {
     process = open("new.txt")
     press(process, "山", "*new.txt")
     expect read_file("new.txt") is none
@@ -94,7 +99,7 @@ test "a new file is made by the first save, and opens again" with scenarios {
 
 test "in a paste that isn't marked, CR LF is one line break, and any other CR or LF is one too"
     with scenarios {
-  with_essay(() => {
+  with_files([], () => {
     (keys, saved) =
       each(("山\r\n川\r\n\r\n海", "山\n川\n\n海"), ("山\r\r川\n\n海\n\r空", "山\n\n川\n\n海\n\n空"))
     press(open("new.txt"), "{keys}{ctrl_s}", "Saved")
@@ -103,13 +108,13 @@ test "in a paste that isn't marked, CR LF is one line break, and any other CR or
 }
 
 test "quitting with unsaved changes asks first" with scenarios {
-  with_essay(() => {
+  with_essay(sample, () => {
     process = open("essay.txt")
     press(process, "新{ctrl_q}", "Unsaved changes")
     press(process, escape, "*essay.txt")
     press(process, ctrl_c, "Unsaved changes")
     process.type_text(ctrl_d)
-    expect process.wait_for_exit(1s) == 0 and read_file("essay.txt") == essay
+    expect process.wait_for_exit(1s) == 0 and read_file("essay.txt") == sample
 
     again = open("essay.txt")
     again.type_text("新{ctrl_q}{ctrl_s}")
@@ -118,7 +123,7 @@ test "quitting with unsaved changes asks first" with scenarios {
 }
 
 test "it asks too after an undo goes back past the last save" with scenarios {
-  with_essay(() => {
+  with_essay(sample, () => {
     process = open("essay.txt")
     press(process, "新{ctrl_s}", "Saved")
     press(process, "{ctrl_z}{ctrl_q}", "Unsaved changes")
@@ -127,7 +132,7 @@ test "it asks too after an undo goes back past the last save" with scenarios {
 
 test "a save survives a power cut, and one that's cut short leaves the file as it was"
     with scenarios {
-  with_essay(() => {
+  with_essay(sample, () => {
     process = open("essay.txt")
     press(process, "新", "*essay.txt")
     simulate(() => {
@@ -138,23 +143,23 @@ test "a save survives a power cut, and one that's cut short leaves the file as i
     was_saved = screen(process).contains("Saved")
     scenarios.power_loss()
     found = read_file("essay.txt")
-    expect found == "新あいう。｜漢字《かんじ》\n" or (not was_saved and found == essay)
+    expect found == "新あいう。｜漢字《かんじ》\n" or (not was_saved and found == sample)
   })
 }
 
 test "a save that fails says so, and doesn't quit" with scenarios {
-  with_essay(() => {
+  with_essay(sample, () => {
     process = open("essay.txt")
     set_disk_fault(:full)
     press(process, "新{ctrl_q}{ctrl_s}", "Not saved")
-    expect process.exit_code() is none and read_file("essay.txt") == essay
+    expect process.exit_code() is none and read_file("essay.txt") == sample
     set_disk_fault(:ok)
     press(process, ctrl_s, "Saved")
   })
 }
 
 test "of two editors that save at once, one wins and the other is asked" with scenarios {
-  with_essay(() => {
+  with_files([], () => {
     (first, second) = (open("new.txt"), open("new.txt"))
     first.type_text("一{ctrl_s}")
     second.type_text("二{ctrl_s}")
@@ -173,19 +178,19 @@ test "of two editors that save at once, one wins and the other is asked" with sc
 }
 
 test "a signal rescues unsaved text in a new file" with scenarios {
-  with_essay(() => {
+  with_essay(sample, () => {
     write_file("essay.rescued-1.txt", "earlier")
     process = open("essay.txt")
     press(process, "新", "*essay.txt")
     process.signal(each(:term, :hup))
     expect process.wait_for_exit(10s) is not none
     expect read_file("essay.rescued-2.txt") == "新あいう。｜漢字《かんじ》\n"
-    expect read_file("essay.txt") == essay and read_file("essay.rescued-1.txt") == "earlier"
+    expect read_file("essay.txt") == sample and read_file("essay.rescued-1.txt") == "earlier"
   })
 }
 
 test "so does a terminal that closes" with scenarios {
-  with_essay(() => {
+  with_essay(sample, () => {
     process = open("essay.txt")
     press(process, "新", "*essay.txt")
     process.close_input()
@@ -195,12 +200,6 @@ test "so does a terminal that closes" with scenarios {
 }
 
 const state_folder = "/home/writer/.local/state/genko"
-
-// The writer has a home folder, and these other settings. The essay at `path` holds 山.
-fn with_home(path: Str, variables: [Str] = [], scene: fn()) {
-  settings: List<Str> = ["HOME=/home/writer"] + variables
-  scenarios.run(main, autostart: false, settings: settings, files: [(path, "山")], scene)
-}
 
 fn mode_of(path: Path) -> Int? {
   main_host().run_function(() => file_details.metadata(path, follow: false)?.mode)
@@ -220,50 +219,50 @@ fn type_and_close(arguments: Str, letter: Str) -> HostProcess {
 }
 
 test "other signals end the editor with a rescue too, unless the text was saved" with scenarios {
-  with_home("e.txt", () => {
+  with_essay("山", () => {
     is_saved = each(false, true)
-    process = open("e.txt")
+    process = open("essay.txt")
     press(process, "大事", "│事│")
     if is_saved { press(process, ctrl_s, "Saved") }
     process.signal(each(:usr1, :usr2, :alrm, :xcpu))
     expect process.wait_for_exit(5s) is not none
-    expect read_file("e.rescued-1.txt") == (if is_saved { none } else { "大事山" })
+    expect read_file("essay.rescued-1.txt") == (if is_saved { none } else { "大事山" })
   })
 }
 
 fn each_signal() -> unix.SignalKind { each(:term, :hup, :int, :quit, :usr1, :usr2, :alrm, :xcpu) }
 
 test "a rescue doesn't wait for a key that never finishes" with scenarios {
-  with_home("e.txt", () => {
+  with_essay("山", () => {
     write_file("hung.txt", "")
-    process = open("e.txt --out hung.txt")
+    process = open("essay.txt --out hung.txt")
     press(process, "大事", "│事│")
     set_disk_fault(:stalled("hung.txt"))
     process.type_text(ctrl_e)
     _ = tasks.sleep(1s)
     process.signal(each_signal())
-    expect becomes_true(5s, () => read_file("e.rescued-1.txt") == "大事山")
+    expect becomes_true(5s, () => read_file("essay.rescued-1.txt") == "大事山")
     set_disk_fault(:ok)
-    expect process.wait_for_exit(10s) is not none and read_file("e.rescued-2.txt") is none
+    expect process.wait_for_exit(10s) is not none and read_file("essay.rescued-2.txt") is none
   })
 }
 
 test "nor does a second signal cut short a rescue to a slow disk" with scenarios {
-  with_home("e.txt", () => {
-    process = open("e.txt")
+  with_essay("山", () => {
+    process = open("essay.txt")
     press(process, "大事", "│事│")
     set_disk_fault(:slow(1s))
     process.signal(each(:term, :int, :usr1))
     _ = tasks.sleep(500ms)
     process.signal(each_signal())
     expect process.wait_for_exit(10s) is not none
-    expect read_file("e.rescued-1.txt") == "大事山" and read_file("e.rescued-2.txt") is none
+    expect read_file("essay.rescued-1.txt") == "大事山" and read_file("essay.rescued-2.txt") is none
   })
 }
 
 test "whatever the screen shows of keys that race with a signal is in the rescue" with scenarios {
-  with_home("e.txt", () => {
-    process = open("e.txt")
+  with_essay("山", () => {
+    process = open("essay.txt")
     press(process, "大", "│大│")
     set_disk_fault(:slow(100ms))
     letters = "あいうえおかきくけこ".char_list()
@@ -275,7 +274,7 @@ test "whatever the screen shows of keys that race with a signal is in the rescue
     }
 
     expect process.wait_for_exit(10s) is not none
-    rescued = read_file("e.rescued-1.txt") else ""
+    rescued = read_file("essay.rescued-1.txt") else ""
     expect rescued.starts_with("大") and rescued.ends_with("山")
     for letter in letters {
       expect rescued.contains("{letter}") or not process.terminal_output().contains("{letter}")
@@ -298,25 +297,25 @@ test "after any edits, a signal rescues what a save would write, and only if it'
   edits: List<Edit>,
 ) with scenarios {
   set_time_limit(120s)
-  with_home("e.txt", () => {
+  with_essay("山", () => {
     write_file("twin.txt", "山")
     keys = edits.first_items(12).map(edit_made => edit_made.keys).join("")
-    (process, twin) = (open("e.txt"), open("twin.txt"))
+    (process, twin) = (open("essay.txt"), open("twin.txt"))
     press(process, "{keys}{ctrl_g}", "export the sheets")
     press(process, ctrl_g, "^G help")
-    is_unsaved = screen(process).contains("*e.txt")
+    is_unsaved = screen(process).contains("*essay.txt")
     process.signal(:usr1)
     twin.type_text("{keys}{ctrl_s}{ctrl_q}")
     expect process.wait_for_exit(5s) is not none and twin.wait_for_exit(5s) == 0
 
-    rescued = read_file("e.rescued-1.txt")
+    rescued = read_file("essay.rescued-1.txt")
     expect (rescued is not none) == is_unsaved
-    expect (rescued else read_file("e.txt")) == read_file("twin.txt")
+    expect (rescued else read_file("essay.txt")) == read_file("twin.txt")
   })
 }
 
 test "only the writer can read a rescue, whoever can read the essay" with scenarios {
-  with_home("essay.txt", () => {
+  with_essay("山", () => {
     set_mode("essay.txt", each(0o600, 0o644))
     _ = type_and_close("essay.txt", "川")
     expect read_file("essay.rescued-1.txt") == "川山" and mode_of("essay.rescued-1.txt") == 0o600
@@ -325,7 +324,7 @@ test "only the writer can read a rescue, whoever can read the essay" with scenar
 }
 
 test "if the working folder can't be written, the rescue goes to the state folder" with scenarios {
-  with_home("/essays/essay.txt", () => {
+  with_files([("/essays/essay.txt", "山")], () => {
     set_mode(".", 0o555)
     for (letter, name) in [("川", "essay.rescued-1.txt"), ("海", "essay.rescued-2.txt")] {
       process = type_and_close("/essays/essay.txt", letter)
@@ -340,7 +339,7 @@ test "if the working folder can't be written, the rescue goes to the state folde
 }
 
 test "so does the copy after a save that failed" with scenarios {
-  with_home("essay.txt", () => {
+  with_essay("山", () => {
     set_mode(".", 0o555)
     press(open("essay.txt"), "川{ctrl_s}", "copied to {state_folder}/essay.rescued-1.txt")
     expect read_file("{state_folder}/essay.rescued-1.txt") == "川山"
@@ -360,7 +359,7 @@ test "whatever stops a rescue in one folder, the writing is in a private file th
     ("XDG_STATE_HOME=relative", state_folder),
   )
 
-  with_home("/essays/essay.txt", [variable], () => {
+  with_files([("/essays/essay.txt", "山")], [home, variable], () => {
     process = open("/essays/essay.txt")
     press(process, "川", "│川│")
     set_mode("/essays", 0o555)
@@ -389,7 +388,7 @@ test "whatever stops a rescue in one folder, the writing is in a private file th
 }
 
 test "text that neither folder can take is printed" with scenarios {
-  with_home("essay.txt", () => {
+  with_essay("山", () => {
     set_mode(".", 0o555)
     write_file("/home/writer/.local", "not a folder")
     process = type_and_close("essay.txt", "川")
@@ -398,7 +397,7 @@ test "text that neither folder can take is printed" with scenarios {
 }
 
 test "text that can't be rescued is printed" with scenarios {
-  with_essay(() => {
+  with_files([("essay.txt", sample)], variables: [], () => {
     process = open("essay.txt")
     press(process, "新", "*essay.txt")
     set_disk_fault(:full)
@@ -409,11 +408,11 @@ test "text that can't be rescued is printed" with scenarios {
 }
 
 test "Ctrl-E exports what's on the screen, and reports the sheets used" with scenarios {
-  with_essay(() => {
+  with_essay(sample, () => {
     paper = "--squares 3 --columns 1"
     process = open("essay.txt {paper}")
     press(process, "新{ctrl_e}", "Exported 3 sheets to ./essay.sheets.txt")
-    expect read_file("essay.txt") == essay
+    expect read_file("essay.txt") == sample
     press(process, ctrl_s, "Saved")
     expect read_file("essay.sheets.txt") == run_command("essay.txt --print {paper}").stdout
   })
@@ -421,7 +420,7 @@ test "Ctrl-E exports what's on the screen, and reports the sheets used" with sce
 
 test "the editor uses the rule and the tables of the options, on a changed grid too"
     with scenarios {
-  with_essay(() => {
+  with_essay(sample, () => {
     option = each("--rule push", "--no-start い", "--no-end う")
     process = open("essay.txt --squares 4 {option}")
     press(process, "{ctrl_p}{up}\r{ctrl_e}", "Exported")
@@ -432,17 +431,17 @@ test "the editor uses the rule and the tables of the options, on a changed grid 
 }
 
 test "--out names the export, but never the text's own file" with scenarios {
-  with_essay(() => {
+  with_essay(sample, () => {
     press(open("essay.txt --out final.txt"), ctrl_e, "Exported 1 sheet to final.txt")
     expect read_file("final.txt") is some(sheets) and sheets.starts_with("Sheets used: 1\n")
     press(open("essay.txt --out ./essay.txt"), ctrl_e, "Not exported")
-    expect read_file("essay.txt") == essay
+    expect read_file("essay.txt") == sample
     expect run_command("essay.txt --print --out final.txt").exit_code == 2
   })
 }
 
 test "nor that file if it hasn't been made yet" with scenarios {
-  with_essay(() => {
+  with_files([], () => {
     process = open("new.txt --out {each("new.txt", "./new.txt")}")
     press(process, "山{ctrl_e}", "Not exported")
     expect read_file("new.txt") is none
@@ -451,7 +450,7 @@ test "nor that file if it hasn't been made yet" with scenarios {
 }
 
 test "nor through a link to the file that hasn't been made yet" with scenarios {
-  with_essay(() => {
+  with_files([], () => {
     main_host().run_function(() => file_details.make_symlink("new.txt", "link.txt"))
     process = open("new.txt --out link.txt")
     press(process, "川{ctrl_e}", "Not exported")
@@ -463,7 +462,7 @@ test "nor through a link to the file that hasn't been made yet" with scenarios {
 }
 
 test "if only the essay's own file can't be written, a copy is kept" with scenarios {
-  with_essay(() => {
+  with_files([], () => {
     press(open("gone/new.txt"), "山{ctrl_s}", "Not saved, but copied to new.rescued-1.txt")
     expect read_file("new.rescued-1.txt") == "山"
   })
@@ -471,7 +470,7 @@ test "if only the essay's own file can't be written, a copy is kept" with scenar
 
 test "once a save has found the file replaced, the text is unsaved even if it wasn't edited"
     with scenarios {
-  with_essay(() => {
+  with_essay(sample, () => {
     process = open("essay.txt")
     write_file("essay.txt", "an older draft")
     press(process, ctrl_s, "changed elsewhere")
@@ -479,12 +478,12 @@ test "once a save has found the file replaced, the text is unsaved even if it wa
     press(process, ctrl_q, "Unsaved changes")
     process.signal(:hup)
     expect process.wait_for_exit(10s) is not none
-    expect read_file("essay.rescued-1.txt") == essay and read_file("essay.txt") == "an older draft"
+    expect read_file("essay.rescued-1.txt") == sample and read_file("essay.txt") == "an older draft"
   })
 }
 
 test "an essay whose name is a long title is rescued too" with scenarios {
-  with_essay(() => {
+  with_files([], () => {
     process = open("{"あ".repeat(81)}.txt")
     press(process, "新", "*あ")
     process.close_input()
@@ -495,7 +494,7 @@ test "an essay whose name is a long title is rescued too" with scenarios {
 
 test "and is exported under as much of its name as fits" with scenarios {
   name = "{"あ".repeat(82)}.txt"
-  with_home(name, () => {
+  with_files([(name, "山")], () => {
     process = open(name)
     press(process, ctrl_e, "Exported 1 sheet")
     expect read_file("{"あ".repeat(81)}.sheets.txt") == run_command("{name} --print").stdout
@@ -513,7 +512,7 @@ test "under any long name, an export has the most of it that fits, unless that's
   (size, is_made) = (each(243, 244, 247, 248, 249, 254, 255), each(false, true))
   letters = letter.repeat((size - ending.size) / letter.size)
   name = "b".repeat(size - ending.size - letters.size) + letters + ending
-  with_essay(() => {
+  with_files([], () => {
     if is_made { write_file(name, "山") }
     process = open(name)
     for (key, suffix) in [(ctrl_e, ".sheets.txt"), (ctrl_w, ".sheets.html")] {
@@ -529,8 +528,8 @@ test "under any long name, an export has the most of it that fits, unless that's
 }
 
 test "an export that fails says why, even if its path is long" with scenarios {
-  with_home("e.txt", () => {
-    process = open("e.txt --out {"あ".repeat(40)}/x.txt")
+  with_essay("山", () => {
+    process = open("essay.txt --out {"あ".repeat(40)}/x.txt")
     press(process, ctrl_e, "Not exported")
     expect screen(process).contains("no such file or folder")
   })
@@ -538,17 +537,16 @@ test "an export that fails says why, even if its path is long" with scenarios {
 
 test "a leftover indent isn't counted on the screen, and the caret still reaches it"
     with scenarios {
-  with_essay(() => {
-    file = "{"あ".repeat(400)}\n\u{3000}"
-    write_file("full.txt", file)
-    process = open("full.txt")
+  file = "{"あ".repeat(400)}\n\u{3000}"
+  with_essay(file, () => {
+    process = open("essay.txt")
     press(process, "", "| 1 sheet |")
     press(process, ctrl_p, "Enter done | 1 sheet")
     press(process, "\r{ctrl_end}", "sheet 2 col 1 sq 2 | 20x20 hang | 1 sheet |")
     press(process, ctrl_e, "Exported 1 sheet to")
     press(process, "い", "| 2 sheets |")
     press(process, ctrl_s, "Saved")
-    expect read_file("full.txt") == "{file}い"
+    expect read_file("essay.txt") == "{file}い"
   })
 }
 
@@ -559,8 +557,7 @@ fn exported_report() -> List<Text> {
 
 test "the report and Ctrl-E count the letters that are drawn as 〓, but not one that was typed"
     with scenarios {
-  with_essay(() => {
-    write_file("essay.txt", "あ\u{200b}い〓｜山《や\u{200b}ま》")
+  with_essay("あ\u{200b}い〓｜山《や\u{200b}ま》", () => {
     press(open("essay.txt"), ctrl_e, "Exported 1 sheet (2 drawn as 〓) to ./essay.sheets.txt")
     expect exported_report()[8..] == ["Drawn as 〓: 2 (first at sheet 1 col 1 sq 2)"]
 
@@ -571,9 +568,8 @@ test "the report and Ctrl-E count the letters that are drawn as 〓, but not one
 }
 
 test "a soft hyphen that takes a sheet is shown and counted as 〓" with scenarios {
-  with_essay(() => {
-    file = "{"あ".repeat(400)}\n\u{ad}"
-    write_file("essay.txt", file)
+  file = "{"あ".repeat(400)}\n\u{ad}"
+  with_essay(file, () => {
     process = open("essay.txt")
     press(process, ctrl_end, "│〓│")
     press(process, ctrl_e, "Exported 2 sheets (1 drawn as 〓)")
@@ -593,7 +589,7 @@ const give_titles = "{ctrl_t}\u{3000}夜の保守\r五十嵐《いがらし》\u
 
 test "the title and the author are saved, open again, and leave the text export alone"
     with scenarios {
-  with_home("essay.txt", () => {
+  with_essay("山", () => {
     printed = run_command("essay.txt --print")
     process = open("essay.txt")
     press(process, give_titles, "*essay.txt")
@@ -610,7 +606,7 @@ test "the title and the author are saved, open again, and leave the text export 
 }
 
 test "they're rescued too" with scenarios {
-  with_home("essay.txt", () => {
+  with_essay("山", () => {
     process = open("essay.txt")
     press(process, give_titles, "*essay.txt")
     process.close_input()
@@ -620,8 +616,7 @@ test "they're rescued too" with scenarios {
 
 test "a title's line that's part of the text stays there when the author above it is emptied"
     with scenarios {
-  with_essay(() => {
-    write_file("essay.txt", "［＃著者：葵］\n［＃題名：夜］\n山")
+  with_essay("［＃著者：葵］\n［＃題名：夜］\n山", () => {
     printed = run_command("essay.txt --print")
     expect printed.stdout.contains("Columns used: 2\nCharacters: 8\n")
     press(open("essay.txt"), "{ctrl_t}\r{ctrl_u}\r{ctrl_s}", "Saved")
@@ -634,7 +629,7 @@ test "a title's line that's part of the text stays there when the author above i
 }
 
 test "--pages prints the pages of the paper that the options describe" with scenarios {
-  with_essay(() => {
+  with_essay(sample, () => {
     result = run_command("essay.txt --pages --squares 3 --columns 2 --rule push")
     expect result.exit_code == 0 and result.stderr == ""
     expect read_pages(result.stdout).map(page => page.columns())
@@ -643,7 +638,7 @@ test "--pages prints the pages of the paper that the options describe" with scen
 }
 
 test "--pages is refused with --print, and if no sheets are used" with scenarios {
-  with_essay(() => {
+  with_essay(sample, () => {
     both = run_command("essay.txt --pages --print")
     expect both.exit_code == 2 and both.stdout == "" and both.stderr.contains("--pages can't go")
 
@@ -656,8 +651,7 @@ test "--pages is refused with --print, and if no sheets are used" with scenarios
 
 test "Ctrl-W replaces NAME.sheets.html with what --pages prints, whatever --out says"
     with scenarios {
-  with_essay(() => {
-    write_file("essay.txt", "12月の漢字《かんじ》。「コーヒー」を私《わたし》は飲む")
+  with_essay("12月の漢字《かんじ》。「コーヒー」を私《わたし》は飲む", () => {
     write_file("essay.sheets.html", "earlier")
     paper = "--squares 5 --columns 2"
     process = open("essay.txt {paper} {each("", "--out final.txt")}")
@@ -675,19 +669,18 @@ fn exported_pages() -> List<Page> {
 }
 
 test "Ctrl-W uses the unsaved text, the changed grid and the tables of the options" with scenarios {
-  with_essay(() => {
+  with_essay(sample, () => {
     process = open("essay.txt --squares 4 --columns 3 --no-end い")
     press(process, "新{ctrl_p}{up}\r{ctrl_w}", "Exported 1 sheet")
     expect exported_pages().map(page => page.columns())
       == [["新/あ", "い/う/。", "漢(かん)/字(じ)"]]
-    expect read_file("essay.txt") == essay
+    expect read_file("essay.txt") == sample
   })
 }
 
 test "Ctrl-W leaves the last pages alone if no sheets are used, or the disk is full"
     with scenarios {
-  with_essay(() => {
-    write_file("essay.txt", "［＃題名：夜］\n\u{3000}")
+  with_essay("［＃題名：夜］\n\u{3000}", () => {
     write_file("essay.sheets.html", "earlier")
     process = open("essay.txt")
     press(process, ctrl_w, "Not exported: nothing is written on the sheets")
@@ -699,7 +692,7 @@ test "Ctrl-W leaves the last pages alone if no sheets are used, or the disk is f
 }
 
 test "Ctrl-W doesn't reach the essay through a link" with scenarios {
-  with_home("essay.txt", () => {
+  with_essay("山", () => {
     main_host().run_function(() => file_details.make_symlink("essay.txt", "essay.sheets.html"))
     press(open("essay.txt"), ctrl_w, "Not exported: that would replace the text itself")
     expect read_file("essay.txt") == "山"
@@ -708,8 +701,7 @@ test "Ctrl-W doesn't reach the essay through a link" with scenarios {
 
 test "Ctrl-W counts the title's and the author's 〓 once each, and Ctrl-E doesn't count them"
     with scenarios {
-  with_essay(() => {
-    write_file("essay.txt", "［＃題名：夜\u{200b}］\nあ\u{200b}い")
+  with_essay("［＃題名：夜\u{200b}］\nあ\u{200b}い", () => {
     process = open("essay.txt")
     press(process, ctrl_w, "Exported 1 sheet (2 drawn as 〓) to ./essay.sheets.html")
     [front, sheet] = exported_pages() else panic("there's a cover and a sheet")
@@ -724,8 +716,7 @@ test "Ctrl-W counts the title's and the author's 〓 once each, and Ctrl-E doesn
 
 test "the report counts a column that a run has left, and the pages show the same columns"
     with scenarios {
-  with_essay(() => {
-    write_file("essay.txt", "それは2026年の冬だ")
+  with_essay("それは2026年の冬だ", () => {
     command = "essay.txt --columns 2 --rule {each("hang", "push")}"
     report = run_command("{command} --squares 5 --print").stdout
     expect report.starts_with("Sheets used: 2\n") and report.contains("Columns used: 3\n")
@@ -752,8 +743,7 @@ fn squares_on(process: HostProcess) -> List<Text> {
 
 test "a run moves as it's typed and comes back as it's deleted, and nothing is added to the file"
     with scenarios {
-  with_essay(() => {
-    write_file("essay.txt", "それは20")
+  with_essay("それは20", () => {
     process = open("essay.txt --squares 5 --columns 2")
     expect squares_on(process) == ["/そ", "/れ", "/は", "/20", "/"]
 
