@@ -35,14 +35,14 @@ test "the caret stops at the ends of the text" {
   expect after([:end, each(Motion.down, Motion.left, Motion.sheet_left)]) == (3, 3)
 }
 
-test "it can move by sheets, and to either end" {
+test "the caret can move by sheets, and to either end" {
   expect after([:down, :sheet_left]) == (2, 1)
   expect after([:down, :sheet_left, :sheet_left, :sheet_right]) == (1, 1)
   expect after([:end, :top]) == (3, 0)
   expect after([:end, :start]) == (0, 0)
 }
 
-test "in a column whose top square is blank, it stops at the first letter" {
+test "in a column whose top square is blank, the caret stops at the first letter" {
   sheets = Manuscript.new(Document.read("あ\n。いう"), Paper {})
   expect Caret {}.moved(sheets, :left).position == Position { line: 1 }
 }

@@ -50,7 +50,7 @@ test "an opening bracket is pushed under either rule" {
   expect broken("あいうえ「", rule) == "あいうえ/「"
 }
 
-test "so is one whose guide needs blank squares after it" {
+test "an opening bracket is pushed along with the blank squares that its guide needs" {
   rule = each(Rule.all)
   expect broken("あいう｜「《かぎかっこ》お", rule) == "あいう/「_お"
   expect broken("あいう｜「《かっこ》私《わた》", rule) == "あいう/「_私"
@@ -69,7 +69,7 @@ test "a word that's longer than a column is split where the tables allow" {
   expect broken("｜アイウエオーカ《あいうえおーか》", :push) == "アイウエ/オーカ"
 }
 
-test "such a word fills its columns, and a letter keeps its share of the guide if it can" {
+test "a word that's split fills its columns, and a letter keeps its share of the guide if it can" {
   rule = each(Rule.all)
   expect broken("｜アイウエオカキ《あ》", rule) == "アイウエオ/カキ"
   expect broken("｜アイウ《あいうえおかきくけこさし》", rule) == "ア_イ_/ウ_"
@@ -139,7 +139,7 @@ test "a run takes along the marks and guides that cling to it" {
   expect broken("あい私《わたし》SQL", rule) == "あい/私SQL"
 }
 
-test "if no column could hold them all, it's cut where it stands, and nothing is stranded" {
+test "a run that no column could hold with its marks and guides is cut, and nothing is stranded" {
   rule = each(Rule.all)
   expect broken("Linux。", :push) == "Linu/x。"
   expect broken("あのLinux。", :push) == "あのLin/ux。"

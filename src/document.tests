@@ -19,7 +19,7 @@ test "a file that isn't edited is saved as it was read" {
   expect Document.read(file).file_text() == file
 }
 
-test "so is any text without a CR" (text: Text) {
+test "any text without a CR is saved as it was read" (text: Text) {
   file = text.replace("\r", "")
   expect Document.read(file).file_text() == file
 }
@@ -65,7 +65,7 @@ test "the title and then the author are the file's first lines" {
   expect parts_of("［＃題名：夜］\n［＃題名：朝］") == ("夜", "", "［＃題名：朝］")
 }
 
-test "anywhere else, or with nothing in it, such a line is ordinary text" {
+test "a title's or an author's line is ordinary text if it's out of place or empty" {
   file = each(
     "［＃題名：］\n山",
     "［＃題名：\u{3000}］\n［＃著者：葵］",
@@ -78,7 +78,7 @@ test "anywhere else, or with nothing in it, such a line is ordinary text" {
   expect parts_of(file) == ("", "", file)
 }
 
-test "a text that begins with such a line is saved with a note for its bracket" {
+test "a first line that looks like a title's is saved with a note for its bracket" {
   saved = edited("山", (0, 0), (0, 0), "［＃題名：夜］\n")
   expect saved == "※［＃始め角括弧、1-1-46］＃題名：夜］\n山"
   expect parts_of(saved) == ("", "", "［＃題名：夜］\n山")
@@ -101,11 +101,11 @@ fn lookalike_texts() -> List<Text> {
   lines + two + two.flat_map(start => lines.map(last => start + "\n" + last))
 }
 
-test "a file of such lines is saved as it was read, in whatever order they come" {
+test "lines that look like titles are saved as they were read, in whatever order they come" {
   for file in lookalike_texts() { expect Document.read(file).file_text() == file }
 }
 
-test "any text of such lines opens again as it was, below any title and author" {
+test "lines that look like titles open again as they were, below any title and author" {
   before = Document.read(each("", "\u{feff}\r\n", "［＃題名：朝］"))
   titles = Titles.new(each("", "夜", "］", "［＃著者：葵］"), each("", "葵《あおい》"))
   for text in lookalike_texts() {

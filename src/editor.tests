@@ -281,7 +281,7 @@ fn Editor.positions(self) -> List<Position> {
   positions
 }
 
-test "so does each edit of every selection" {
+test "each edit of every selection changes the text as it would a plain list" {
   action: Action = each(
     Action.type_letter(:kana),
     Action.paste_guided,
@@ -300,7 +300,7 @@ test "so does each edit of every selection" {
   }
 }
 
-test "and so does every cut and copy, wherever it's pasted" {
+test "every cut and copy, wherever it's pasted, changes the text as it would a plain list" {
   taking = each(Action.cut, Action.copy_selection)
   state = editing(guided_lines)
   positions = state.positions()

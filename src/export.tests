@@ -162,7 +162,7 @@ test "a leftover indent uses no paper" {
   expect_counts("␣\n␣", sheets: 0, columns: 0, characters: 0)
 }
 
-test "but it does once there's a letter or a guide in its column" {
+test "a last indent uses paper once there's a letter or a guide in its column" {
   full_sheet = "あ".repeat(400)
   expect_counts("{full_sheet}\n␣い", sheets: 2, columns: 21, characters: 402)
   expect_counts("{full_sheet}\n｜␣《あ》", sheets: 2, columns: 21, characters: 401)

@@ -33,7 +33,7 @@ test "a frame draws every character's glyph as it is" {
   }
 }
 
-test "and that of a letter with several characters" (text: Text) {
+test "a frame draws the glyph of a letter with several characters as it is" (text: Text) {
   for letter in unicode.graphemes("\u{600}あ\t\u{3099}\u{903}{text}") {
     expect_drawn_as_it_is(of_letter(letter))
   }
@@ -67,7 +67,7 @@ test "every mark that the screen turns or moves is turned or moved on a page" {
   }
 }
 
-test "so is everything that Unicode calls a quotation mark" {
+test "everything that Unicode calls a quotation mark is turned on a page" {
   ranges = unicode.property_ranges("Quotation_Mark") else panic("Unicode has that property")
   for range in ranges.chunks(2) {
     for code in range[0]..=range[1] {

@@ -78,7 +78,7 @@ test "a file that isn't UTF-8 is refused" with scenarios {
   })
 }
 
-test "it says so if there's no terminal" with scenarios {
+test "without a terminal, the editor says so and exits" with scenarios {
   with_essay(sample, () => {
     result = run_command("essay.txt")
     expect result.exit_code == 1 and result.stderr.contains("can't use the terminal")
@@ -122,7 +122,7 @@ test "quitting with unsaved changes asks first" with scenarios {
   })
 }
 
-test "it asks too after an undo goes back past the last save" with scenarios {
+test "quitting asks first after an undo goes back past the last save" with scenarios {
   with_essay(sample, () => {
     process = open("essay.txt")
     press(process, "新{ctrl_s}", "Saved")
@@ -189,7 +189,7 @@ test "a signal rescues unsaved text in a new file" with scenarios {
   })
 }
 
-test "so does a terminal that closes" with scenarios {
+test "a terminal that closes leaves a rescue of unsaved text" with scenarios {
   with_essay(sample, () => {
     process = open("essay.txt")
     press(process, "新", "*essay.txt")
@@ -218,7 +218,7 @@ fn type_and_close(arguments: Str, letter: Str) -> HostProcess {
   process
 }
 
-test "other signals end the editor with a rescue too, unless the text was saved" with scenarios {
+test "SIGUSR1 and its like end the editor with a rescue, unless the text was saved" with scenarios {
   with_essay("山", () => {
     is_saved = each(false, true)
     process = open("essay.txt")
@@ -247,7 +247,7 @@ test "a rescue doesn't wait for a key that never finishes" with scenarios {
   })
 }
 
-test "nor does a second signal cut short a rescue to a slow disk" with scenarios {
+test "a second signal doesn't cut short a rescue to a slow disk" with scenarios {
   with_essay("山", () => {
     process = open("essay.txt")
     press(process, "大事", "│事│")
@@ -338,7 +338,8 @@ test "if the working folder can't be written, the rescue goes to the state folde
   })
 }
 
-test "so does the copy after a save that failed" with scenarios {
+test "a failed save is copied to the state folder if the working folder is read-only"
+    with scenarios {
   with_essay("山", () => {
     set_mode(".", 0o555)
     press(open("essay.txt"), "川{ctrl_s}", "copied to {state_folder}/essay.rescued-1.txt")
@@ -387,7 +388,7 @@ test "whatever stops a rescue in one folder, the writing is in a private file th
   })
 }
 
-test "text that neither folder can take is printed" with scenarios {
+test "unsaved text is printed if neither folder can take its rescue" with scenarios {
   with_essay("山", () => {
     set_mode(".", 0o555)
     write_file("/home/writer/.local", "not a folder")
@@ -396,7 +397,7 @@ test "text that neither folder can take is printed" with scenarios {
   })
 }
 
-test "text that can't be rescued is printed" with scenarios {
+test "unsaved text is printed if the disk is full and there's no state folder" with scenarios {
   with_files([("essay.txt", sample)], variables: [], () => {
     process = open("essay.txt")
     press(process, "新", "*essay.txt")
@@ -440,7 +441,7 @@ test "--out names the export, but never the text's own file" with scenarios {
   })
 }
 
-test "nor that file if it hasn't been made yet" with scenarios {
+test "--out can't name the essay's file before that's made" with scenarios {
   with_files([], () => {
     process = open("new.txt --out {each("new.txt", "./new.txt")}")
     press(process, "山{ctrl_e}", "Not exported")
@@ -449,7 +450,7 @@ test "nor that file if it hasn't been made yet" with scenarios {
   })
 }
 
-test "nor through a link to the file that hasn't been made yet" with scenarios {
+test "--out can't name a link to the essay's file, before or after that's made" with scenarios {
   with_files([], () => {
     main_host().run_function(() => file_details.make_symlink("new.txt", "link.txt"))
     process = open("new.txt --out link.txt")
@@ -482,7 +483,7 @@ test "once a save has found the file replaced, the text is unsaved even if it wa
   })
 }
 
-test "an essay whose name is a long title is rescued too" with scenarios {
+test "an essay whose name is a long title is rescued" with scenarios {
   with_files([], () => {
     process = open("{"あ".repeat(81)}.txt")
     press(process, "新", "*あ")
@@ -492,7 +493,7 @@ test "an essay whose name is a long title is rescued too" with scenarios {
   })
 }
 
-test "and is exported under as much of its name as fits" with scenarios {
+test "an essay whose name is a long title is exported under as much of it as fits" with scenarios {
   name = "{"あ".repeat(82)}.txt"
   with_files([(name, "山")], () => {
     process = open(name)
@@ -605,7 +606,7 @@ test "the title and the author are saved, open again, and leave the text export 
   })
 }
 
-test "they're rescued too" with scenarios {
+test "a rescue has the title and the author" with scenarios {
   with_essay("山", () => {
     process = open("essay.txt")
     press(process, give_titles, "*essay.txt")

@@ -106,7 +106,7 @@ test "every text of seven letters is laid out as it would be by hand" {
 type Length = Int where 1 <= it <= 10
 type ShortHeight = Int where 3 <= it <= 9
 
-test "so is a longer one, with runs on both sides of a column's length" (
+test "a text with runs on both sides of a column's length is laid out as it would be by hand" (
   stretches: List<(Letter, Length)>,
   height: ShortHeight,
   rule: Rule,

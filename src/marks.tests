@@ -27,7 +27,7 @@ test "the usual tables have these marks and no others" {
 }
 
 // Unicode's categories are a second opinion, on Latin-1 and on the Japanese blocks.
-test "they have every bracket and quotation mark that opens or closes" {
+test "the usual tables have every bracket and quotation mark that opens or closes" {
   (first, last) = each((0x21, 0xff), (0x3001, 0x30ff), (0xff01, 0xff9f))
   usual = Tables.usual()
   for code in first..=last {

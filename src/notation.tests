@@ -27,7 +27,7 @@ test "the run of kanji takes in each sign that's written as one, wherever it is 
   expect as_read("の{word}《よみ》") == "の[{word}=よみ]"
 }
 
-test "and it takes in no kana or mark" {
+test "the run of kanji before a guide takes in no kana or mark" {
   other = each("か", "カ", "ケ", "ー", "・", "。", "A", "1", "\u{3000}")
   expect as_read("山{other}川《かわ》") == "山{other}[川=かわ]"
 }

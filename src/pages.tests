@@ -145,7 +145,7 @@ test "each sheet is headed with the title and the author, without their guides" 
   expect found == [[names, "1 / 2"], [names, "2 / 2"]]
 }
 
-test "either may be alone there, and is printed as the screen would draw it" {
+test "a title or an author may be alone in the heading, and is printed as the screen would draw it" {
   file = "［＃{each("題名", "著者")}：志《こころざし》１２\t\u{200b}ー］\n山"
   expect pages_of(file).last()?.texts() == ["志１２ 〓ー", "1 / 1"]
 }
@@ -157,7 +157,7 @@ test "a title isn't taken as markup" {
   expect not source_of(file).contains("<script")
 }
 
-test "however long they are, the heading stays between the margins and above the grid" {
+test "however long the title and the author are, the heading is inside the margins and above the grid" {
   on = each(Paper {}, Paper { height: 40, width: 10 }, Paper { height: 3, width: 99 })
   length = each(1, 20, 30, 60, 100, 1_000, 5_000)
   file = "［＃題名：{"夜".repeat(length)}］\n［＃著者：{"葵".repeat(length)}］\n山"
@@ -190,7 +190,7 @@ test "with a title or an author, a cover comes first" {
   expect alone.size == 2 and alone[0].strips() == ["夜"]
 }
 
-test "a run stays whole on the cover too" {
+test "a run stays whole on the cover" {
   front = pages_of("［＃{each("題名", "著者")}：{"あ".repeat(18)}Linux］\n山")[0]
   expect front.strips() == ["あ".repeat(18), "Linux"]
 }
@@ -215,7 +215,7 @@ test "the cover doesn't take a title or its guide as markup" {
   expect pages_of("［＃著者：山川《<i>》］\n山")[0].strips() == ["<i>", "山川"]
 }
 
-test "however long they are, the cover has all of both, inside the margins and apart" {
+test "the cover has all of any title and author, inside the margins and apart" {
   on = each(Paper {}, Paper { height: 40, width: 10 })
   title = "「夜《よる》の志《こころざし》」。".repeat(each(1, 3, 30, 300))
   author = "葵《{"あおい".repeat(each(1, 20, 1_000))}》子"

@@ -19,7 +19,7 @@ test "letters and digits make a run, in either case and at either width" {
   expect runs_in(each("", "A", "あい")) == ""
 }
 
-test "anything else ends it" {
+test "anything but a letter or a digit ends a run" {
   expect runs_in("Wi-Fi or my_id") == "Wi Fi or my id"
   expect runs_in("cafés cafe\u{301}s") == "caf cafe"
 
@@ -41,7 +41,7 @@ test "one point or comma between two digits is part of a run" {
   expect runs_in("12、34・56。78") == "12 34 56 78"
 }
 
-test "so are two or more of the same leader or dash" {
+test "two or more of the same leader or dash make a run" {
   expect runs_in("あ……い―――う——") == "…… ――― ——"
   expect runs_in("…―—…") == ""
   expect runs_in("ab……――cd") == "ab …… ―― cd"

@@ -42,7 +42,7 @@ test "a guide is shared among its word's squares" {
   expect shown("百舌鳥《もず》") == "百=も 舌=ず 鳥"
 }
 
-test "that includes the ヶ or 〆 of a word without a bar" {
+test "the ヶ or 〆 of a word without a bar has its share of the guide" {
   expect shown("霞ヶ関《かすみがせき》の〆切《しめきり》")
     == "霞=かす ヶ=みが 関=せき の 〆=しめ 切=きり"
 }
@@ -55,7 +55,7 @@ test "a long guide runs on beside one plain square, and then spaces its word out
   expect shown("計算《コンピューティング》だ") == "計=コン _=ピュ 算=ーテ _=ィン だ=グ"
 }
 
-test "but it never runs on beside a kanji, which it would seem to be the reading of" {
+test "a long guide never runs on beside a kanji, which it would seem to be the reading of" {
   expect shown("東京《とうきょう》駅") == "東=とう 京=きょ _=う 駅"
   expect shown("私《わたくし》達") == "私=わた _=くし 達"
 }

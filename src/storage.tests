@@ -19,7 +19,7 @@ test "an essay is rescued however long its name is" {
   expect_rescues(letter.repeat(each(225..=251) / letter.size) + each("", ".txt"))
 }
 
-test "and under any name that a file can have" (name: Text) {
+test "an essay is rescued under any name that a file can have" (name: Text) {
   io.save("./{name}", "") catch io.Error { reason: :invalid, .. } { return }
   expect_rescues(name)
 }
@@ -69,7 +69,7 @@ test "an export is refused just if it would write to the essay's file, whatever 
   expect is_refused == io.is_same_file(files.text, exported)
 }
 
-test "so is one to the usual name, if the essay is a link to that" {
+test "an export to the usual name is refused if the essay is a link to that name" {
   file_details.make_symlink("essay.sheets.txt", "essay.txt")
   files = Files {
     text: "essay.txt",

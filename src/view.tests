@@ -256,7 +256,7 @@ test "Ctrl-T asks for the title and the author, and changing both is one edit" {
   expect screen.file() == titled and screen.state.is_modified()
 }
 
-test "Esc at either question leaves both as they were, and they're offered again" {
+test "Esc at either question leaves the title and the author as they were, to be offered again" {
   file = "［＃題名：夜］\n［＃著者：葵］\n山"
   var screen = Screen.new(file)
   _ = screen.press("{ctrl_t}{each("朝", "朝\r", "朝\r子")}")
@@ -266,7 +266,7 @@ test "Esc at either question leaves both as they were, and they're offered again
   expect screen.press("\r").text().ends_with("Author  葵")
 }
 
-test "accepting both unchanged is no edit, whatever is in them" {
+test "accepting the title and the author unchanged is no edit, whatever is in them" {
   name = each("夜", " 夜《よる》\u{3000}", "夜\t\x1b\u{2028}\u{200b}朝")
   var screen = Screen.new("［＃題名：{name}］\n［＃著者：{name}］\n山")
   _ = screen.press("川{ctrl_z}{ctrl_t}\r \r")
@@ -432,7 +432,7 @@ test "whatever the path, a write that fails shows all of its reason on 80 column
   expect not screen.press(escape).text().contains(reason)
 }
 
-test "on a narrower screen, the reason doesn't crowd out what went wrong" {
+test "on a narrow screen, a failed export's reason doesn't crowd out what went wrong" {
   var screen = Screen.new("山", (each(24..=50), 24))
   screen.files.sheets = "gone/sheets.txt"
   shown = screen.press(ctrl_e).text()
