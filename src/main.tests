@@ -2,10 +2,10 @@
 // about starting it. Those in scenes/ are by subject, and share these helpers.
 import extra/tui
 import server/scenarios {
-  HostProcess, becomes_true, read_file, run_command, start_command, write_file,
+  HostProcess, becomes_true, main_host, read_file, run_command, start_command, write_file,
 }
 import ./pages_reader { Page, read_pages }
-import /test/keyboard { ctrl_e, ctrl_p, ctrl_q, up }
+import /test/keyboard { ctrl_e, ctrl_p, ctrl_q, f1, up }
 
 pub const sample = "あいう。漢字《かんじ》\n"
 
@@ -24,6 +24,8 @@ pub fn screen(process: HostProcess) -> Text {
   _ = pane.push(process.terminal_output().bytes)
   pane.frame(0).text()
 }
+
+pub fn bottom_line(process: HostProcess) -> Text { (screen(process).lines().last() else "").trim() }
 
 // Types the keys, and waits for the screen to show the text.
 pub fn press(process: HostProcess, keys: Str, expected: Str) {
@@ -91,6 +93,18 @@ test "--pages prints the pages of the paper that the options describe" with scen
   })
 }
 
+fn names_in_folder() -> List<Text> { main_host().run_function(() => io.list_names(".")) }
+
+test "--print and --pages refuse a file that isn't there, and make none" with scenarios {
+  with_files([], () => {
+    before = names_in_folder()
+    result = run_command("none.txt {each("--print", "--pages")}")
+    expect result.exit_code == 1 and result.stdout == ""
+    expect result.stderr == "genko: \"none.txt\": no such file or folder\n"
+    expect names_in_folder() == before
+  })
+}
+
 test "--pages is refused with --print, and if no sheets are used" with scenarios {
   with_essay(sample, () => {
     both = run_command("essay.txt --pages --print")
@@ -112,5 +126,15 @@ test "the editor uses the rule and the tables of the options, on a changed grid 
     expect read_file("essay.sheets.txt")
       == run_command("essay.txt --print --squares 3 {option}").stdout
     expect read_file("essay.sheets.txt") != run_command("essay.txt --print --squares 3").stdout
+  })
+}
+
+test "F1 shows the tables of the options, and goes back to the text" with scenarios {
+  with_essay("山", () => {
+    process = open("essay.txt --no-start ん --no-end お")
+    press(process, f1, "Help")
+    page = screen(process).lines().map(line => Text(line.replace("│", "").trim())).join("\n")
+    expect page.contains("(行頭禁則)\nん\n\n") and page.contains("(行末禁則)\nお\n\n")
+    press(process, f1, "│山│")
   })
 }

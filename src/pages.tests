@@ -42,6 +42,21 @@ test "the browser is asked for the paper that the pages are drawn on" {
   expect pages_of("山", on).map(each => (each.width, each.height)) == [(width, height)]
 }
 
+// Returns what the pages' style sets for this selector.
+fn style_of(selector: Str) -> List<Text> {
+  source = source_of("山")
+  rule = source.cut_text("\n{selector} \{").1 else return []
+  rule.cut('}').0.split(';').map(declaration => Text(declaration.trim()))
+}
+
+test "the style sets vertical letters as vertical text" {
+  expect style_of(".vertical") == ["writing-mode: vertical-rl", "text-orientation: mixed"]
+}
+
+test "the style begins each page after the first on new paper" {
+  expect style_of("section + section").has("break-before: page")
+}
+
 test "there are no pages without a sheet" {
   expect source_of(each("", "\n\u{3000}", "［＃題名：夜］\n\u{3000}")) fails NoSheets {}
 }
@@ -193,6 +208,11 @@ test "with a title or an author, a cover comes first" {
 test "a run stays whole on the cover" {
   front = pages_of("［＃{each("題名", "著者")}：{"あ".repeat(18)}Linux］\n山")[0]
   expect front.strips() == ["あ".repeat(18), "Linux"]
+}
+
+test "the cover pushes a mark, even if the sheets hang" {
+  front = pages_of("［＃題名：{"あ".repeat(20)}。］\n山", Paper { rule: :hang })[0]
+  expect front.strips() == ["あ".repeat(19), "あ。"]
 }
 
 test "the cover lies as the sheets do, and counts only them" {

@@ -18,12 +18,14 @@ pub const page_down = "\x1b[6~"
 pub const escape = "\x1b"
 pub const backspace = "\x7f"
 pub const delete = "\x1b[3~"
+pub const f1 = "\x1bOP"
 pub const f5 = "\x1b[15~"
 
 pub const ctrl_c = "\x03"  // Copy, or quit if nothing is selected
 pub const ctrl_d = "\x04"  // Discard, at the question on quitting
 pub const ctrl_e = "\x05"  // Export as text
 pub const ctrl_g = "\x07"  // Help
+pub const ctrl_h = "\x08"  // Backspace
 pub const ctrl_l = "\x0c"  // The editor has no use for this or for F5.
 pub const ctrl_o = "\x0f"  // Overwrite, at the question on saving
 pub const ctrl_p = "\x10"  // Change the grid

@@ -1,7 +1,53 @@
 // Typing in the whole program, and what that does to the screen and the file.
-import server/scenarios { HostProcess, read_file }
-import /src/main { open, press, screen, with_essay, with_files }
-import /test/keyboard { backspace, ctrl_e, ctrl_end, ctrl_p, ctrl_s }
+import tasks
+import server/scenarios { HostProcess, read_file, run_command }
+import /src/main { bottom_line, open, press, screen, with_essay, with_files }
+import /test/keyboard {
+  backspace, ctrl_c, ctrl_e, ctrl_end, ctrl_h, ctrl_p, ctrl_s, ctrl_v, down, escape, left, right,
+  shift_down, up,
+}
+
+test "what's copied can be pasted after Esc has dropped the selection" with scenarios {
+  with_essay("あいう", () => {
+    process = open("essay.txt")
+    press(process, "{shift_down}{shift_down}{ctrl_c}", "Copied")
+    expect bottom_line(process) == "Copied"
+    press(process, escape, "^G help")
+    press(process, "{ctrl_h}{ctrl_end}{ctrl_v}{ctrl_s}", "Saved")
+    expect read_file("essay.txt") == "あうあい"
+  })
+}
+
+test "the arrows stop at the grid's limits, and Esc keeps the grid that they chose" with scenarios {
+  with_essay("山", () => {
+    process = open("essay.txt --squares 99 --columns 1")
+    press(process, "{ctrl_p}{down}{right}", "Enter done")
+    _ = tasks.sleep(1s)
+    expect bottom_line(process).starts_with("↑↓ 99 squares  ←→ 1 columns")
+    press(process, "{up}{left}", "↑↓ 98 squares  ←→ 2 columns")
+    press(process, escape, "^G help")
+    expect bottom_line(process).contains("98x2 hang")
+  })
+}
+
+test "every fifth column and each sheet is numbered, and the screen marks each line break"
+    with scenarios {
+  with_essay("あ\nい\nう\nえ\nお\nか", () => {
+    command = "essay.txt --squares 3 --columns 5"
+    printed = run_command("{command} --print").stdout
+    for sheet in ["Sheet 1 of 2", "Sheet 2 of 2"] {
+      expect printed.contains("{sheet}\n+05+  +--+  +--+  +--+  +--+\n")
+    }
+
+    shown = screen(open(command))
+    expect shown.lines()[..4].map(line => line.trim_start()) == [
+      "┌05┐  ┌──┐  ┌──┐  ┌──┐  ┌──┐     ┌05┐  ┌──┐  ┌──┐  ┌──┐  ┌──┐",
+      "│  │  │  │  │  │  │  │  │か│   ２│お│  │え│  │う│  │い│  │あ│   １",
+      "├──┤  ├──┤  ├──┤  ├──┤  ├──┤   枚├──┤  ├──┤  ├──┤  ├──┤  ├──┤   枚",
+      "│  │  │  │  │  │  │  │  │  │   目│↲ │  │↲ │  │↲ │  │↲ │  │↲ │   目",
+    ]
+  })
+}
 
 test "in a paste that isn't marked, CR LF is one line break, and any other CR or LF is one too"
     with scenarios {

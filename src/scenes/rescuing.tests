@@ -174,6 +174,17 @@ test "an essay whose name is a long title is rescued" with scenarios {
   })
 }
 
+test "a rescue has as much of a long name as fits in 230 bytes" with scenarios {
+  name = "{"あ".repeat(82)}.txt"
+  with_files([(name, "山")], () => {
+    process = open(name)
+    press(process, "川", "│川│")
+    process.signal(:term)
+    expect process.wait_for_exit(10s) is not none
+    expect read_file("{"あ".repeat(76)}.rescued-1.txt") == "川山"
+  })
+}
+
 test "if the working folder can't be written, the rescue goes to the state folder" with scenarios {
   with_files([("/essays/essay.txt", "山")], () => {
     set_mode(".", 0o555)

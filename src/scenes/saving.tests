@@ -1,6 +1,6 @@
 // Saving and quitting, in the whole program.
 import server/scenarios { becomes_true, read_file, set_disk_fault, write_file }
-import /src/main { open, press, sample, screen, with_essay, with_files }
+import /src/main { bottom_line, open, press, sample, screen, with_essay, with_files }
 import /test/keyboard { ctrl_c, ctrl_d, ctrl_o, ctrl_q, ctrl_s, ctrl_z, escape }
 
 test "a new file is made by the first save, and opens again" with scenarios {
@@ -82,6 +82,21 @@ test "of two editors that save at once, one wins and the other is asked" with sc
     press(loser, "", "changed elsewhere")
     press(loser, ctrl_o, "Saved")
     expect read_file("new.txt") == (if first_won { "二" } else { "一" })
+  })
+}
+
+test "a save on quitting asks before it overwrites, and the editor then stays open" with scenarios {
+  with_essay("山", () => {
+    process = open("essay.txt")
+    press(process, "川", "│川│")
+    write_file("essay.txt", "海")
+    press(process, "{ctrl_q}{ctrl_s}", "the file was changed elsewhere")
+    expect read_file("essay.txt") == "海"
+    press(process, ctrl_o, "Saved")
+    expect read_file("essay.txt") == "川山" and bottom_line(process) == "Saved"
+    expect process.wait_for_exit(1s) is none
+    process.type_text(ctrl_q)
+    expect process.wait_for_exit(1s) == 0 and read_file("essay.rescued-1.txt") is none
   })
 }
 
