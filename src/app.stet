@@ -2,6 +2,7 @@
 import ./desk { Scroll }
 import ./document { Document, Range }
 import ./editor { Editor }
+import ./notice { Notice }
 
 // What the keys do at the moment.
 pub type Mode =
@@ -28,11 +29,7 @@ pub data App {
   typed_title: Text = "",
   typed_author: Text = "",
   // This is shown until the next key.
-  notice: Text = "",
-  // The rescue that the notice names, if it names one.
-  rescue_path: Text = "",
-  // Why a file couldn't be written, if the notice ends with that.
-  reason: Text = "",
+  notice: Notice? = none,
   scroll: Scroll = Scroll {},
 }
 
@@ -44,10 +41,4 @@ pub fn App.unsaved(self) -> Frozen<Document>? {
 
 pub fn App.unsaved_version(self) -> Int? {
   if @is_modified() { @editor.version } else { none }
-}
-
-pub fn App.clear_notice(edit self) {
-  @notice.clear()
-  @rescue_path.clear()
-  @reason.clear()
 }

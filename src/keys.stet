@@ -5,6 +5,7 @@ import extra/tui { Event, Key, Mods }
 import ./app { App }
 import ./caret { Motion }
 import ./export { missing_from }
+import ./notice { Notice }
 import ./pages
 import ./paper { Height, Width }
 import ./storage { Files, Format }
@@ -62,13 +63,13 @@ pub fn handle(edit state: App, event: Event, files: Files) -> Bool {
   if follows_cr and event is :key(:char('\n'), _) | :key(:char('j'), :ctrl) { return true }
 
   if event is :paste(text) and state.mode is :writing {
-    state.clear_notice()
+    state.notice = none
     state.editor.paste(text)
     return true
   }
 
   :key(key, mods) = event else return false
-  state.clear_notice()
+  state.notice = none
   match state.mode {
     :writing => return write(edit state, key, mods, files)
     :editing_guide(_) | :editing_title | :editing_author | :reading_help =>
@@ -98,7 +99,7 @@ fn write(edit state: App, key: Key, mods: Mods, files: Files) -> Bool {
     (:char('x'), :ctrl) => state.editor.cut_selection()
     (:char('c'), :ctrl) if state.editor.selection() is not none => {
       state.editor.copy_selection()
-      state.notice = "Copied"
+      state.notice = :message("Copied")
     }
     (:char('v'), :ctrl) => state.editor.paste_copied()
     (:char('z'), :ctrl) => state.editor.undo()
@@ -123,7 +124,7 @@ fn write(edit state: App, key: Key, mods: Mods, files: Files) -> Bool {
 
 fn start_guide(edit state: App) {
   word = state.editor.word_to_guide() else {
-    state.notice = "Put the caret on kanji, or select a word with Shift and the arrows"
+    state.notice = :message("Put the caret on kanji, or select a word with Shift and the arrows")
     return
   }
 
@@ -172,37 +173,32 @@ fn save(edit state: App, files: Files, overwrites: Bool = false) -> Bool {
     if e.reason is :changed {
       state.mode = :confirming_overwrite
     } else {
-      rescue_after(edit state, e)
+      state.notice = rescue_after(e, state)
     }
 
     return false
   }
 
-  state.notice = "Saved"
+  state.notice = :message("Saved")
   true
 }
 
 // There's no Save As, so a file that can't be written would otherwise leave no way to keep the
 // text.
-fn rescue_after(edit state: App, problem: io.Error) {
-  state.reason = "{problem.reason}"
-  state.rescue_path = storage.rescue(state.name, state.editor.sheets.document) catch _ {
-    state.notice = "Not saved: {problem}"
-    return
+fn rescue_after(problem: io.Error, state: App) -> Notice {
+  path = storage.rescue(state.name, state.editor.sheets.document) catch _ {
+    return :failed(:save, problem)
   }
 
-  state.notice = "Not saved, but copied to {state.rescue_path}: {problem}"
+  :rescued(path, problem)
 }
 
 fn export(edit state: App, files: Files, format: Format) {
   storage.export_sheets(state, files, format) catch e {
     state.notice = match e {
-      storage.WouldReplaceText(_) => "Not exported: that would replace the text itself"
-      pages.NoSheets(_) => "Not exported: {pages.no_sheets_reason}"
-      io.Error(problem) => {
-        state.reason = "{problem.reason}"
-        "Not exported: {problem}"
-      }
+      storage.WouldReplaceText(_) => :refused(:export, "that would replace the text itself")
+      pages.NoSheets(_) => :refused(:export, "{pages.no_sheets_reason}")
+      io.Error(problem) => :failed(:export, problem)
     }
 
     return
@@ -213,7 +209,7 @@ fn export(edit state: App, files: Files, format: Format) {
   var missing = missing_from(sheets)?.count else 0
   if format is :pages { missing += pages.missing_from_titles(sheets) }
   warning: Text = if missing > 0 { " ({missing} drawn as 〓)" } else { "" }
-  state.notice = "Exported {used}{warning} to {files.export_path(format).display()}"
+  state.notice = :message("Exported {used}{warning} to {files.export_path(format).display()}")
 }
 
 // In both questions, any other key goes back to the text.

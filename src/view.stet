@@ -8,6 +8,7 @@ import ./document { Range }
 import ./help
 import ./keys
 import ./manuscript { Manuscript }
+import ./notice { Notice }
 import ./storage { Files }
 
 const bar_style = Style { reverse: true }
@@ -22,7 +23,7 @@ pub fn show(edit state: App, files: Files) {
   }
 
   match state.mode {
-    :writing => if state.notice.is_empty() { status_line(state) } else { notice_bar(state) }
+    :writing => if state.notice is some(shown) { notice_bar(shown) } else { status_line(state) }
     :editing_guide(word) => guide_input(edit state, word)
     :editing_title => title_input(edit state)
     :editing_author => author_input(edit state)
@@ -48,28 +49,12 @@ fn bar(message: Str) {
   ui.row(style: prompt_style, () => ui.label(" {message}", width: :fill))
 }
 
-// Cuts a notice to this many columns. A path gives way to the reason after it, unless it's a
-// rescue's.
-fn fitted_notice(state: App, columns: Size) -> Text {
-  ending = ": {state.reason}"
-  room = columns - tui.display_width(ending)
-  can_make_room = state.rescue_path.is_empty() and room > "Not exported".size
-  if can_make_room and state.notice.strip_suffix(ending) is some(start) {
-    return tui.truncate(start, room) + ending
-  }
-
-  tui.truncate(state.notice, columns)
-}
-
-// If the bar cuts a rescue's path or a reason short, the whole of it goes above.
-fn notice_bar(state: App) {
+fn notice_bar(shown: Notice) {
   ui.with_size(height: :auto, (columns, _) => {
-    line = fitted_notice(state, max(columns - 1, 0))
-    for needed in [state.rescue_path, state.reason] {
-      if not line.contains(needed) { ui.text(needed, style: prompt_style) }
-    }
-
-    bar(line)
+    // The bar begins with a space.
+    fitted = shown.fitted(max(columns - 1, 0))
+    for line in fitted.above { ui.text(line, style: prompt_style) }
+    bar(fitted.line)
   })
 }
 
