@@ -27,6 +27,27 @@ table motion_for(key: Key, has_ctrl: Bool) -> Motion? {
   _          | _     => none
 }
 
+// Enter is a CR. A paste that the terminal doesn't mark as one arrives as keys, and may end its
+// lines with a CR, an LF or both.
+type LineEnding = cr | lf
+
+fn line_ending_for(key: Key, mods: Mods) -> LineEnding? {
+  match (key, mods) {
+    (:enter | :char('\r'), _) => :cr
+    (:char('\n'), _) | (:char('j'), :ctrl) => :lf
+    else => none
+  }
+}
+
+// Notes whether this event is a CR, and returns whether it's the LF of a CR LF. That's a part of
+// the same Enter, so it does nothing more.
+fn completes_enter(edit follows_cr: Bool, event: Event) -> Bool {
+  ending = if event is :key(key, mods) { line_ending_for(key, mods) } else { none }
+  is_second_half = follows_cr and ending == :lf
+  follows_cr = ending == :cr
+  is_second_half
+}
+
 // Returns false for an event that the editor has no use for.
 pub fn handle(edit state: App, event: Event, files: Files) -> Bool {
   // Unsaved writing is only discarded by Ctrl-D, in answer to the question.
@@ -58,9 +79,7 @@ pub fn handle(edit state: App, event: Event, files: Files) -> Bool {
   // No key changes the tables.
   claim identical(state.editor.sheets.paper.tables, old state.editor.sheets.paper.tables)
 
-  // A paste that the terminal doesn't mark as one may end its lines with CR LF, which is one Enter.
-  follows_cr = replace(edit state.follows_cr, event is :key(:enter | :char('\r'), _))
-  if follows_cr and event is :key(:char('\n'), _) | :key(:char('j'), :ctrl) { return true }
+  if completes_enter(edit state.follows_cr, event) { return true }
 
   if event is :paste(text) and state.mode is :writing {
     state.notice = none
@@ -88,9 +107,12 @@ fn write(edit state: App, key: Key, mods: Mods, files: Files) -> Bool {
     return true
   }
 
+  if line_ending_for(key, mods) is not none {
+    state.editor.paste("\n")
+    return true
+  }
+
   match (key, mods) {
-    // A paste that the terminal doesn't mark as one may end its lines with LF, which is Ctrl-J.
-    (:enter | :char('\n' | '\r'), _) | (:char('j'), :ctrl) => state.editor.paste("\n")
     (:char(char), :plain) => state.editor.type_char(char)
     (:tab, :plain) => state.editor.type_char(full_width_space)
     (:backspace, _) | (:char('h'), :ctrl) => state.editor.delete_back()
