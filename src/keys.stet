@@ -9,6 +9,7 @@ import ./notice { Notice }
 import ./pages
 import ./paper { Height, Width }
 import ./storage { Files, Format }
+import ./rescue
 
 // A paragraph is indented by one of these.
 const full_width_space = '\u{3000}'
@@ -208,7 +209,7 @@ fn save(edit state: App, files: Files, overwrites: Bool = false) -> Bool {
 // There's no Save As, so a file that can't be written would otherwise leave no way to keep the
 // text.
 fn rescue_after(problem: io.Error, state: App) -> Notice {
-  path = storage.rescue(state.name, state.editor.sheets.document) catch _ {
+  path = rescue.write_copy(state.name, state.editor.sheets.document) catch _ {
     return :failed(:save, problem)
   }
 

@@ -14,7 +14,7 @@ import ./manuscript { Manuscript }
 import ./marks { Tables }
 import ./pages
 import ./paper { Height, Paper, Rule, Width }
-import ./rescue { Drafts, Keeper, Outcome }
+import ./rescue { Rescuer, RescuerState, Outcome }
 import ./storage { Files }
 import ./view
 
@@ -44,9 +44,9 @@ claim never uses storage.save except [keys.handle]
 
 // Nor is anything shown, or its copy let go, behind the back of the claims below.
 claim never uses view.show except [show_if_kept]
-claim never uses Drafts.keep except [show_if_kept]
-claim never uses Drafts.discard except [run_editor]
-claim never uses Drafts.seize except [rescue.guard]
+claim never uses Rescuer.keep except [show_if_kept]
+claim never uses Rescuer.discard except [run_editor]
+claim never uses Rescuer.seize except [rescue.guard]
 
 // Apart from the essay and its exports, every file that's written is a new one, and is private.
 claim never uses files except [
@@ -74,17 +74,20 @@ fn show_if_kept(edit state: App, files: Files) {
   // No unsaved text is shown until a rescue would have it.
   claim before view.show(shown, _) {
     if shown.is_modified() {
-      Drafts.has(some(shown.editor.version)) returned true
-        or Drafts.keep(some(shown.editor.version), some(shown.editor.sheets.document)) returned true
+      Rescuer.has(some(shown.editor.version)) returned true
+        or Rescuer.keep(
+          some(shown.editor.version),
+          some(shown.editor.sheets.document),
+        ) returned true
     }
   }
 
   // The copy is only emptied once nothing is unsaved.
-  claim before Drafts.keep(_, kept) { (kept is none) == not (old state).is_modified() }
+  claim before Rescuer.keep(_, kept) { (kept is none) == not (old state).is_modified() }
 
   // Each key takes several passes, and a long text is only copied for one.
   version = state.unsaved_version()
-  if Drafts.has(version) or Drafts.keep(version, state.unsaved()) {
+  if Rescuer.has(version) or Rescuer.keep(version, state.unsaved()) {
     view.show(edit state, files)
   } else {
     ui.intercept_keys(_ => true)
@@ -93,15 +96,19 @@ fn show_if_kept(edit state: App, files: Files) {
 
 fn run_editor(take state: App, files: Files) {
   // The text is only let go if the writer quit.
-  claim before Drafts.discard() { ui.run returned :quit }
+  claim before Rescuer.discard() { ui.run returned :quit }
 
   // With the mouse left alone, the terminal's own selection and paste work as usual.
   options = ui.Options { uses_mouse: false }
-  ending = ui.run(edit state, options, (edit draft, edit provider) => with ui.View = edit provider {
-    show_if_kept(edit draft, files)
-  })
+  ending = ui.run(
+    edit state,
+    options,
+    (edit latest, edit provider) => with ui.View = edit provider {
+      show_if_kept(edit latest, files)
+    },
+  )
 
-  if ending is :quit { Drafts.discard() }
+  if ending is :quit { Rescuer.discard() }
 }
 
 // Takes over the terminal, runs the editor until it ends, and then puts the terminal back.
@@ -153,13 +160,13 @@ fn run(options: Options) -> u8 {
 
   html: Path = "./{storage.stem_before(".sheets.html", state.name)}.sheets.html"
   files = Files { text: path, sheets, pages: html }
-  with Drafts = Keeper.new() {
+  with Rescuer = RescuerState.new() {
     run_on_screen(state, files) catch failure {
-      _ = report(Drafts.outcome())
+      _ = report(Rescuer.outcome())
       fail failure
     }
 
-    report(Drafts.outcome())
+    report(Rescuer.outcome())
   }
 }
 

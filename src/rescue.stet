@@ -1,14 +1,26 @@
 // Rescues unsaved writing however the editor ends. A frozen terminal, a row of waiting keys or one
-// slow key can hold up the editor's thread for any length of time, so another thread does this,
-// from a copy of the text that's never behind the screen.
+// slow key can hold up the editor's thread for any length of time, so another thread does this.
+//
+// 1. The editor gives each unsaved version of the text to the `Rescuer` before it draws it.
+// 2. `guard` watches from the other thread for a signal or a closed terminal.
+// 3. `rescue_unsaved` then seizes the text from the `Rescuer`, and `write_copy` puts it in a file.
+//
+// After a save that fails, the editor calls `write_copy` itself.
 import cores
+import io
+import settings
 import sockets
 import tasks
 import unix
 import ./document { Document }
 import ./storage
 
+// Both kinds start a rescue, and are read from one queue. But `terminal.full_screen` or the runtime
+// would also act on a request to stop, and could end the program in the middle of the rescue, so
+// `guard` hides those from them with `ignore_signals`. That takes only these five.
 const requests_to_stop: List<unix.SignalKind> = [:term, :int, :hup, :quit, :xcpu]
+
+// Once the queue receives these, nothing else acts on them, so they needn't be ignored.
 const other_signals: List<unix.SignalKind> = [:usr1, :usr2, :alrm]
 
 // How often to look at the terminal, which can close without a signal.
@@ -21,9 +33,10 @@ pub type Outcome =
   // The writer chose what to do with the text.
   | quit
 
-pub locked port Drafts = Keeper { has, keep, discard, seize, finish, outcome }
+// Holds the unsaved text for both threads, under a lock.
+pub locked port Rescuer = RescuerState { has, keep, discard, seize, finish, outcome }
 
-pub type Keeper {
+pub type RescuerState {
   unsaved: Frozen<Document>? = none,
   // The editor's number for that text.
   version: Int? = none,
@@ -31,16 +44,16 @@ pub type Keeper {
   ended_with: Outcome = :nothing_unsaved,
 }
 
-pub fn Keeper.new() -> Keeper { Keeper {} }
+pub fn RescuerState.new() -> RescuerState { RescuerState {} }
 
-fn Keeper.has(self, version: Int?) -> Bool {
+fn RescuerState.has(self, version: Int?) -> Bool {
   claim if result { @version == version and not @is_seized }
 
   not @is_seized and @version == version
 }
 
 // Returns false if it's too late for a rescue to have this text.
-fn Keeper.keep(edit self, version: Int?, take unsaved: Frozen<Document>?) -> Bool {
+fn RescuerState.keep(edit self, version: Int?, take unsaved: Frozen<Document>?) -> Bool {
   claim result == not old @is_seized and @is_seized == old @is_seized
   claim (@version, @unsaved)
     == if result { (version, old unsaved) } else { old (@version, @unsaved) }
@@ -49,34 +62,34 @@ fn Keeper.keep(edit self, version: Int?, take unsaved: Frozen<Document>?) -> Boo
   not @is_seized
 }
 
-fn Keeper.discard(edit self) {
+fn RescuerState.discard(edit self) {
   if not @is_seized { (@unsaved, @ended_with) = (none, :quit) }
 }
 
 // Hands over the text once, and keeps no more.
-fn Keeper.seize(edit self) -> Frozen<Document>? {
+fn RescuerState.seize(edit self) -> Frozen<Document>? {
   claim result == old @unsaved and @unsaved is none and @is_seized
 
   @is_seized = true
   @unsaved.take()
 }
 
-fn Keeper.finish(edit self, take outcome: Outcome) { @ended_with = outcome }
+fn RescuerState.finish(edit self, take outcome: Outcome) { @ended_with = outcome }
 
-fn Keeper.outcome(self) -> Outcome { @ended_with }
+fn RescuerState.outcome(self) -> Outcome { @ended_with }
 
-fn copy_unsaved(name: Str) {
-  claim Drafts.seize called
-  claim after Drafts.seize returned seized {
-    if seized is some(unsaved) { storage.rescue(name, unsaved.value) called }
+fn rescue_unsaved(name: Str) {
+  claim Rescuer.seize called
+  claim after Rescuer.seize returned seized {
+    if seized is some(unsaved) { write_copy(name, unsaved.value) called }
   }
 
-  unsaved = Drafts.seize() else return
-  path = tasks.uncanceled(forever, () => storage.rescue(name, unsaved.value)) catch problem {
-    return Drafts.finish(:not_copied(unsaved, "{problem}"))
+  unsaved = Rescuer.seize() else return
+  path = tasks.uncanceled(forever, () => write_copy(name, unsaved.value)) catch problem {
+    return Rescuer.finish(:not_copied(unsaved, "{problem}"))
   }
 
-  Drafts.finish(:copied(path))
+  Rescuer.finish(:copied(path))
 }
 
 // Waits for a signal or for the terminal to close, unless it's canceled first.
@@ -87,24 +100,68 @@ fn watch(signals: sockets.SignalQueue, name: Str) {
     received = signals.next(wait: look_interval)
   }
 
-  copy_unsaved(name)
+  rescue_unsaved(name)
 
   // The program exits by that signal once main has returned, or has had its time to.
   if received is some(signal) { Signals.exit_with_signal(signal) }
 }
 
 // Runs the editor, which a signal or a closed terminal cancels, and rescues the text that it last
-// gave `Drafts`. Call this inside `terminal.full_screen`.
+// gave the `Rescuer`. Call this inside `terminal.full_screen`.
 pub fn guard(name: Str, editor: concurrent fn()) {
   // However the editor ends, a rescue is tried.
-  claim copy_unsaved called
+  claim rescue_unsaved called
 
   // Only the queue gets these signals, so none can end the program before the rescue is whole.
   sockets.ignore_signals(requests_to_stop, () => {
     sockets.receive_signals(requests_to_stop + other_signals, signals => {
       // Core 0 is this thread, which the editor has.
       tasks.cancel_when(() => cores.each(2, core => if core == 1 { watch(signals, name) }), editor)
-      copy_unsaved(name)
+      rescue_unsaved(name)
     })
   })
+}
+
+// This leaves room for a rescue's ending.
+const max_stem_bytes = 230
+
+// Copies the text to the working folder, or else to the state folder, and returns where it is. The
+// user hasn't asked for this, so it replaces nothing, and nobody else may read it.
+pub fn write_copy(name: Str, unsaved: Document) -> Text {
+  claim if succeeds {
+    any io.save_new_private(_, bytes, _) returned _ { bytes == unsaved.file_text().bytes }
+  }
+
+  start = Text(storage.stem(name).first_bytes(max_stem_bytes))
+  text = unsaved.file_text()
+  path = save_numbered(text, number => "./{start}.rescued-{number}.txt") catch problem {
+    folder = state_folder() else fail problem
+    io.make_private_folders(folder)
+    save_numbered(text, number => "{folder}/{start}.rescued-{number}.txt")
+  }
+
+  path.display().trim_prefix("./")
+}
+
+// Saves the text at the first of these paths that's free, and returns that one.
+fn save_numbered(text: Str, path_for: fn(Int) -> Path) -> Path {
+  var number = 1
+  loop {
+    path = path_for(number)
+    io.save_new_private(path, text) catch io.Error { reason: :exists, .. } {
+      number += 1
+      continue
+    }
+
+    return path
+  }
+}
+
+// XDG says to ignore a relative path, which would lead back into the working folder.
+fn state_folder() -> Path? {
+  if settings.path("XDG_STATE_HOME/genko") is some(folder) and folder.display().starts_with("/") {
+    return folder
+  }
+
+  settings.path("HOME/.local/state/genko")
 }

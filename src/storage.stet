@@ -2,7 +2,6 @@
 import file_changes { Snapshot }
 import file_details
 import io
-import settings
 import unicode
 import ./app { App }
 import ./document { Document }
@@ -13,9 +12,6 @@ import ./paper { Paper }
 
 // The usual file systems allow a name this many.
 const max_name_bytes = 255
-
-// This leaves room for a rescue's ending.
-const max_stem_bytes = 230
 
 // The essay's file, and the ones that its sheets are exported to, as text and as pages.
 pub data Files { text: Path, sheets: Path, pages: Path }
@@ -111,52 +107,11 @@ fn saved_at(path: Path) -> Path {
 }
 
 // Returns essay for notes/essay.txt.
-fn stem(name: Str) -> Text { (name.cut_last('/').1 else name).trim_suffix(".txt") }
+pub fn stem(name: Str) -> Text { (name.cut_last('/').1 else name).trim_suffix(".txt") }
 
 // Returns as much of the stem as fits in a file's name with this ending.
 pub fn stem_before(ending: Str, name: Str) -> Text {
   require ending.size <= max_name_bytes
 
   stem(name).first_bytes(max_name_bytes - ending.size)
-}
-
-// Copies the text to the working folder, or else to the state folder, and returns where it is. The
-// user hasn't asked for this, so it replaces nothing, and nobody else may read it.
-pub fn rescue(name: Str, unsaved: Document) -> Text {
-  claim if succeeds {
-    any io.save_new_private(_, bytes, _) returned _ { bytes == unsaved.file_text().bytes }
-  }
-
-  start = Text(stem(name).first_bytes(max_stem_bytes))
-  text = unsaved.file_text()
-  path = save_numbered(text, number => "./{start}.rescued-{number}.txt") catch problem {
-    folder = state_folder() else fail problem
-    io.make_private_folders(folder)
-    save_numbered(text, number => "{folder}/{start}.rescued-{number}.txt")
-  }
-
-  path.display().trim_prefix("./")
-}
-
-// Saves the text at the first of these paths that's free, and returns that one.
-fn save_numbered(text: Str, path_for: fn(Int) -> Path) -> Path {
-  var number = 1
-  loop {
-    path = path_for(number)
-    io.save_new_private(path, text) catch io.Error { reason: :exists, .. } {
-      number += 1
-      continue
-    }
-
-    return path
-  }
-}
-
-// XDG says to ignore a relative path, which would lead back into the working folder.
-fn state_folder() -> Path? {
-  if settings.path("XDG_STATE_HOME/genko") is some(folder) and folder.display().starts_with("/") {
-    return folder
-  }
-
-  settings.path("HOME/.local/state/genko")
 }
