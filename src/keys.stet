@@ -4,12 +4,14 @@ import extra/term_ui as ui
 import extra/tui { Event, Key, Mods }
 import ./app { App }
 import ./caret { Motion }
+import ./delivery
 import ./export { missing_from }
+import ./file_names { Files, Format }
 import ./notice { Notice }
 import ./pages
 import ./paper { Height, Width }
-import ./storage { Files, Format }
 import ./rescue
+import ./storage
 
 // A paragraph is indented by one of these.
 const full_width_space = '\u{3000}'
@@ -217,9 +219,9 @@ fn rescue_after(problem: io.Error, state: App) -> Notice {
 }
 
 fn export(edit state: App, files: Files, format: Format) {
-  storage.export_sheets(state, files, format) catch e {
+  delivery.export_sheets(state.editor.sheets, files, format) catch e {
     state.notice = match e {
-      storage.WouldReplaceText(_) => :refused(:export, "that would replace the text itself")
+      delivery.WouldReplaceText(_) => :refused(:export, "that would replace the text itself")
       pages.NoSheets(_) => :refused(:export, "{pages.no_sheets_reason}")
       io.Error(problem) => :failed(:export, problem)
     }

@@ -7,15 +7,17 @@ import screen_io { ScreenIo }
 import terminal
 import extra/term_ui as ui
 import ./app { App }
+import ./delivery
 import ./document { Document }
 import ./export
+import ./file_names { Files }
 import ./keys
 import ./manuscript { Manuscript }
 import ./marks { Tables }
 import ./pages
 import ./paper { Height, Paper, Rule, Width }
-import ./rescue { Rescuer, RescuerState, Outcome }
-import ./storage { Files }
+import ./rescue { Outcome, Rescuer, RescuerState }
+import ./storage
 import ./view
 
 // Edits Japanese text on vertical manuscript paper.
@@ -52,7 +54,7 @@ claim never uses Rescuer.seize except [rescue.guard]
 claim never uses files except [
   files.read,
   storage.save,
-  storage.export_sheets,
+  delivery.export_sheets,
   io.save_new_private,
   io.make_private_folders,
 ]
@@ -155,10 +157,10 @@ fn run(options: Options) -> u8 {
   sheets: Path = if options.out is some(out) {
     out.path()
   } else {
-    "./{storage.stem_before(".sheets.txt", state.name)}.sheets.txt"
+    "./{file_names.stem_before(".sheets.txt", state.name)}.sheets.txt"
   }
 
-  html: Path = "./{storage.stem_before(".sheets.html", state.name)}.sheets.html"
+  html: Path = "./{file_names.stem_before(".sheets.html", state.name)}.sheets.html"
   files = Files { text: path, sheets, pages: html }
   with Rescuer = RescuerState.new() {
     run_on_screen(state, files) catch failure {

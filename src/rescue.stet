@@ -13,7 +13,7 @@ import sockets
 import tasks
 import unix
 import ./document { Document }
-import ./storage
+import ./file_names
 
 // Both kinds start a rescue, and are read from one queue. But `terminal.full_screen` or the runtime
 // would also act on a request to stop, and could end the program in the middle of the rescue, so
@@ -132,7 +132,7 @@ pub fn write_copy(name: Str, unsaved: Document) -> Text {
     any io.save_new_private(_, bytes, _) returned _ { bytes == unsaved.file_text().bytes }
   }
 
-  start = Text(storage.stem(name).first_bytes(max_stem_bytes))
+  start = Text(file_names.stem(name).first_bytes(max_stem_bytes))
   text = unsaved.file_text()
   path = save_numbered(text, number => "./{start}.rescued-{number}.txt") catch problem {
     folder = state_folder() else fail problem

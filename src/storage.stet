@@ -1,20 +1,9 @@
-// Reads and writes the user's files.
+// Opens and saves the essay's own file.
 import file_changes { Snapshot }
-import file_details
 import io
-import unicode
 import ./app { App }
-import ./document { Document }
 import ./editor { Editor }
-import ./export
-import ./pages
 import ./paper { Paper }
-
-// The usual file systems allow a name this many.
-const max_name_bytes = 255
-
-// The essay's file, and the ones that its sheets are exported to, as text and as pages.
-pub data Files { text: Path, sheets: Path, pages: Path }
 
 // A file that's missing is a new essay, and is made by the first save.
 pub fn open(path: Path, name: Str, take on: Paper) -> App {
@@ -64,54 +53,4 @@ pub fn save(edit state: App, path: Path, overwrites: Bool) {
   expected.replace_if_unchanged(path, bytes)
   state.on_disk = Frozen.of(bytes)
   state.saved_version = state.editor.version
-}
-
-pub type WouldReplaceText {}
-
-pub type Format = text | pages
-
-pub fn Files.export_path(self, format: Format) -> Path {
-  match format {
-    :text => @sheets
-    :pages => @pages
-  }
-}
-
-pub fn export_sheets(state: App, files: Files, format: Format) {
-  // Nothing is written to a path until it's been found not to be the essay's.
-  claim before io.save(path, _, _) { is_one_file(files.text, path) returned false }
-
-  path = files.export_path(format)
-  if is_one_file(files.text, path) { fail WouldReplaceText {} }
-  io.save(path, match format {
-    :text => export.text(state.editor.sheets)
-    :pages => pages.html(state.editor.sheets).into_text()
-  })
-}
-
-// Whether saving to both paths would write one file, which may not have been made yet.
-fn is_one_file(text: Path, sheets: Path) -> Bool {
-  if io.stat(text) is not none { return io.is_same_file(text, sheets) }
-
-  (first, second) = (saved_at(text), saved_at(sheets))
-  if io.is_within(second, first) { return true }
-
-  // Until there's a file, nothing says whether its disk ignores case, or how が is encoded.
-  (some(a), some(b)) = (first.name(), second.name()) else return false
-  a != b and unicode.name_key("{a}") == unicode.name_key("{b}")
-}
-
-// Returns the end of the links at this path, or the path itself if a save wouldn't follow them.
-fn saved_at(path: Path) -> Path {
-  file_details.resolve_link(path) catch io.Error { reason: :denied | :invalid, .. } { path }
-}
-
-// Returns essay for notes/essay.txt.
-pub fn stem(name: Str) -> Text { (name.cut_last('/').1 else name).trim_suffix(".txt") }
-
-// Returns as much of the stem as fits in a file's name with this ending.
-pub fn stem_before(ending: Str, name: Str) -> Text {
-  require ending.size <= max_name_bytes
-
-  stem(name).first_bytes(max_name_bytes - ending.size)
 }

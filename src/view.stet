@@ -5,11 +5,11 @@ import extra/tui { Style }
 import ./app { App }
 import ./desk
 import ./document { Range }
+import ./file_names { Files }
 import ./help
 import ./keys
 import ./manuscript { Manuscript }
 import ./notice { Notice }
-import ./storage { Files }
 
 const bar_style = Style { reverse: true }
 const prompt_style = Style { color: :yellow, reverse: true }

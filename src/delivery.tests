@@ -1,5 +1,8 @@
+import file_changes
 import file_details
 import system { FakeDisk }
+import ./paper { Paper }
+import ./storage { open, save }
 
 with Fs, Disk, FileInfo, FileControl = FakeDisk.new()
 
@@ -41,7 +44,7 @@ test "an export is refused just if it would write to the essay's file, whatever 
 
   before = file_changes.snapshot(files.text).bytes
   var is_refused = false
-  export_sheets(state, files, format) catch WouldReplaceText {} { is_refused = true }
+  export_sheets(state.editor.sheets, files, format) catch WouldReplaceText {} { is_refused = true }
   expect file_changes.snapshot(files.text).bytes == before
 
   save(edit state, files.text, overwrites: false)
@@ -52,12 +55,12 @@ test "an export to the usual name is refused if the essay is a link to that name
   file_details.make_symlink("essay.sheets.txt", "essay.txt")
   files = Files {
     text: "essay.txt",
-    sheets: "./{stem("essay.txt")}.sheets.txt",
+    sheets: "./{file_names.stem("essay.txt")}.sheets.txt",
     pages: "unused.html",
   }
 
   expect export_sheets(
-    open(files.text, "essay.txt", Paper {}),
+    open(files.text, "essay.txt", Paper {}).editor.sheets,
     files,
     :text,
   ) fails WouldReplaceText {}
@@ -66,6 +69,6 @@ test "an export to the usual name is refused if the essay is a link to that name
 test "a new essay can be exported under its own name in another folder" {
   io.make_folders("final")
   files = Files { text: "new.txt", sheets: "final/new.txt", pages: "unused.html" }
-  export_sheets(open(files.text, "new.txt", Paper {}), files, :text)
+  export_sheets(open(files.text, "new.txt", Paper {}).editor.sheets, files, :text)
   expect io.exists(files.sheets) and not io.exists(files.text)
 }
