@@ -55,7 +55,7 @@ test "an export to the usual name is refused if the essay is a link to that name
   file_details.make_symlink("essay.sheets.txt", "essay.txt")
   files = Files {
     text: "essay.txt",
-    sheets: "./{file_names.stem("essay.txt")}.sheets.txt",
+    sheets: file_names.usual_export("essay.txt", :text),
     pages: "unused.html",
   }
 

@@ -154,14 +154,12 @@ fn run(options: Options) -> u8 {
   }
 
   state = storage.open(path, options.file.text(), options.paper())
-  sheets: Path = if options.out is some(out) {
-    out.path()
-  } else {
-    "./{file_names.stem_before(".sheets.txt", state.name)}.sheets.txt"
+  files = Files {
+    text: path,
+    sheets: options.out?.path() else file_names.usual_export(state.name, :text),
+    pages: file_names.usual_export(state.name, :pages),
   }
 
-  html: Path = "./{file_names.stem_before(".sheets.html", state.name)}.sheets.html"
-  files = Files { text: path, sheets, pages: html }
   with Rescuer = RescuerState.new() {
     run_on_screen(state, files) catch failure {
       _ = report(Rescuer.outcome())

@@ -122,9 +122,6 @@ pub fn guard(name: Str, editor: concurrent fn()) {
   })
 }
 
-// This leaves room for a rescue's ending.
-const max_stem_bytes = 230
-
 // Copies the text to the working folder, or else to the state folder, and returns where it is. The
 // user hasn't asked for this, so it replaces nothing, and nobody else may read it.
 pub fn write_copy(name: Str, unsaved: Document) -> Text {
@@ -132,22 +129,21 @@ pub fn write_copy(name: Str, unsaved: Document) -> Text {
     any io.save_new_private(_, bytes, _) returned _ { bytes == unsaved.file_text().bytes }
   }
 
-  start = Text(file_names.stem(name).first_bytes(max_stem_bytes))
   text = unsaved.file_text()
-  path = save_numbered(text, number => "./{start}.rescued-{number}.txt") catch problem {
+  path = save_numbered(name, text, folder: none) catch problem {
     folder = state_folder() else fail problem
     io.make_private_folders(folder)
-    save_numbered(text, number => "{folder}/{start}.rescued-{number}.txt")
+    save_numbered(name, text, folder)
   }
 
   path.display().trim_prefix("./")
 }
 
-// Saves the text at the first of these paths that's free, and returns that one.
-fn save_numbered(text: Str, path_for: fn(Int) -> Path) -> Path {
+// Saves the text under the first number that's free, and returns its path.
+fn save_numbered(name: Str, text: Str, folder: Path?) -> Path {
   var number = 1
   loop {
-    path = path_for(number)
+    path = file_names.numbered_rescue(name, number, folder)
     io.save_new_private(path, text) catch io.Error { reason: :exists, .. } {
       number += 1
       continue
