@@ -1,8 +1,8 @@
 // The manuscript as it's delivered: a report of the sheets used, and then each sheet as text.
 import extra/tui { Frame }
-import ./glyphs
 import ./grid { Look }
-import ./manuscript { Manuscript, Place }
+import ./manuscript { Manuscript }
+import ./substitutes
 
 data Tally { characters: Int = 0, hanging: Int = 0, pushed: Int = 0, blank_tops: Int = 0 }
 
@@ -18,22 +18,6 @@ fn tally_of(sheets: Manuscript) -> Tally {
   }
 
   tally
-}
-
-// The letters that are drawn as 〓 because they can't be shown.
-pub data Missing { count: Int, first: Place }
-
-pub fn missing_from(sheets: Manuscript) -> Missing? {
-  var count = 0, first: Place? = none
-  for column in 0..sheets.columns_used() {
-    written = sheets.written_in(column)
-    for index, square in written.squares {
-      count += glyphs.count_missing(square, written.chars)
-      if count > 0 and first is none { first = Place { column, row: written.first_row + index } }
-    }
-  }
-
-  Missing { count, first: try first }
 }
 
 fn report(sheets: Manuscript) -> Text {
@@ -74,8 +58,8 @@ fn sheet_text(sheets: Manuscript, sheet: Size, columns_used: Size) -> Text {
 // A form feed before each sheet puts it on a page of its own when it's printed.
 pub fn text(sheets: Manuscript) -> Text {
   var out = report(sheets)
-  if missing_from(sheets) is some(missing) {
-    out.add("Drawn as 〓: {missing.count} (first at {missing.first.name_on(sheets.paper)})\n")
+  if substitutes.find_on_sheets(sheets) is some(found) {
+    out.add("Drawn as 〓: {found.count} (first at {found.first.name_on(sheets.paper)})\n")
   }
 
   count = sheets.sheets_used()

@@ -6,7 +6,7 @@ import ./paragraph { text_of }
 import ./squares { Square }
 
 // The printer's sign for a character that can't be shown.
-const missing = "〓"
+const substitute = "〓"
 
 table upright(char: Char) -> Char {
   '、' or '､'        => '︑'
@@ -82,7 +82,7 @@ fn in_two_cells(letter: Str, is_vertical: Bool) -> Text? {
 }
 
 pub fn of_letter(letter: Str, is_vertical: Bool = true) -> Text {
-  in_two_cells(letter, is_vertical) else missing
+  in_two_cells(letter, is_vertical) else substitute
 }
 
 pub fn of_square(square: Square, chars: [Char]) -> Text {
@@ -96,18 +96,8 @@ pub fn of_guide(square: Square, is_vertical: Bool) -> List<Text> {
   unicode.graphemes(square.guide).map(letter => of_letter(letter, is_vertical))
 }
 
-// Returns how many letters in the square and beside it can't be shown. A typed 〓 can be.
-pub fn count_missing(square: Square, chars: [Char]) -> Int {
-  is_letter = not square.is_spacer() and not square.is_pair
-  in_guide = unicode.graphemes(square.guide).filter(letter => is_missing(letter)).size
-  if is_letter and is_missing(text_of(chars[square.start..square.end])) {
-    in_guide + 1
-  } else {
-    in_guide
-  }
-}
-
-fn is_missing(letter: Str) -> Bool { in_two_cells(letter, is_vertical: true) is none }
+// The pages draw the same letters as 〓 that the screen does.
+pub fn needs_substitute(letter: Str) -> Bool { in_two_cells(letter, is_vertical: true) is none }
 
 // How a letter stands on a page, where there are vertical fonts.
 pub type Stance =
@@ -132,7 +122,14 @@ fn stance_of(char: Char) -> Stance {
 }
 
 pub fn printed_letter(letter: Str) -> Printed {
-  text: Text = if is_missing(letter) { missing } else if letter == "\t" { " " } else { letter }
+  text: Text = if needs_substitute(letter) {
+    substitute
+  } else if letter == "\t" {
+    " "
+  } else {
+    letter
+  }
+
   Printed { stance: stance_of(text.chars.first() else panic("a letter isn't empty")), text }
 }
 

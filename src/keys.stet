@@ -5,13 +5,13 @@ import extra/tui { Event, Key, Mods }
 import ./app { App }
 import ./caret { Motion }
 import ./delivery
-import ./export { missing_from }
 import ./file_names { Files, Format }
 import ./notice { Notice }
 import ./pages
 import ./paper { Height, Width }
 import ./rescue
 import ./storage
+import ./substitutes
 
 // A paragraph is indented by one of these.
 const full_width_space = '\u{3000}'
@@ -231,9 +231,8 @@ fn export(edit state: App, files: Files, format: Format) {
 
   sheets = state.editor.sheets
   used = sheets.sheets_used().with_noun("sheet", "sheets")
-  var missing = missing_from(sheets)?.count else 0
-  if format is :pages { missing += pages.missing_from_titles(sheets) }
-  warning: Text = if missing > 0 { " ({missing} drawn as 〓)" } else { "" }
+  substituted = substitutes.count_in_export(sheets, format)
+  warning: Text = if substituted > 0 { " ({substituted} drawn as 〓)" } else { "" }
   state.notice = :message("Exported {used}{warning} to {files.export_path(format).display()}")
 }
 

@@ -124,16 +124,6 @@ fn without_guides(source: Paragraph, on: Paper) -> Text {
   line
 }
 
-// Returns how many letters of the title, the author and their guides are drawn as 〓.
-pub fn missing_from_titles(sheets: Manuscript) -> Int {
-  (title, author) = sheets.document.titles.paragraphs()
-  count_missing(title, sheets.paper) + count_missing(author, sheets.paper)
-}
-
-fn count_missing(source: Paragraph, on: Paper) -> Int {
-  squares.fill(source, on.tables).sum(square => glyphs.count_missing(square, source.chars))
-}
-
 fn heading_titles(box: Box, title: Str, author: Str) -> Html {
   gap = if title.is_empty() or author.is_empty() { "" } else { "\u{3000}\u{3000}" }
   line = "{title}{gap}{author}"

@@ -7,6 +7,7 @@ import ./frame_reader { text_at }
 import ./notation
 import ./pages_reader { Cell, Page, read_pages }
 import ./paper { Rule }
+import ./substitutes
 
 fn source_of(file: Str, on: Paper = Paper {}) -> Text {
   html(Manuscript.new(Document.read(file), on)).into_text()
@@ -260,17 +261,18 @@ test "the cover has all of any title and author, inside the margins and apart" {
   }
 }
 
-// Returns both exports of an essay with this letter in its title, its author, its text and a guide.
+// Returns both exports of an essay with this letter in its title, its author, its text and a guide,
+// and the count of 〓 for its pages.
 fn exports_with(letter: Str) -> (Text, Text, Int) {
   file = "［＃題名：{letter}］\n［＃著者：｜葵《{letter}》］\n{letter}｜山《{letter}》"
   sheets = Manuscript.new(Document.read(file), Paper { height: 3, width: 1 })
-  (export.text(sheets), html(sheets).into_text(), missing_from_titles(sheets))
+  (export.text(sheets), html(sheets).into_text(), substitutes.count_in_export(sheets, :pages))
 }
 
 test "every default ignorable character is delivered and counted as U+200B is, wherever it is" {
   set_time_limit(120s)
   expected = exports_with("\u{200b}")
-  expect expected.0.contains("Drawn as 〓: 2 ") and expected.2 == 2
+  expect expected.0.contains("Drawn as 〓: 2 ") and expected.2 == 4
   for code in 0..=0x10ffff {
     if Char.of(u32(code)) is some(char) and unicode.is_default_ignorable(char) {
       expect exports_with("{char}") == expected
@@ -306,7 +308,7 @@ test "a text with no ink only uses paper as far as its last 〓, and each is cou
 
   found = read_pages(html(sheets).text())
   counts = found.map(each => each.letters.count(letter => letter.text == "〓"))
-  expect counts.last() != 0 and export.missing_from(sheets)?.count == counts.sum()
+  expect counts.last() != 0 and substitutes.find_on_sheets(sheets)?.count == counts.sum()
   for each in found {
     expect each.letters.all(letter => letter.text == "〓" or unicode.trim(letter.text).is_empty())
   }
