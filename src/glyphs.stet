@@ -1,12 +1,13 @@
-// What's drawn in a square. A terminal has no vertical fonts, so upright forms stand in for the
-// marks that turn. The text itself keeps the ordinary characters.
+// What's drawn in a square's two cells, on the screen and in the text export. A terminal has no
+// vertical fonts, so upright forms stand in for the marks that turn. The text itself keeps the
+// ordinary characters.
 import unicode
 import extra/tui
 import ./paragraph { text_of }
 import ./squares { Square }
 
 // The printer's sign for a character that can't be shown.
-const substitute = "〓"
+pub const substitute = "〓"
 
 table upright(char: Char) -> Char {
   '、' or '､'        => '︑'
@@ -98,47 +99,3 @@ pub fn of_guide(square: Square, is_vertical: Bool) -> List<Text> {
 
 // The pages draw the same letters as 〓 that the screen does.
 pub fn needs_substitute(letter: Str) -> Bool { in_two_cells(letter, is_vertical: true) is none }
-
-// How a letter stands on a page, where there are vertical fonts.
-pub type Stance =
-  // It's set as vertical text, which turns brackets and moves 、 and 。 to the upper right.
-  | vertical
-  // It's set as horizontal text, since vertical text would lay a narrow letter on its side.
-  | across
-  // It's a narrow stop, which a font won't move to the upper right by itself.
-  | corner
-
-pub data Printed { text: Text, stance: Stance }
-
-fn is_turned(char: Char) -> Bool {
-  char is 'ｰ' | '…' | '‥' | '─' | '~' | '"' | '\''
-    or unicode.category(char) is :open_punctuation | :close_punctuation | :initial_punctuation
-      | :final_punctuation | :dash_punctuation
-}
-
-fn stance_of(char: Char) -> Stance {
-  if char is '､' | '｡' | ',' { return :corner }
-  if unicode.char_width(char) == 2 or is_turned(char) { :vertical } else { :across }
-}
-
-pub fn printed_letter(letter: Str) -> Printed {
-  text: Text = if needs_substitute(letter) {
-    substitute
-  } else if letter == "\t" {
-    " "
-  } else {
-    letter
-  }
-
-  Printed { stance: stance_of(text.chars.first() else panic("a letter isn't empty")), text }
-}
-
-pub fn printed_square(square: Square, chars: [Char]) -> Printed {
-  require not square.is_spacer()
-
-  if square.is_pair {
-    return Printed { text: of_square(square, chars), stance: :across }
-  }
-
-  printed_letter(text_of(chars[square.start..square.end]))
-}

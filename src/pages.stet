@@ -3,8 +3,8 @@
 import markup
 import unicode
 import ./cover { Block }
-import ./glyphs { Printed }
 import ./manuscript { Manuscript }
+import ./page_glyphs { Printed, printed_letter, printed_square }
 import ./page_layout { Box, Grid, Orientation, SheetLayout }
 import ./paper { Paper }
 import ./paragraph { Paragraph, text_of }
@@ -32,11 +32,11 @@ fn column_on(grid: Grid, column: Int, first_row: Int, held: [Square], chars: [Ch
   for index, square in held {
     row = first_row + index
     if not square.is_spacer() {
-      letters.add(letter_in(grid.square(column, row), glyphs.printed_square(square, chars)))
+      letters.add(letter_in(grid.square(column, row), printed_square(square, chars)))
     }
 
     for slot, letter in unicode.graphemes(square.guide).list() {
-      guides.add(letter_in(grid.beside(column, row, slot), glyphs.printed_letter(letter)))
+      guides.add(letter_in(grid.beside(column, row, slot), printed_letter(letter)))
     }
   }
 
@@ -118,7 +118,7 @@ fn without_guides(source: Paragraph, on: Paper) -> Text {
   for square in squares.fill(source, on.tables) {
     if square.is_spacer() { continue }
     held = text_of(source.chars[square.start..square.end])
-    line.add(if square.is_pair { held } else { glyphs.printed_letter(held).text })
+    line.add(if square.is_pair { held } else { printed_letter(held).text })
   }
 
   line

@@ -4,6 +4,7 @@ import ./document { Document }
 import ./editor { Editor }
 import ./export
 import ./frame_reader { text_at }
+import ./glyphs
 import ./notation
 import ./pages_reader { Cell, Page, read_pages }
 import ./paper { Rule }
