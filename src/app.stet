@@ -36,7 +36,7 @@ pub data App {
 pub fn App.is_modified(self) -> Bool { @editor.version != @saved_version }
 
 pub fn App.unsaved(self) -> Frozen<Document>? {
-  if @is_modified() { @editor.sheets.document } else { none }
+  if @is_modified() { @editor.manuscript.document } else { none }
 }
 
 pub fn App.unsaved_version(self) -> Int? {

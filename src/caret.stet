@@ -12,8 +12,8 @@ pub data Caret { position: Position = Position {}, goal_row: Size? = none }
 data Stop { row: Size, position: Position }
 
 // A column that only makes room for a very long guide has none.
-fn stops_in(sheets: Manuscript, column: Size) -> List<Stop> {
-  written = sheets.written_in(column)
+fn stops_in(manuscript: Manuscript, column: Size) -> List<Stop> {
+  written = manuscript.written_in(column)
   var stops = List<Stop>()
   for index, square in written.squares {
     if square.is_spacer() { continue }
@@ -22,7 +22,10 @@ fn stops_in(sheets: Manuscript, column: Size) -> List<Stop> {
   }
 
   if written.ends_paragraph {
-    stops.push(Stop { row: written.depth(), position: sheets.document.end_of_line(written.line) })
+    stops.push(Stop {
+      row: written.depth(),
+      position: manuscript.document.end_of_line(written.line),
+    })
   }
 
   stops
@@ -30,10 +33,10 @@ fn stops_in(sheets: Manuscript, column: Size) -> List<Stop> {
 
 // Returns the stops of the first column that has any, looking from `column` in steps of `step`.
 // There are none past either end of the text.
-fn stops_from(sheets: Manuscript, column: Int, step: Int) -> List<Stop> {
+fn stops_from(manuscript: Manuscript, column: Int, step: Int) -> List<Stop> {
   var at = column
-  while 0 <= at < sheets.column_count() {
-    stops = stops_in(sheets, at)
+  while 0 <= at < manuscript.column_count() {
+    stops = stops_in(manuscript, at)
     if not stops.is_empty() { return stops }
     at += step
   }
@@ -42,34 +45,34 @@ fn stops_from(sheets: Manuscript, column: Int, step: Int) -> List<Stop> {
 }
 
 // Moves this many columns to the left, or as far as the text goes.
-fn Caret.across(self, sheets: Manuscript, columns: Int) -> Caret {
-  here = sheets.place_of(@position)
-  target = (here.column + columns).clamp(0, sheets.column_count() - 1)
+fn Caret.across(self, manuscript: Manuscript, columns: Int) -> Caret {
+  here = manuscript.place_of(@position)
+  target = (here.column + columns).clamp(0, manuscript.column_count() - 1)
   if target == here.column { return self }
 
   goal_row = @goal_row else here.row
-  stops = stops_from(sheets, target, columns.sign())
+  stops = stops_from(manuscript, target, columns.sign())
   stop = stops.last_where(each => each.row <= goal_row) else stops.first() else return self
   Caret { position: stop.position, goal_row }
 }
 
-pub fn Caret.moved(self, sheets: Manuscript, motion: Motion) -> Caret {
-  here = sheets.place_of(@position)
-  stops = stops_in(sheets, here.column)
-  next = stops_from(sheets, here.column + 1, 1)
-  previous = stops_from(sheets, here.column - 1, -1)
+pub fn Caret.moved(self, manuscript: Manuscript, motion: Motion) -> Caret {
+  here = manuscript.place_of(@position)
+  stops = stops_in(manuscript, here.column)
+  next = stops_from(manuscript, here.column + 1, 1)
+  previous = stops_from(manuscript, here.column - 1, -1)
 
   stop = match motion {
     :down => stops.first_where(each => each.row > here.row) else next.first()
     :up => stops.last_where(each => each.row < here.row) else previous.last()
     :top => stops.first()
     :foot => stops.last()
-    :left => return @across(sheets, 1)
-    :right => return @across(sheets, -1)
-    :sheet_left => return @across(sheets, sheets.paper.width)
-    :sheet_right => return @across(sheets, -sheets.paper.width)
+    :left => return @across(manuscript, 1)
+    :right => return @across(manuscript, -1)
+    :sheet_left => return @across(manuscript, manuscript.paper.width)
+    :sheet_right => return @across(manuscript, -manuscript.paper.width)
     :start => return Caret {}
-    :end => return Caret { position: sheets.document.end() }
+    :end => return Caret { position: manuscript.document.end() }
   }
 
   Caret { position: stop?.position else @position }

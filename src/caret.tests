@@ -8,11 +8,11 @@ import ./paper { Paper, Rule }
 //     そ 。 ・ 12
 //     ・ ・ ・ え
 fn after(motions: [Motion]) -> (Size, Size) {
-  sheets =
+  manuscript =
     Manuscript.new(Document.read("あい12えか\nさし。\nすせそ"), Paper { height: 4, width: 2 })
   var caret = Caret {}
-  for motion in motions { caret = caret.moved(sheets, motion) }
-  place = sheets.place_of(caret.position)
+  for motion in motions { caret = caret.moved(manuscript, motion) }
+  place = manuscript.place_of(caret.position)
   (place.column, place.row)
 }
 
@@ -43,8 +43,8 @@ test "the caret can move by sheets, and to either end" {
 }
 
 test "in a column whose top square is blank, the caret stops at the first letter" {
-  sheets = Manuscript.new(Document.read("あ\n。いう"), Paper {})
-  expect Caret {}.moved(sheets, :left).position == Position { line: 1 }
+  manuscript = Manuscript.new(Document.read("あ\n。いう"), Paper {})
+  expect Caret {}.moved(manuscript, :left).position == Position { line: 1 }
 }
 
 table Piece            | spelled: Str {
@@ -69,38 +69,38 @@ test "the caret goes the way that the arrow points" (
   rule: Rule,
   motions: List<Motion>,
 ) {
-  sheets = laid_out(pieces, rule)
+  manuscript = laid_out(pieces, rule)
   var caret = Caret {}
   for motion in motions {
-    from = sheets.place_of(caret.position)
-    caret = caret.moved(sheets, motion)
-    to = sheets.place_of(caret.position)
+    from = manuscript.place_of(caret.position)
+    caret = caret.moved(manuscript, motion)
+    to = manuscript.place_of(caret.position)
     expect match motion {
       :down =>
-        (to.column, to.row) > (from.column, from.row) or caret.position == sheets.document.end()
+        (to.column, to.row) > (from.column, from.row) or caret.position == manuscript.document.end()
       :up => (to.column, to.row) < (from.column, from.row) or caret.position == Position {}
-      :left | :sheet_left => to.column > from.column or from.column == sheets.column_count() - 1
+      :left | :sheet_left => to.column > from.column or from.column == manuscript.column_count() - 1
       :right | :sheet_right => to.column < from.column or from.column == 0
       :top => to.column == from.column and to.row <= min(from.row, 2)
       :foot => to.column == from.column and to.row >= from.row
-      :start => to == sheets.place_of(Position {})
-      :end => to.column == sheets.column_count() - 1
+      :start => to == manuscript.place_of(Position {})
+      :end => to.column == manuscript.column_count() - 1
     }
   }
 }
 
 test "down visits every letter, and up comes back the same way" (pieces: List<Piece>, rule: Rule) {
-  sheets = laid_out(pieces, rule)
+  manuscript = laid_out(pieces, rule)
   var caret = Caret {}, visited = List<Position>()
-  while caret.position != sheets.document.end() {
+  while caret.position != manuscript.document.end() {
     visited.push(caret.position)
-    caret = caret.moved(sheets, :down)
+    caret = caret.moved(manuscript, :down)
   }
 
-  letters = sheets.flows.sum(flow => flow.squares.count(square => not square.is_spacer()))
-  expect visited.size == letters + sheets.flows.size - 1
+  letters = manuscript.flows.sum(flow => flow.squares.count(square => not square.is_spacer()))
+  expect visited.size == letters + manuscript.flows.size - 1
   for position in visited.reversed() {
-    caret = caret.moved(sheets, :up)
+    caret = caret.moved(manuscript, :up)
     expect caret.position == position
   }
 }

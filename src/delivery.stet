@@ -9,23 +9,23 @@ import ./pages
 
 pub type WouldReplaceText {}
 
-pub fn export_sheets(sheets: Manuscript, files: Files, format: Format) {
+pub fn export_sheets(manuscript: Manuscript, files: Files, format: Format) {
   // Nothing is written to a path until it's been found not to be the essay's.
-  claim before io.save(path, _, _) { is_one_file(files.text, path) returned false }
+  claim before io.save(path, _, _) { is_one_file(files.essay, path) returned false }
 
   path = files.export_path(format)
-  if is_one_file(files.text, path) { fail WouldReplaceText {} }
+  if is_one_file(files.essay, path) { fail WouldReplaceText {} }
   io.save(path, match format {
-    :text => export.text(sheets)
-    :pages => pages.html(sheets).into_text()
+    :text => export.text(manuscript)
+    :pages => pages.html(manuscript).into_text()
   })
 }
 
 // Whether saving to both paths would write one file, which may not have been made yet.
-fn is_one_file(text: Path, sheets: Path) -> Bool {
-  if io.stat(text) is not none { return io.is_same_file(text, sheets) }
+fn is_one_file(essay: Path, exported: Path) -> Bool {
+  if io.stat(essay) is not none { return io.is_same_file(essay, exported) }
 
-  (first, second) = (saved_at(text), saved_at(sheets))
+  (first, second) = (saved_at(essay), saved_at(exported))
   if io.is_within(second, first) { return true }
 
   // Until there's a file, nothing says whether its disk ignores case, or how が is encoded.

@@ -32,35 +32,38 @@ fn make_links() {
 test "an export is refused just if it would write to the essay's file, whatever each is called" {
   Fs.ignores_case = true
   make_links()
-  (text, exported) = (system.any_path(each(Name.all).path), system.any_path(each(Name.all).path))
+  (essay, exported) = (system.any_path(each(Name.all).path), system.any_path(each(Name.all).path))
   (format, files) = each(
-    (Format.text, Files { text, sheets: exported, pages: "unused.html" }),
-    (Format.pages, Files { text, sheets: "unused.txt", pages: exported }),
+    (Format.text, Files { essay, text_export: exported, pages_export: "unused.html" }),
+    (Format.pages, Files { essay, text_export: "unused.txt", pages_export: exported }),
   )
 
-  var state = open(files.text, "new.txt", Paper {})
+  var state = open(files.essay, "new.txt", Paper {})
   state.editor.paste("川")
-  if each(false, true) { save(edit state, files.text, overwrites: false) }
+  if each(false, true) { save(edit state, files.essay, overwrites: false) }
 
-  before = file_changes.snapshot(files.text).bytes
+  before = file_changes.snapshot(files.essay).bytes
   var is_refused = false
-  export_sheets(state.editor.sheets, files, format) catch WouldReplaceText {} { is_refused = true }
-  expect file_changes.snapshot(files.text).bytes == before
+  export_sheets(state.editor.manuscript, files, format) catch WouldReplaceText {} {
+    is_refused = true
+  }
 
-  save(edit state, files.text, overwrites: false)
-  expect is_refused == io.is_same_file(files.text, exported)
+  expect file_changes.snapshot(files.essay).bytes == before
+
+  save(edit state, files.essay, overwrites: false)
+  expect is_refused == io.is_same_file(files.essay, exported)
 }
 
 test "an export to the usual name is refused if the essay is a link to that name" {
   file_details.make_symlink("essay.sheets.txt", "essay.txt")
   files = Files {
-    text: "essay.txt",
-    sheets: file_names.usual_export("essay.txt", :text),
-    pages: "unused.html",
+    essay: "essay.txt",
+    text_export: file_names.usual_export("essay.txt", :text),
+    pages_export: "unused.html",
   }
 
   expect export_sheets(
-    open(files.text, "essay.txt", Paper {}).editor.sheets,
+    open(files.essay, "essay.txt", Paper {}).editor.manuscript,
     files,
     :text,
   ) fails WouldReplaceText {}
@@ -68,7 +71,7 @@ test "an export to the usual name is refused if the essay is a link to that name
 
 test "a new essay can be exported under its own name in another folder" {
   io.make_folders("final")
-  files = Files { text: "new.txt", sheets: "final/new.txt", pages: "unused.html" }
-  export_sheets(open(files.text, "new.txt", Paper {}).editor.sheets, files, :text)
-  expect io.exists(files.sheets) and not io.exists(files.text)
+  files = Files { essay: "new.txt", text_export: "final/new.txt", pages_export: "unused.html" }
+  export_sheets(open(files.essay, "new.txt", Paper {}).editor.manuscript, files, :text)
+  expect io.exists(files.text_export) and not io.exists(files.essay)
 }

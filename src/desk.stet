@@ -26,7 +26,7 @@ fn reach(column: Size, first: Size, sheet_width: Int, look: Look) -> Int {
 
 // Returns the nearest scroll that shows the caret, in a space of this many columns and rows.
 pub fn Scroll.following(self, state: Editor, columns: Size, rows: Size) -> Scroll {
-  on = state.sheets.paper
+  on = state.manuscript.paper
   look = look_for(on.height, rows)
   caret = state.place()
 
@@ -34,7 +34,7 @@ pub fn Scroll.following(self, state: Editor, columns: Size, rows: Size) -> Scrol
   while first < caret.column and reach(caret.column, first, on.width, look) > columns { first += 1 }
 
   // Don't hide columns on the right while there's bare desk on the left.
-  last = state.sheets.column_count().round_up(on.width) - 1
+  last = state.manuscript.column_count().round_up(on.width) - 1
   while first > 0 and reach(last, first - 1, on.width, look) <= columns { first -= 1 }
 
   // A caret in the last square brings the margin into view too, and one in the first the top rule.
@@ -51,13 +51,13 @@ pub fn Scroll.following(self, state: Editor, columns: Size, rows: Size) -> Scrol
 }
 
 pub fn draw(edit frame: Frame, state: Editor, scroll: Scroll, selection: Range?) {
-  sheets = state.sheets
-  width = sheets.paper.width
-  look = look_for(sheets.paper.height, frame.rows)
+  manuscript = state.manuscript
+  width = manuscript.paper.width
+  look = look_for(manuscript.paper.height, frame.rows)
   caret = state.place()
   y = -scroll.rows
 
-  for column in scroll.column..sheets.column_count().round_up(width) {
+  for column in scroll.column..manuscript.column_count().round_up(width) {
     x = frame.columns - reach(column, scroll.column, width, look)
     if x < 0 and column > scroll.column { break }
 
@@ -65,10 +65,13 @@ pub fn draw(edit frame: Frame, state: Editor, scroll: Scroll, selection: Range?)
       draw_sheet_number(edit frame, x + look.pitch + 1, column / width + 1)
     }
 
-    grid.draw_column(edit frame, x, y, sheets, column, sheets.column_count(), look)
-    if column < sheets.column_count() { draw_blanks(edit frame, x, y, sheets, column, look) }
-    if column < sheets.column_count() and selection is some(range) {
-      draw_selection(edit frame, x, y, sheets.written_in(column), range, look)
+    grid.draw_column(edit frame, x, y, manuscript, column, manuscript.column_count(), look)
+    if column < manuscript.column_count() {
+      draw_blanks(edit frame, x, y, manuscript, column, look)
+    }
+
+    if column < manuscript.column_count() and selection is some(range) {
+      draw_selection(edit frame, x, y, manuscript.written_in(column), range, look)
     }
 
     if column == caret.column {
@@ -97,16 +100,23 @@ fn draw_selection(edit frame: Frame, x: Int, y: Int, written: Written, range: Ra
 }
 
 // Shows why squares are empty: the paragraph has ended, or a rule has left them so.
-fn draw_blanks(edit frame: Frame, x: Int, y: Int, sheets: Manuscript, column: Size, look: Look) {
-  written = sheets.written_in(column)
-  for row in 0..sheets.paper.height {
+fn draw_blanks(
+  edit frame: Frame,
+  x: Int,
+  y: Int,
+  manuscript: Manuscript,
+  column: Size,
+  look: Look,
+) {
+  written = manuscript.written_in(column)
+  for row in 0..manuscript.paper.height {
     mark: Str = if row < written.first_row {
       "∙ "
     } else if row < written.depth() {
       continue
     } else if not written.ends_paragraph {
       "∙ "
-    } else if row == written.depth() and column + 1 < sheets.column_count() {
+    } else if row == written.depth() and column + 1 < manuscript.column_count() {
       "↲ "
     } else {
       continue

@@ -14,7 +14,7 @@ type Revision = of_text(Change) | of_titles(Titles)
 type Step { revision: Revision, caret: Position, version: Int }
 
 pub type Editor {
-  pub readonly sheets: Manuscript,
+  pub readonly manuscript: Manuscript,
   pub readonly caret: Caret = Caret {},
   // The other end of the selection.
   anchor: Position? = none,
@@ -30,14 +30,14 @@ pub type Editor {
 }
 
 pub fn Editor.new(file: Str, take on: Paper) -> Editor {
-  Editor { sheets: Manuscript.new(Document.read(file), on) }
+  Editor { manuscript: Manuscript.new(Document.read(file), on) }
 }
 
-pub fn Editor.place(self) -> Place { @sheets.place_of(@caret.position) }
+pub fn Editor.place(self) -> Place { @manuscript.place_of(@caret.position) }
 
 pub fn Editor.is_caret_in_pair(self) -> Bool {
   at = @caret.position
-  @sheets.flows[at.line].squares.any(square => square.is_pair and square.start + 1 == at.offset)
+  @manuscript.flows[at.line].squares.any(square => square.is_pair and square.start + 1 == at.offset)
 }
 
 fn Editor.put_caret(edit self, caret: Caret) {
@@ -46,7 +46,7 @@ fn Editor.put_caret(edit self, caret: Caret) {
   @is_typing = false
 }
 
-pub fn Editor.move(edit self, motion: Motion) { @put_caret(@caret.moved(@sheets, motion)) }
+pub fn Editor.move(edit self, motion: Motion) { @put_caret(@caret.moved(@manuscript, motion)) }
 
 pub fn Editor.select(edit self, motion: Motion) {
   anchor = @anchor else @caret.position
@@ -64,20 +64,20 @@ pub fn Editor.selection(self) -> Range? {
 
 pub fn Editor.set_paper(edit self, take on: Paper) {
   // Changing the grid never changes the text, its guides, the caret's place in it or its history.
-  claim @sheets.document == old @sheets.document and @version == old @version
+  claim @manuscript.document == old @manuscript.document and @version == old @version
   claim @caret.position == old @caret.position
   claim @undo_steps == old @undo_steps and @redo_steps == old @redo_steps
-  claim identical(@sheets.paper, on)
+  claim identical(@manuscript.paper, on)
 
-  @sheets = Manuscript.new(copy @sheets.document.value, on)
+  @manuscript = Manuscript.new(copy @manuscript.document.value, on)
   @put_caret(Caret { position: @caret.position })
 }
 
 // Makes the revision, and returns the step that undoes it.
 fn Editor.revise(edit self, revision: Revision) -> Frozen<Step> {
   back: Revision = match revision {
-    :of_text(change) => :of_text(@sheets.apply(change))
-    :of_titles(titles) => :of_titles(@sheets.swap_titles(titles))
+    :of_text(change) => :of_text(@manuscript.apply(change))
+    :of_titles(titles) => :of_titles(@manuscript.swap_titles(titles))
   }
 
   Frozen.of(Step { revision: back, caret: @caret.position, version: @version })
@@ -100,9 +100,9 @@ fn Editor.replace(
   added: [Paragraph],
   joins_last: Bool = false,
 ) {
-  claim is_edit_of(@sheets.document, old @sheets.document, from, to, added)
+  claim is_edit_of(@manuscript.document, old @manuscript.document, from, to, added)
 
-  (change, end) = @sheets.document.replacement(from, to, added)
+  (change, end) = @manuscript.document.replacement(from, to, added)
   @commit(:of_text(change), end, joins_last)
 }
 
@@ -111,8 +111,8 @@ fn Editor.insert(edit self, added: [Paragraph], joins_last: Bool = false) {
   spec caret = (old @caret).position
   spec other = (old @anchor) else caret
   claim is_edit_of(
-    @sheets.document,
-    old @sheets.document,
+    @manuscript.document,
+    old @manuscript.document,
     min(caret, other),
     max(caret, other),
     added,
@@ -141,7 +141,7 @@ pub fn Editor.paste(edit self, text: Str) {
 
 pub fn Editor.copy_selection(edit self) {
   if @selection() is some(range) {
-    @clipboard = Frozen.of(@sheets.document.paragraphs_in(range))
+    @clipboard = Frozen.of(@manuscript.document.paragraphs_in(range))
   }
 }
 
@@ -160,10 +160,10 @@ pub fn Editor.paste_copied(edit self) {
 fn Editor.before_caret(self) -> Position? {
   at = @caret.position
   if at.offset == 0 {
-    return if at.line == 0 { none } else { @sheets.document.end_of_line(at.line - 1) }
+    return if at.line == 0 { none } else { @manuscript.document.end_of_line(at.line - 1) }
   }
 
-  square = @sheets.flows[at.line].squares.last_where(
+  square = @manuscript.flows[at.line].squares.last_where(
     each => not each.is_spacer() and each.start < at.offset
   ) else panic("every character is in a square")
   Position { ..at, offset: if square.is_pair { at.offset - 1 } else { square.start } }
@@ -172,9 +172,9 @@ fn Editor.before_caret(self) -> Position? {
 // Returns the end of the letter after the caret, or the start of the next line.
 fn Editor.after_caret(self) -> Position? {
   at = @caret.position
-  if at == @sheets.document.end() { return none }
+  if at == @manuscript.document.end() { return none }
 
-  square = @sheets.flows[at.line].squares.first_where(each => each.end > at.offset)
+  square = @manuscript.flows[at.line].squares.first_where(each => each.end > at.offset)
     else return Position { line: at.line + 1 }
   Position { ..at, offset: if square.is_pair { at.offset + 1 } else { square.end } }
 }
@@ -211,14 +211,14 @@ pub fn Editor.word_to_guide(self) -> Range? {
   }
 
   at = @caret.position
-  source = @sheets.document.lines[at.line].paragraph
+  source = @manuscript.document.lines[at.line].paragraph
   (start, end) = try (word_around(source, at.offset) else word_around(source, at.offset - 1))
   Range { from: Position { ..at, offset: start }, to: Position { ..at, offset: end } }
 }
 
 // Returns what the guides that overlap this word say now.
 pub fn Editor.reading_of(self, word: Range) -> Text {
-  guides = @sheets.document.lines[word.from.line].paragraph.guides
+  guides = @manuscript.document.lines[word.from.line].paragraph.guides
   guides
     .filter(guide => guide.start < word.to.offset and word.from.offset < guide.end)
     .map(guide => guide.reading)
@@ -231,9 +231,9 @@ pub fn Editor.set_guide(edit self, word: Range, reading: Str) {
   require not reading.has('\n') and not reading.has('\r')
 
   // The word has just this guide, and no other guide, character or paragraph changes.
-  claim is_guide_change_of(@sheets.document, old @sheets.document, word, reading)
+  claim is_guide_change_of(@manuscript.document, old @manuscript.document, word, reading)
 
-  source = @sheets.document.lines[word.from.line].paragraph
+  source = @manuscript.document.lines[word.from.line].paragraph
   (start, end) = (word.from.offset, word.to.offset)
   guided = if reading.is_empty() {
     source.without_guides(start, end)
@@ -247,10 +247,10 @@ pub fn Editor.set_guide(edit self, word: Range, reading: Str) {
 
 pub fn Editor.set_titles(edit self, title: Str, author: Str) {
   // The text and its guides stay as they were.
-  claim @sheets.document.lines == (old @sheets.document).lines
+  claim @manuscript.document.lines == (old @manuscript.document).lines
 
   given = Titles.new(title, author)
-  present = @sheets.document.titles
+  present = @manuscript.document.titles
   if given.title() == present.title() and given.author() == present.author() { return }
   @commit(:of_titles(given), @caret.position)
 }

@@ -2,7 +2,7 @@ import ./paragraph { text_of }
 
 fn editing(file: Str) -> Editor { Editor.new(file, Paper { height: 4, width: 2 }) }
 
-fn Editor.file(self) -> Text { @sheets.document.file_text() }
+fn Editor.file(self) -> Text { @manuscript.document.file_text() }
 
 fn Editor.type_text(edit self, text: Str) {
   for char in text.chars { @type_char(char) }
@@ -13,7 +13,7 @@ test "a paste reads guides, and typing takes each sign as it is" {
   state.paste("山《やま》\r川")
   state.type_text("と《題》")
   expect state.file() == "｜山《やま》\n川と《題》"
-  expect state.sheets.document.lines[1].paragraph.guides.is_empty()
+  expect state.manuscript.document.lines[1].paragraph.guides.is_empty()
 }
 
 test "deleting takes a whole letter, but only one digit of a pair" {
@@ -191,7 +191,7 @@ fn unlabeled(cells: [Cell], touching: [Cell]) -> List<Cell> {
 
 fn Editor.cells(self) -> List<Cell> {
   var cells = List<Cell>()
-  for index, line in @sheets.document.lines {
+  for index, line in @manuscript.document.lines {
     if index > 0 { cells.push(Cell { char: '\n' }) }
     top = cells.size
     cells.append(plain(text_of(line.paragraph.chars)))
@@ -206,7 +206,7 @@ fn Editor.cells(self) -> List<Cell> {
 }
 
 fn Editor.index_of(self, at: Position) -> Size {
-  @sheets.document.lines[..at.line].sum(line => line.paragraph.chars.size + 1) + at.offset
+  @manuscript.document.lines[..at.line].sum(line => line.paragraph.chars.size + 1) + at.offset
 }
 
 // Takes each action in the editor and in the model, and expects the same text and guides of both.
@@ -274,7 +274,7 @@ test "each edit changes the text and its guides as it would a plain list" (actio
 
 fn Editor.positions(self) -> List<Position> {
   var positions = List<Position>()
-  for line, each in @sheets.document.lines {
+  for line, each in @manuscript.document.lines {
     for offset in 0..=each.paragraph.chars.size { positions.push(Position { line, offset }) }
   }
 
@@ -335,7 +335,7 @@ test "what's saved opens as it was, a version names one text, and undo reaches t
     state.act(action)
     expect versions.get_or_insert(state.version, state.file()) == state.file()
     expect Document.read(state.file()).lines.map(line => line.paragraph)
-      == state.sheets.document.lines.map(line => line.paragraph)
+      == state.manuscript.document.lines.map(line => line.paragraph)
   }
 
   for _ in actions { state.undo() }

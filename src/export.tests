@@ -148,24 +148,24 @@ test "a line separator, as a word processor may paste, is delivered as 〓" {
 
 fn on_usual_paper(file: Str) -> Text { text(Manuscript.new(Document.read(file), Paper {})) }
 
-fn expect_counts(file: Str, sheets: Int, columns: Int, characters: Int) {
+fn expect_counts(file: Str, sheet_count: Int, columns: Int, characters: Int) {
   out = on_usual_paper(file.replace("␣", "\u{3000}"))
-  expect out.starts_with("Sheets used: {sheets}\n") and out.count("\x0c") == sheets
+  expect out.starts_with("Sheets used: {sheet_count}\n") and out.count("\x0c") == sheet_count
   expect out.contains("Columns used: {columns}\nCharacters: {characters}\n")
 }
 
 test "a leftover indent uses no paper" {
   full_sheet = "あ".repeat(400)
-  expect_counts("{full_sheet}\n␣", sheets: 1, columns: 20, characters: 400)
-  expect_counts("{full_sheet}␣", sheets: 1, columns: 20, characters: 400)
-  expect_counts("あ␣\n␣\nい␣\n␣", sheets: 1, columns: 3, characters: 5)
-  expect_counts("␣\n␣", sheets: 0, columns: 0, characters: 0)
+  expect_counts("{full_sheet}\n␣", sheet_count: 1, columns: 20, characters: 400)
+  expect_counts("{full_sheet}␣", sheet_count: 1, columns: 20, characters: 400)
+  expect_counts("あ␣\n␣\nい␣\n␣", sheet_count: 1, columns: 3, characters: 5)
+  expect_counts("␣\n␣", sheet_count: 0, columns: 0, characters: 0)
 }
 
 test "a last indent uses paper once there's a letter or a guide in its column" {
   full_sheet = "あ".repeat(400)
-  expect_counts("{full_sheet}\n␣い", sheets: 2, columns: 21, characters: 402)
-  expect_counts("{full_sheet}\n｜␣《あ》", sheets: 2, columns: 21, characters: 401)
+  expect_counts("{full_sheet}\n␣い", sheet_count: 2, columns: 21, characters: 402)
+  expect_counts("{full_sheet}\n｜␣《あ》", sheet_count: 2, columns: 21, characters: 401)
 }
 
 table Filler   | spelled: Str {

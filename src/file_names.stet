@@ -8,13 +8,12 @@ const largest_rescue_number = 999_999_999_999
 
 pub type Format = text | pages
 
-// The essay's file, and the ones that its sheets are exported to, as text and as pages.
-pub data Files { text: Path, sheets: Path, pages: Path }
+pub data Files { essay: Path, text_export: Path, pages_export: Path }
 
 pub fn Files.export_path(self, format: Format) -> Path {
   match format {
-    :text => @sheets
-    :pages => @pages
+    :text => @text_export
+    :pages => @pages_export
   }
 }
 

@@ -35,14 +35,14 @@ pub fn draw_column(
   edit frame: Frame,
   x: Int,
   y: Int,
-  sheets: Manuscript,
+  manuscript: Manuscript,
   column: Size,
   blank_from: Size,
   look: Look,
 ) {
-  draw_rules(edit frame, x, y, sheets.paper.height, column % sheets.paper.width + 1, look)
+  draw_rules(edit frame, x, y, manuscript.paper.height, column % manuscript.paper.width + 1, look)
   if column < blank_from {
-    draw_writing(edit frame, x, y, sheets.written_in(column), sheets.paper.height, look)
+    draw_writing(edit frame, x, y, manuscript.written_in(column), manuscript.paper.height, look)
   }
 }
 

@@ -76,11 +76,11 @@ pub fn handle(edit state: App, event: Event, files: Files) -> Bool {
 
   // No key changes the text while the grid is being chosen, or a question is being asked.
   claim if old state.mode is not :writing {
-    state.editor.sheets.document == old state.editor.sheets.document
+    state.editor.manuscript.document == old state.editor.manuscript.document
   }
 
   // No key changes the tables.
-  claim identical(state.editor.sheets.paper.tables, old state.editor.sheets.paper.tables)
+  claim identical(state.editor.manuscript.paper.tables, old state.editor.manuscript.paper.tables)
 
   if completes_enter(edit state.follows_cr, event) { return true }
 
@@ -158,8 +158,8 @@ fn start_guide(edit state: App) {
 }
 
 fn start_titles(edit state: App) {
-  state.typed_title = state.editor.sheets.document.titles.title()
-  state.typed_author = state.editor.sheets.document.titles.author()
+  state.typed_title = state.editor.manuscript.document.titles.title()
+  state.typed_author = state.editor.manuscript.document.titles.author()
   state.mode = :editing_title
 }
 
@@ -175,7 +175,7 @@ fn go_back(edit state: App, key: Key, mods: Mods) -> Bool {
 
 // The arrows pull the sheet's bottom and left edges, and the text flows again at each step.
 fn choose_paper(edit state: App, key: Key, mods: Mods) {
-  var on = state.editor.sheets.paper
+  var on = state.editor.manuscript.paper
   match (key, mods) {
     (:down, _) => on.height = Height.of(on.height + 1) else return
     (:up, _) => on.height = Height.of(on.height - 1) else return
@@ -194,7 +194,7 @@ fn choose_paper(edit state: App, key: Key, mods: Mods) {
 
 // Returns whether the text was saved.
 fn save(edit state: App, files: Files, overwrites: Bool = false) -> Bool {
-  storage.save(edit state, files.text, overwrites) catch e {
+  storage.save(edit state, files.essay, overwrites) catch e {
     if e.reason is :changed {
       state.mode = :confirming_overwrite
     } else {
@@ -211,7 +211,7 @@ fn save(edit state: App, files: Files, overwrites: Bool = false) -> Bool {
 // There's no Save As, so a file that can't be written would otherwise leave no way to keep the
 // text.
 fn rescue_after(problem: io.Error, state: App) -> Notice {
-  path = rescue.write_copy(state.name, state.editor.sheets.document) catch _ {
+  path = rescue.write_copy(state.name, state.editor.manuscript.document) catch _ {
     return :failed(:save, problem)
   }
 
@@ -219,7 +219,7 @@ fn rescue_after(problem: io.Error, state: App) -> Notice {
 }
 
 fn export(edit state: App, files: Files, format: Format) {
-  delivery.export_sheets(state.editor.sheets, files, format) catch e {
+  delivery.export_sheets(state.editor.manuscript, files, format) catch e {
     state.notice = match e {
       delivery.WouldReplaceText(_) => :refused(:export, "that would replace the text itself")
       pages.NoSheets(_) => :refused(:export, "{pages.no_sheets_reason}")
@@ -229,9 +229,9 @@ fn export(edit state: App, files: Files, format: Format) {
     return
   }
 
-  sheets = state.editor.sheets
-  used = sheets.sheets_used().with_noun("sheet", "sheets")
-  substituted = substitutes.count_in_export(sheets, format)
+  manuscript = state.editor.manuscript
+  used = manuscript.sheets_used().with_noun("sheet", "sheets")
+  substituted = substitutes.count_in_export(manuscript, format)
   warning: Text = if substituted > 0 { " ({substituted} drawn as 〓)" } else { "" }
   state.notice = :message("Exported {used}{warning} to {files.export_path(format).display()}")
 }

@@ -79,7 +79,7 @@ fn show_if_kept(edit state: App, files: Files) {
       Rescuer.has(some(shown.editor.version)) returned true
         or Rescuer.keep(
           some(shown.editor.version),
-          some(shown.editor.sheets.document),
+          some(shown.editor.manuscript.document),
         ) returned true
     }
   }
@@ -146,18 +146,18 @@ fn report(outcome: Outcome) -> u8 {
 fn run(options: Options) -> u8 {
   path = options.file.path()
   if options.print or options.pages {
-    sheets = Manuscript.new(Document.read(io.read_text(path)), options.paper())
+    manuscript = Manuscript.new(Document.read(io.read_text(path)), options.paper())
     io.write_stdout(
-      if options.pages { pages.html(sheets).into_text() } else { export.text(sheets) }
+      if options.pages { pages.html(manuscript).into_text() } else { export.text(manuscript) }
     )
     return 0
   }
 
   state = storage.open(path, options.file.text(), options.paper())
   files = Files {
-    text: path,
-    sheets: options.out?.path() else file_names.usual_export(state.name, :text),
-    pages: file_names.usual_export(state.name, :pages),
+    essay: path,
+    text_export: options.out?.path() else file_names.usual_export(state.name, :text),
+    pages_export: file_names.usual_export(state.name, :pages),
   }
 
   with Rescuer = RescuerState.new() {

@@ -105,16 +105,16 @@ fn SheetLayout.heading_box(self) -> Box {
 }
 
 // The right end of the heading, with room for the number of the last sheet.
-pub fn SheetLayout.number_box(self, sheets: Int) -> Box {
+pub fn SheetLayout.number_box(self, sheet_count: Int) -> Box {
   heading = @heading_box()
-  width = "{sheets} / {sheets}".size * heading_font
+  width = "{sheet_count} / {sheet_count}".size * heading_font
   Box { ..heading, left: heading.right() - width, width }
 }
 
 // The rest of the heading, for the title and the author.
-pub fn SheetLayout.titles_box(self, sheets: Int) -> Box {
+pub fn SheetLayout.titles_box(self, sheet_count: Int) -> Box {
   heading = @heading_box()
-  Box { ..heading, width: heading.width - @number_box(sheets).width }
+  Box { ..heading, width: heading.width - @number_box(sheet_count).width }
 }
 
 // In hundredths of the font's size. The font isn't known, so a character is allowed as much as an

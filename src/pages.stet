@@ -79,11 +79,11 @@ fn page(orientation: Orientation, contents: Html) -> Html {
     """
 }
 
-fn writing_on(grid: Grid, sheets: Manuscript, sheet: Size, columns_used: Size) -> Html {
-  first = sheet * sheets.paper.width
+fn writing_on(grid: Grid, manuscript: Manuscript, sheet: Size, columns_used: Size) -> Html {
+  first = sheet * manuscript.paper.width
   var columns: Html = ""
-  for number in first..min(first + sheets.paper.width, columns_used) {
-    written = sheets.written_in(number)
+  for number in first..min(first + manuscript.paper.width, columns_used) {
+    written = manuscript.written_in(number)
     columns.add(column_on(grid, number - first, written.first_row, written.squares, written.chars))
   }
 
@@ -100,11 +100,11 @@ fn block_of(block: Block, chars: [Char]) -> Html {
   columns
 }
 
-fn cover_page(orientation: Orientation, sheets: Manuscript) -> Html {
-  on = sheets.paper
-  (title, author) = sheets.document.titles.paragraphs()
+fn cover_page(orientation: Orientation, manuscript: Manuscript) -> Html {
+  on = manuscript.paper
+  (title, author) = manuscript.document.titles.paragraphs()
   layout = cover.lay_out(orientation, title, author, on.tables)
-  count: Text = "{on.height * on.width}字詰め原稿用紙 {sheets.sheets_used()}枚"
+  count: Text = "{on.height * on.width}字詰め原稿用紙 {manuscript.sheets_used()}枚"
   page(orientation, Html.join([
     block_of(layout.title, title.chars),
     block_of(layout.author, author.chars),
@@ -151,26 +151,29 @@ pub type NoSheets {}
 
 pub const no_sheets_reason: LogLine = "nothing is written on the sheets"
 
-pub fn html(sheets: Manuscript) -> Html {
-  claim fails == (sheets.sheets_used() == 0)
+pub fn html(manuscript: Manuscript) -> Html {
+  claim fails == (manuscript.sheets_used() == 0)
 
-  count = sheets.sheets_used()
+  count = manuscript.sheets_used()
   if count == 0 { fail NoSheets {} }
 
-  layout = page_layout.sheet_layout(sheets.paper)
-  ruled = rules(layout, sheets.paper)
+  layout = page_layout.sheet_layout(manuscript.paper)
+  ruled = rules(layout, manuscript.paper)
   number_box = layout.number_box(count)
-  (title, author) = sheets.document.titles.paragraphs()
-  plain_title = without_guides(title, sheets.paper)
+  (title, author) = manuscript.document.titles.paragraphs()
+  plain_title = without_guides(title, manuscript.paper)
   heading =
-    heading_titles(layout.titles_box(count), plain_title, without_guides(author, sheets.paper))
+    heading_titles(layout.titles_box(count), plain_title, without_guides(author, manuscript.paper))
 
-  columns_used = sheets.columns_used()
+  columns_used = manuscript.columns_used()
   var out = head(layout.orientation, plain_title)
-  if not sheets.document.titles.is_empty() { out.add(cover_page(layout.orientation, sheets)) }
+  if not manuscript.document.titles.is_empty() {
+    out.add(cover_page(layout.orientation, manuscript))
+  }
+
   for sheet in 0..count {
     number = paragraph_in(number_box, "number", page_layout.heading_font, "{sheet + 1} / {count}")
-    writing = writing_on(layout.grid, sheets, sheet, columns_used)
+    writing = writing_on(layout.grid, manuscript, sheet, columns_used)
     out.add(page(layout.orientation, "{heading}\n{number}\n{ruled}\n{writing}"))
   }
 

@@ -94,7 +94,7 @@ fn on_screen(rows: [Str], x: Int, y: Int) -> Text {
 
 // Reads a sheet from a screen that's tall enough to rule every square.
 fn sheet_on_screen(state: Editor, sheet: Size) -> List<List<Cell>> {
-  on = state.sheets.paper
+  on = state.manuscript.paper
   var frame = Frame.new((6 * on.width + 3, 2 * on.height + 5))
   desk.draw(edit frame, state, Scroll { column: sheet * on.width }, none)
   text = frame.text()
@@ -141,8 +141,8 @@ test "every letter and guide is on the sheet, in the column and at the square th
 ) {
   state =
     Editor.new(pieces.map(piece => piece.spelled).join("") + "山", Paper { height, width, rule })
-  found = read_pages(html(state.sheets).text())
-  expect found.size == state.sheets.sheets_used()
+  found = read_pages(html(state.manuscript).text())
+  expect found.size == state.manuscript.sheets_used()
   for sheet, each in found {
     drawn = each.cells().map(column => column.map(cell => Cell {
       letter: in_terminal(cell.letter),
@@ -266,8 +266,12 @@ test "the cover has all of any title and author, inside the margins and apart" {
 // and the count of 〓 for its pages.
 fn exports_with(letter: Str) -> (Text, Text, Int) {
   file = "［＃題名：{letter}］\n［＃著者：｜葵《{letter}》］\n{letter}｜山《{letter}》"
-  sheets = Manuscript.new(Document.read(file), Paper { height: 3, width: 1 })
-  (export.text(sheets), html(sheets).into_text(), substitutes.count_in_export(sheets, :pages))
+  manuscript = Manuscript.new(Document.read(file), Paper { height: 3, width: 1 })
+  (
+    export.text(manuscript),
+    html(manuscript).into_text(),
+    substitutes.count_in_export(manuscript, :pages),
+  )
 }
 
 test "every default ignorable character is delivered and counted as U+200B is, wherever it is" {
@@ -304,12 +308,12 @@ test "a text with no ink only uses paper as far as its last 〓, and each is cou
 ) {
   inkless = pieces.first_items(20).map(piece => piece.spelled).join("")
   file: Text = if is_guide { "｜\u{3000}《 {inkless.replace("\n", "")}》" } else { inkless }
-  sheets = Manuscript.new(Document.read(file), Paper { height: 3, width: 1 })
-  if sheets.sheets_used() == 0 { return }
+  manuscript = Manuscript.new(Document.read(file), Paper { height: 3, width: 1 })
+  if manuscript.sheets_used() == 0 { return }
 
-  found = read_pages(html(sheets).text())
+  found = read_pages(html(manuscript).text())
   counts = found.map(each => each.letters.count(letter => letter.text == "〓"))
-  expect counts.last() != 0 and substitutes.find_on_sheets(sheets)?.count == counts.sum()
+  expect counts.last() != 0 and substitutes.find_on_sheets(manuscript)?.count == counts.sum()
   for each in found {
     expect each.letters.all(letter => letter.text == "〓" or unicode.trim(letter.text).is_empty())
   }

@@ -11,7 +11,7 @@ fn expect_rescues(name: Str) {
   var state = storage.open("./{name}", name, Paper {})
   state.editor.paste("川")
 
-  copies = List.filled_by(10, _ => write_copy(name, state.editor.sheets.document))
+  copies = List.filled_by(10, _ => write_copy(name, state.editor.manuscript.document))
   expect Set.of(copies).size == 10 and io.read_text("./{name}") == "山"
   for rescued in copies { expect io.read_text("./{rescued}") == "川山" }
 }

@@ -26,7 +26,7 @@ pub fn save(edit state: App, path: Path, overwrites: Bool) {
   claim if succeeds {
     not state.is_modified()
       and any Snapshot.replace_if_unchanged(_, to, bytes, _) returned _ {
-        to == path and bytes == state.editor.sheets.document.file_text().bytes
+        to == path and bytes == state.editor.manuscript.document.file_text().bytes
       }
   }
 
@@ -37,13 +37,13 @@ pub fn save(edit state: App, path: Path, overwrites: Bool) {
   // What the file is expected to hold only changes to what has just been written there.
   claim if fails { state.on_disk == old state.on_disk }
   claim if succeeds {
-    state.on_disk.value == some(state.editor.sheets.document.file_text().bytes)
+    state.on_disk.value == some(state.editor.manuscript.document.file_text().bytes)
   }
 
   claim never uses files except [file_changes.snapshot, Snapshot.replace_if_unchanged]
 
   state.saved_version = none
-  bytes = state.editor.sheets.document.file_text().into_bytes()
+  bytes = state.editor.manuscript.document.file_text().into_bytes()
   expected = if overwrites {
     file_changes.snapshot(path)
   } else {

@@ -26,10 +26,10 @@ fn count_in_paragraph(source: Paragraph, on: Paper) -> Int {
 pub data Found { count: Int, first: Place }
 
 // Returns none if the sheets have no such letter.
-pub fn find_on_sheets(sheets: Manuscript) -> Found? {
+pub fn find_on_sheets(manuscript: Manuscript) -> Found? {
   var count = 0, first: Place? = none
-  for column in 0..sheets.columns_used() {
-    written = sheets.written_in(column)
+  for column in 0..manuscript.columns_used() {
+    written = manuscript.written_in(column)
     for index, square in written.squares {
       count += count_in_square(square, written.chars)
       if count > 0 and first is none { first = Place { column, row: written.first_row + index } }
@@ -40,10 +40,12 @@ pub fn find_on_sheets(sheets: Manuscript) -> Found? {
 }
 
 // Only the pages have the title and the author. Those count once, though they head every page.
-pub fn count_in_export(sheets: Manuscript, format: Format) -> Int {
-  on_sheets = find_on_sheets(sheets)?.count else 0
+pub fn count_in_export(manuscript: Manuscript, format: Format) -> Int {
+  on_sheets = find_on_sheets(manuscript)?.count else 0
   if format is :text { return on_sheets }
 
-  (title, author) = sheets.document.titles.paragraphs()
-  on_sheets + count_in_paragraph(title, sheets.paper) + count_in_paragraph(author, sheets.paper)
+  (title, author) = manuscript.document.titles.paragraphs()
+  on_sheets
+    + count_in_paragraph(title, manuscript.paper)
+    + count_in_paragraph(author, manuscript.paper)
 }

@@ -17,7 +17,7 @@ const prompt_style = Style { color: :yellow, reverse: true }
 // This runs again after every key, so the text changes only inside a handler.
 pub fn show(edit state: App, files: Files) {
   if state.mode is :reading_help {
-    help.show(state.editor.sheets.paper.tables)
+    help.show(state.editor.manuscript.paper.tables)
   } else {
     show_paper(edit state)
   }
@@ -28,7 +28,7 @@ pub fn show(edit state: App, files: Files) {
     :editing_title => title_input(edit state)
     :editing_author => author_input(edit state)
     :reading_help => {}
-    :choosing_paper => bar(paper_prompt(state.editor.sheets))
+    :choosing_paper => bar(paper_prompt(state.editor.manuscript))
     :confirming_quit => bar("Unsaved changes.  ^S save and quit  ^D discard and quit  Esc go back")
     :confirming_overwrite =>
       bar("Not saved: the file was changed elsewhere.  ^O overwrite it  Esc go back")
@@ -89,17 +89,17 @@ fn author_input(edit state: App) {
   }
 }
 
-fn paper_prompt(sheets: Manuscript) -> Text {
-  on = sheets.paper
-  used = sheets.sheets_used().with_noun("sheet", "sheets")
+fn paper_prompt(manuscript: Manuscript) -> Text {
+  on = manuscript.paper
+  used = manuscript.sheets_used().with_noun("sheet", "sheets")
   "↑↓ {on.height} squares  ←→ {on.width} columns  Tab {on.rule.name}  Enter done | {used}"
 }
 
 fn status_line(state: App) {
-  sheets = state.editor.sheets
-  on = sheets.paper
+  manuscript = state.editor.manuscript
+  on = manuscript.paper
   place = state.editor.place().name_on(on)
-  used = sheets.sheets_used().with_noun("sheet", "sheets")
+  used = manuscript.sheets_used().with_noun("sheet", "sheets")
   ui.row(style: bar_style, () => {
     ui.label(" {if state.is_modified() { "*" } else { "" }}{state.name}", width: :fill)
     ui.label(" {place} | {on.height}x{on.width} {on.rule.name} | {used} | ^G help ")

@@ -17,7 +17,11 @@ with Fs, Disk, FileInfo, FileControl = FakeDisk.new()
 type Screen {
   state: App,
   session: ui.Session,
-  files: Files = Files { text: "essay.txt", sheets: "sheets.txt", pages: "sheets.html" },
+  files: Files = Files {
+    essay: "essay.txt",
+    text_export: "sheets.txt",
+    pages_export: "sheets.html",
+  },
 }
 
 fn Screen.new(
@@ -162,7 +166,7 @@ test "a caret below two hanging marks is scrolled into view" {
   expect screen.press(ctrl_end).cursor == (70, 22)
 }
 
-fn Screen.file(self) -> Text { @state.editor.sheets.document.file_text() }
+fn Screen.file(self) -> Text { @state.editor.manuscript.document.file_text() }
 
 test "keys and pastes edit the text" {
   var screen = Screen.new("")
@@ -309,7 +313,7 @@ test "a line break that arrives as a character starts a paragraph" {
   var screen = Screen.new("あ")
   screen.session.send_event(:key(:char(each('\n', '\r')), :plain))
   _ = screen.press("")
-  expect screen.state.editor.sheets.document.lines.size == 2
+  expect screen.state.editor.manuscript.document.lines.size == 2
 }
 
 table Stroke  | keys: Str {
@@ -347,10 +351,10 @@ test "whatever is pressed on any screen, the text and its titles would open agai
   var screen = Screen.new(sample, (columns % 60, rows % 20))
   for stroke in strokes.first_items(40) {
     _ = screen.press(stroke.keys)
-    expect Editor.new(screen.file(), Paper {}).sheets.document.lines.map(line => line.paragraph)
-      == screen.state.editor.sheets.document.lines.map(line => line.paragraph)
-    expect Editor.new(screen.file(), Paper {}).sheets.document.titles
-      == screen.state.editor.sheets.document.titles
+    expect Editor.new(screen.file(), Paper {}).manuscript.document.lines.map(line => line.paragraph)
+      == screen.state.editor.manuscript.document.lines.map(line => line.paragraph)
+    expect Editor.new(screen.file(), Paper {}).manuscript.document.titles
+      == screen.state.editor.manuscript.document.titles
     expect screen.state.is_modified() or screen.file() == sample
   }
 }
@@ -422,9 +426,9 @@ test "whatever the path, a write that fails shows all of its reason on 80 column
   if each(false, true) { Fs.denied = ["essay.rescued-1.txt"] }
   var screen = Screen.new("山")
   screen.files = if key == ctrl_s {
-    Files { ..screen.files, text: path }
+    Files { ..screen.files, essay: path }
   } else {
-    Files { ..screen.files, sheets: path, pages: path }
+    Files { ..screen.files, text_export: path, pages_export: path }
   }
 
   shown = screen.press(key).text()
@@ -434,7 +438,7 @@ test "whatever the path, a write that fails shows all of its reason on 80 column
 
 test "on a narrow screen, a failed export's reason doesn't crowd out what went wrong" {
   var screen = Screen.new("山", (each(24..=50), 24))
-  screen.files.sheets = "gone/sheets.txt"
+  screen.files.text_export = "gone/sheets.txt"
   shown = screen.press(ctrl_e).text()
   expect shown.contains("Not exported") and shown.contains("no such file or folder")
 }

@@ -16,8 +16,8 @@ fn main() {
   editor.press(ctrl_e, "Exported 3,750 sheets to ./runs.sheets.txt")
   editor.finish(ctrl_q)
 
-  sheets = io.read_text("runs.sheets.txt")
-  if not sheets.contains("Columns used: 75000\n") or not sheets.contains("whole: 25000\n") {
+  exported = io.read_text("runs.sheets.txt")
+  if not exported.contains("Columns used: 75000\n") or not exported.contains("whole: 25000\n") {
     panic("the export is wrong")
   }
 }

@@ -9,38 +9,39 @@ spec fn text_end(written: Written) -> Int { written.squares.last()?.end else 0 }
 // The offset in its paragraph at which a square begins, or the paragraph ends.
 spec fn offset_of(flow: Flow, square: Int) -> Int { flow.squares.get(square - 1)?.end else 0 }
 
-proof fn column_text(sheets: Manuscript, number: Size) {
-  require number < sheets.column_count()
+proof fn column_text(manuscript: Manuscript, number: Size) {
+  require number < manuscript.column_count()
 
-  spec here = sheets.written_in(number)
-  spec flow = sheets.flows[here.line].value
-  spec column = flow.columns[number - first_column(sheets.column_ends, here.line)]
+  spec here = manuscript.written_in(number)
+  spec flow = manuscript.flows[here.line].value
+  spec column = flow.columns[number - first_column(manuscript.column_ends, here.line)]
   claim text_start(here) == offset_of(flow, column.start)
     and text_end(here) == offset_of(flow, column.end)
 }
 
 // Reading the columns in order gives every character of every paragraph, once and in order.
-pub proof fn every_character_is_written_once(sheets: Manuscript, number: Size) {
-  require number < sheets.column_count()
+pub proof fn every_character_is_written_once(manuscript: Manuscript, number: Size) {
+  require number < manuscript.column_count()
 
-  spec here = sheets.written_in(number)
-  claim sheets.document.lines.get(here.line) is some(line) and here.chars == line.paragraph.chars
+  spec here = manuscript.written_in(number)
+  claim manuscript.document.lines.get(here.line) is some(line)
+    and here.chars == line.paragraph.chars
   claim hold_in_order(here.squares, text_start(here), text_end(here))
   claim if number == 0 { here.line == 0 and text_start(here) == 0 }
   claim if here.ends_paragraph { text_end(here) == here.chars.size }
-  claim if number + 1 == sheets.column_count() {
-    here.ends_paragraph and here.line + 1 == sheets.document.lines.size
+  claim if number + 1 == manuscript.column_count() {
+    here.ends_paragraph and here.line + 1 == manuscript.document.lines.size
   } else {
-    next = sheets.written_in(number + 1)
+    next = manuscript.written_in(number + 1)
     (next.line, text_start(next))
       == (if here.ends_paragraph { (here.line + 1, 0) } else { (here.line, text_end(here)) })
   }
 
-  column_text(sheets, number)
-  if number + 1 < sheets.column_count() {
+  column_text(manuscript, number)
+  if number + 1 < manuscript.column_count() {
     // The next column begins at the square where this one ends, or in the next paragraph.
-    column_text(sheets, number + 1)
-    prove sheets.written_in(number + 1).line
+    column_text(manuscript, number + 1)
+    prove manuscript.written_in(number + 1).line
       == here.line + (if here.ends_paragraph { 1 } else { 0 })
   }
 }
@@ -61,11 +62,11 @@ spec fn looks_blank(written: Written) -> Bool {
 }
 
 // No mark is at an edge that its table forbids.
-pub proof fn edges_obey_tables(sheets: Manuscript, number: Size, index: Size) {
-  require number < sheets.column_count() and index < sheets.written_in(number).squares.size
+pub proof fn edges_obey_tables(manuscript: Manuscript, number: Size, index: Size) {
+  require number < manuscript.column_count() and index < manuscript.written_in(number).squares.size
 
-  spec here = sheets.written_in(number)
-  spec on = sheets.paper
+  spec here = manuscript.written_in(number)
+  spec on = manuscript.paper
   spec square = here.squares[index]
   spec row = here.first_row + index
   spec may_not_start = holds_one_of(on.tables.no_start, square, here.chars)
@@ -85,8 +86,8 @@ pub proof fn edges_obey_tables(sheets: Manuscript, number: Size, index: Size) {
   // Only marks that may not start a column hang, two at most, and only if that was chosen.
   claim if row >= on.height { may_not_start and on.rule is :hang and row < on.height + 2 }
 
-  spec flow = sheets.flows[here.line].value
-  spec column = flow.columns[number - first_column(sheets.column_ends, here.line)]
+  spec flow = manuscript.flows[here.line].value
+  spec column = flow.columns[number - first_column(manuscript.column_ends, here.line)]
   prove every i in index..here.squares.size {
     if here.squares[i].end == square.end { here.squares[i].may_end == square.may_end }
   } by {

@@ -84,7 +84,7 @@ test "an export that fails says why, even if its path is long" with scenarios {
 test "--out names the export, but never the text's own file" with scenarios {
   with_essay(sample, () => {
     press(open("essay.txt --out final.txt"), ctrl_e, "Exported 1 sheet to final.txt")
-    expect read_file("final.txt") is some(sheets) and sheets.starts_with("Sheets used: 1\n")
+    expect read_file("final.txt") is some(exported) and exported.starts_with("Sheets used: 1\n")
     press(open("essay.txt --out ./essay.txt"), ctrl_e, "Not exported")
     expect read_file("essay.txt") == sample
     expect run_command("essay.txt --print --out final.txt").exit_code == 2
@@ -149,7 +149,7 @@ test "under any long name, an export has the most of it that fits, unless that's
       is_own = start + suffix == name
       press(process, "川", "^G help")
       press(process, key, if is_own { "that would replace the text" } else { "Exported 1 sheet" })
-      expect is_own or (read_file(start + suffix) is some(sheets) and sheets.contains("川"))
+      expect is_own or (read_file(start + suffix) is some(exported) and exported.contains("川"))
       expect read_file(name) == (if is_made { "山" } else { none })
     }
   })
