@@ -1,6 +1,6 @@
 // Breaks a paragraph's squares into columns. The claims use the terms in columns_spec.stet.
 import ./columns_spec {
-  could_be_column, could_hold, cuts_run, is_inside_run, is_run, fits, has_best_break,
+  could_be_column, could_hold, cuts_run_that_fits, is_inside_run, is_run, fits, has_best_break,
   keeps_edges_clear, share_out, spares_runs, wastes_no_square,
 }
 import ./paper { Height, Rule, max_hanging }
@@ -50,7 +50,7 @@ fn furthest_end(squares: [Square], start: Size, height: Height, rule: Rule) -> S
 }
 
 // What a break does wrong, from the least harm to the most.
-type Flaw = clean | splits_word | cuts_run | strands_mark | strands_guide
+type Flaw = clean | splits_word | splits_run | strands_mark | strands_guide
 
 // What a break before the square at `at` does to marks and guides.
 fn edge_flaw_at(squares: [Square], at: Size) -> Flaw {
@@ -90,8 +90,14 @@ fn continues_run(squares: [Square], chars: [Char], at: Size) -> Bool {
 
 // Whether a break before `at` is inside a run that a column could hold, with the marks and guides
 // that cling to it. Any other run has to be cut somewhere, so moving it would only waste paper.
-fn cuts_short_run(squares: [Square], chars: [Char], at: Size, height: Height, rule: Rule) -> Bool {
-  claim result == cuts_run(squares, chars, at, height, rule)
+fn is_in_run_that_fits(
+  squares: [Square],
+  chars: [Char],
+  at: Size,
+  height: Height,
+  rule: Rule,
+) -> Bool {
+  claim result == cuts_run_that_fits(squares, chars, at, height, rule)
 
   if not continues_run(squares, chars, at) { return false }
 
@@ -103,8 +109,8 @@ fn cuts_short_run(squares: [Square], chars: [Char], at: Size, height: Height, ru
 }
 
 fn flaw_at(squares: [Square], chars: [Char], end: Size, height: Height, rule: Rule) -> Flaw {
-  if strands_nothing(squares, end) and cuts_short_run(squares, chars, end, height, rule) {
-    return :cuts_run
+  if strands_nothing(squares, end) and is_in_run_that_fits(squares, chars, end, height, rule) {
+    return :splits_run
   }
 
   edge_flaw_at(squares, end)

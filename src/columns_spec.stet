@@ -1,4 +1,5 @@
-// What a well-broken column is, in terms that share no code with the columns module.
+// What a well-broken column is. The only code that this shares with the columns module is
+// `runs.continues_at`, so no claim checks which characters make a run. runs.tests does that.
 import ./columns { Column }
 import ./paper { Rule }
 import ./runs
@@ -78,7 +79,13 @@ pub spec fn could_hold(squares: [Square], first: Int, end: Int, height: Int, rul
 }
 
 // A break at `at` cuts a run that has no more squares than a column, and that one could hold.
-pub spec fn cuts_run(squares: [Square], chars: [Char], at: Int, height: Int, rule: Rule) -> Bool {
+pub spec fn cuts_run_that_fits(
+  squares: [Square],
+  chars: [Char],
+  at: Int,
+  height: Int,
+  rule: Rule,
+) -> Bool {
   any first in 0..at {
     any end in at + 1..=squares.size {
       is_run(squares, chars, first, end)
@@ -90,7 +97,7 @@ pub spec fn cuts_run(squares: [Square], chars: [Char], at: Int, height: Int, rul
 
 // A break at `end` obeys the tables, and cuts no such run.
 spec fn keeps_runs(squares: [Square], chars: [Char], end: Int, height: Int, rule: Rule) -> Bool {
-  obeys_tables(squares, end) and not cuts_run(squares, chars, end, height, rule)
+  obeys_tables(squares, end) and not cuts_run_that_fits(squares, chars, end, height, rule)
 }
 
 // It isn't inside a guided word, either.
@@ -146,7 +153,7 @@ pub spec fn wastes_no_square(
   if column.end > foot or column.end == squares.size { return true }
   (squares.get(foot) is some(last) and not last.may_end)
     or (squares.get(foot + 1) is some(next) and (not next.may_start or next.bond is not :free))
-    or cuts_run(squares, chars, foot + 1, height, rule)
+    or cuts_run_that_fits(squares, chars, foot + 1, height, rule)
 }
 
 // The squares `top..foot` could be a column of their own without cutting any run, however long.

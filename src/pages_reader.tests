@@ -130,7 +130,8 @@ pub fn Page.cells(self) -> List<List<Cell>> {
   columns
 }
 
-// Returns each column as the ticket writes it, as in 漢(かん)/字(じ)//。 with a blank third square.
+// Returns each column with / between its squares, and each guide in brackets after its letter. In
+// 漢(かん)/字(じ)//。, the third square is blank.
 pub fn Page.columns(self) -> List<Text> {
   @cells().map(column => {
     squares = column.map(cell => if cell.upper + cell.lower == "" {

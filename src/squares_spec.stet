@@ -1,4 +1,5 @@
-// What a well-filled run of squares is, in terms that share no code with the squares module.
+// What a paragraph's squares should hold. The only code that this shares with the squares module is
+// `is_kanji`, so no claim checks which characters are kanji. notation.tests does that.
 import ./marks { Tables }
 import ./notation { is_kanji }
 import ./paragraph { Guide, Paragraph }
