@@ -70,25 +70,8 @@ pub fn Paragraph.replaced(self, from: Size, to: Size, added: [Char]) -> Paragrap
   require from <= to <= @chars.size
   claim result.chars == @chars[..from] + added + @chars[to..]
 
-  // A word that the edit doesn't touch keeps its guide, wherever the word has moved to.
-  claim every guide in @guides {
-    if guide.end <= from { result.guides.has(guide) }
-  }
-
-  claim every guide in @guides {
-    if to <= guide.start {
-      any kept in result.guides {
-        kept.reading == guide.reading
-          and kept.start == guide.start + added.size - (to - from)
-          and kept.end == guide.end + added.size - (to - from)
-      }
-    }
-  }
-
-  // No guide is lost while any of its word is left.
-  claim result.guides.size == @guides.count(guide => guide.start < from or to < guide.end)
-
-  // Each is beside just what's left of its word, and what's been put strictly inside that.
+  // No guide is lost while any of its word is left. Each is beside just what's left of its word,
+  // wherever that has moved to, and what's been put strictly inside it.
   spec by = added.size - (to - from)
   claim spans_of(result)
     == stretched(spans_of(self), from, to, by) + left_after(spans_of(self), from, to, by)
