@@ -81,7 +81,7 @@
   question. Any other CR or LF in the text is a line break.
 - With nothing selected, Ctrl-C is the same as Ctrl-Q.
 - Any key that leaves Ctrl-R's question, such as Ctrl-C, leaves Ctrl-T's as Esc does.
-- The grid isn't remembered. Each run starts from the options, or from 20 by 20 with hanging.
+- The grid isn't remembered. Each run of the program starts from its options.
 
 ### The essay's file
 - A file that isn't UTF-8 is refused.
@@ -102,7 +102,7 @@
   case or in how a letter is encoded, since some disks take those for one name.
 
 ### Rescues
-- A rescue's NAME is cut to the most whole characters that fit in 230 bytes.
+- A rescue has mode 600, and its NAME is cut to the most whole characters that fit in 230 bytes.
 - The state folder is made only when a rescue needs it, with mode 700. An empty or relative
   XDG_STATE_HOME counts as unset.
 - Once a rescue has begun, the editor takes no more keys, and repeating the signal doesn't cut it

@@ -1,8 +1,10 @@
 # genko
 
-A terminal editor for Japanese manuscript paper (原稿用紙). Text runs down columns from right to
-left. A two-digit number shares a square, pronunciation guides go in the lane beside their words,
-and forbidden punctuation is kept off the edges by hanging or pushing.
+genko is a terminal editor for essays that have to be delivered on Japanese manuscript paper
+(原稿用紙). You type or paste the text, and it flows into squares, down columns from right to left. A
+two-digit number shares a square, pronunciation guides go in the lane beside their words, and
+forbidden punctuation is kept off the edges. It then tells you how many sheets you've used, and
+exports them as text or as pages to print.
 
     │﹁│  │12│
     ├──┤  ├──┤
@@ -16,21 +18,60 @@ and forbidden punctuation is kept off the edges by hanging or pushing.
     └──┘  └──┘
            ︒
 
-## Running it
+## From an essay to its sheets
 
-    stet build
-    tmp/main examples/essay.txt
-    tmp/main examples/essay.txt --squares 15 --columns 12 --rule push
-    tmp/main examples/essay.txt --print
-    tmp/main examples/essay.txt --pages > pages.html
+Build the program with `stet build`, which writes `tmp/main`. Then count the sheets that the sample
+essay takes on the usual paper. `--print` prints this report, and then draws each sheet as text.
 
-The file is plain UTF-8, and is made by the first save if it's new. Guides are written in Aozora
-Bunko's notation, as `漢字《かんじ》` or `｜AI《エーアイ》`, which also works in a paste. `--no-start` and
-`--no-end` replace the tables of forbidden marks. Without opening the editor, `--print` prints
-Ctrl-E's export, or `--pages` prints Ctrl-W's.
+    $ tmp/main examples/essay.txt --print | head -8
+    Sheets used: 1
+    Paper: 20 squares x 20 columns (400字詰め)
+    Rule: hang
+    Columns used: 14
+    Characters: 241
+    Marks hanging in the margin: 0
+    Columns ended early to push a mark or keep a word whole: 1
+    Top squares left blank where no break could help: 0
 
-The title and the author are one line each, and may have guides or be empty. They're saved as the
-file's first lines, `［＃題名：…］` and then `［＃著者：…］`. Anywhere else, such a line is ordinary text.
+`--pages` prints the same sheets as HTML, with a `<section>` for each page. Open that file in a
+browser to print it.
+
+    $ tmp/main examples/essay.txt --pages > tmp/essay.html
+    $ grep -c '<section' tmp/essay.html
+    1
+
+Without either option, the essay opens in the editor. Ctrl-G shows the keys, and Ctrl-Q quits.
+
+    $ tmp/main examples/essay.txt
+
+## The grid
+
+A column has from 3 to 99 squares, and a sheet has from 1 to 99 columns. Both are 20 unless you give
+`--squares` or `--columns`, or change them with Ctrl-P.
+
+One table lists the marks that may not start a column, such as 。, and another lists those that may
+not end one, such as 「. `--no-start` and `--no-end` replace them. With `--rule hang`, which is the
+default, up to two marks that would start a column hang in the margin below the one before. With
+`--rule push`, the letter before them moves to the next column too. Where no break can help, as when
+a paragraph begins with 。, the edge square is left blank.
+
+Each of these runs stays in one column, on the screen, in both exports and on the cover:
+
+- A stretch of the letters A to Z and digits, in either case and at either width, as in Linux, ＳＱＬ,
+  IPv6 and 2026. One point or comma between two digits is part of it, as in 3.14 and 1,200. Anything
+  else ends it, including a space or a hyphen.
+- Two or more in a row of the same one of …, ― (U+2015) and — (U+2014).
+
+Where a column's end would cut a run, the whole run moves to the next column. The screen marks the
+squares that it leaves with ∙, and the report counts that column as ended early. Nothing is added to
+the file. A run that no column could hold, along with the marks and guides that cling to it, doesn't
+move, and is cut where it stands. So Linux。 on 5 squares with pushing is Linu | x。.
+
+## Writing
+
+The terminal needs a Japanese font, and has to draw characters of ambiguous width, such as │, one cell
+wide. The usual 20-square column fits a terminal of 80 by 24. From 46 rows, every square is ruled and
+the guides run downward, as in the picture above.
 
 | Key | What it does |
 |-|-|
@@ -42,39 +83,29 @@ file's first lines, `［＃題名：…］` and then `［＃著者：…］`. An
 | Ctrl-R | Add, change or remove the guide of the selection, or of the kanji at the caret |
 | Ctrl-T | Give the title and then the author. Enter accepts each, and Esc leaves both as they were |
 | Ctrl-P | Change the grid with the arrows, and hanging or pushing with Tab |
-| Ctrl-E | Export the sheets, under a count of those used, to `NAME.sheets.txt` in the working folder, or to `--out` |
-| Ctrl-W | Export the sheets as pages to print, to `NAME.sheets.html` in the working folder |
+| Ctrl-E | Export what `--print` prints, to `NAME.sheets.txt` in the working folder, or to `--out` |
+| Ctrl-W | Export what `--pages` prints, to `NAME.sheets.html` in the working folder |
 | Ctrl-Z, Ctrl-Y | Undo and redo |
-| Ctrl-S, Ctrl-Q | Save and quit |
+| Ctrl-S, Ctrl-Q | Save and quit. Each asks first if it would lose changes, yours or another program's |
 | Ctrl-G or F1 | Help, with the tables in force |
 
-Where an export's usual name would pass 255 bytes, NAME is cut to the most whole characters that fit.
-Two essays whose long names begin alike may then share an export, and each replaces the other's.
+Text that you cut or copy stays inside the editor. It doesn't reach the system's clipboard, and it's
+gone once you quit. To bring text in from elsewhere, use the terminal's own paste.
+
+The file is plain UTF-8, and is made by the first save if it's new. Guides are written in Aozora
+Bunko's notation, as `漢字《かんじ》` or `｜AI《エーアイ》`, which also works in a paste.
+
+The title and the author are one line each, and may have guides or be empty. They're saved as the
+file's first lines, `［＃題名：…］` and then `［＃著者：…］`. Anywhere else, such a line is ordinary text.
 
 A letter that's invisible or can't be shown, such as a U+200B or a soft hyphen pasted from the web, is
-drawn as 〓. Ctrl-E and Ctrl-W say how many there are, and the last line of Ctrl-E's report says where
-the first one is. The blank Braille cell (U+2800) is an ordinary letter, so it can use a sheet with
-no warning.
+drawn as 〓. Ctrl-E and Ctrl-W say how many there are, and a last line in the report counts them and
+says where the first one is. The blank Braille cell (U+2800) is an ordinary letter, so it can use a
+sheet with no warning.
 
-The usual 20-square column fits a terminal of 80 by 24. From 46 rows, every square is ruled and the
-guides run downward, as above. The terminal needs a Japanese font, and has to draw characters of
-ambiguous width, such as │, one cell wide.
-
-## What's kept whole
-
-Each of these runs stays in one column, on the screen, in both exports and on the cover:
-
-- A stretch of the letters A to Z and digits, in either case and at either width, as in Linux, ＳＱＬ,
-  IPv6 and 2026. One point or comma between two digits is part of it, as in 3.14 and 1,200. Anything
-  else ends it, including a space or a hyphen.
-- Two or more in a row of the same one of …, ― (U+2015) and — (U+2014).
-
-Where a column's end would cut a run, the whole run moves to the next column. The screen marks the
-squares that it leaves with ∙, and the report counts that column as ended early. Nothing is added to
-the file.
-
-A run that no column could hold, along with the marks and guides that cling to it, doesn't move, and
-is cut where it stands. So Linux。 on 5 squares with pushing is Linu | x。.
+NAME is the essay's name without its `.txt`. Where an export's name would pass 255 bytes, NAME is cut
+to the most whole characters that fit. Two essays whose long names begin alike may then share an
+export, and each replaces the other's.
 
 ## Printing
 
@@ -114,107 +145,105 @@ These limits remain:
 - A guide, a title or an author that's still at its question isn't in the rescue.
 - On a disk that has no modes, such as a FAT stick, the copy is only as private as the mount is.
 
-## What's proved
+## What's proved, and what's only tested
 
-The numbers are those of the rules in NOTES.md. Each of these holds for any text, grid and tables,
-whenever the code returns: it isn't proved that nothing panics.
+The numbers are those of the rules in NOTES.md. What's proved holds for any text, grid and tables,
+whenever the code returns. It isn't proved that nothing panics.
 
-Rules 1 to 5 and 13 are proved of the layout: which square of which sheet each character goes in.
-*Drawing that layout and its count of sheets, on the screen and in both exports, is only tested. So
-is which characters share a square, as a letter and its accents or a pair of digits do. These proofs
-leave out the cover, whose runs and guides are only tested.*
+Rules 1 to 5 and 13 are proved of the layout, which says the square and the sheet that each character
+goes in. Drawing that layout and its count of sheets is only tested, on the screen and in both
+exports. So are which characters share a square, and the runs and guides on the cover.
 
-**Marks at the edges (1).** A mark that may not start a column is never in a top square. A mark that
-may not end one is never in a bottom square or the margin, and nor is a blank square that makes room
-for its guide. Where no break can help, as when a paragraph begins with 。, the edge square is left
-blank, so the mark may still be the first or the last thing written in its column. No key changes the
-tables of marks. *What's in the usual tables, and reading the options, are only tested.*
+**1. Marks at the edges**
+- Proved: A mark that may not start a column is never in a top square. One that may not end a column
+  is never in a bottom square or the margin, and nor is a blank square that makes room for its guide.
+  Beside a blank edge square, it may still be first or last in its column. No key changes the tables.
+- Only tested: The usual tables have the right marks, and the options replace them.
 
-**Where a column ends (2).** Only marks that may not start a column hang, two at most, and only if
-hanging was chosen. A column is only short at the end of a paragraph, or for a mark, a guide or a run
-at its foot. It ends at the last clean break that fits. If there's none, it takes the last break that
-does the least harm, as NOTES.md ranks them.
+**2. Where a column ends**
+- Proved: Only marks that may not start a column hang, two at most, and only if hanging was chosen. A
+  column is only short at the end of a paragraph, or for a mark, a guide or a run at its foot. It
+  ends at the last break that fits, among those that do the least harm as NOTES.md ranks them.
+- Only tested: `--rule` and Ctrl-P choose the rule, and the report counts hanging marks and short
+  columns.
 
-**Runs (13).** A run that fits in a column is never cut, if some column could hold it without
-the two worst harms and without cutting another run. A run that's longer than a column, or that no column
-could hold with its marks and guides, has no effect on where a column ends. *Which characters make a
-run is only tested.*
+**3. Guides**
+- Proved, as you edit: Putting text in at the caret or in place of a selection, as typing, deleting
+  and pasting all do, leaves just the characters and guides that NOTES.md describes, and touches no
+  other paragraph. A copy has the guides of just the words that are wholly in it. Adding or removing a
+  guide leaves those that it doesn't overlap, and no two guides share a character.
+- Proved, on the paper: Each guide begins beside its word's first square, and is written whole beside
+  that word and at most one square more, never beside a kanji outside it. Those squares count as one
+  word when columns are broken.
+- Only tested: What each key or paste puts in or takes out, what Ctrl-R offers, which characters are
+  kanji, how a guide is shared among its squares, and how far it spaces its word out.
 
-**Guides, as you edit (3).** Putting text in at the caret, or in place of a selection, leaves exactly
-the characters and guides that NOTES.md describes, and doesn't touch other paragraphs. Typing, Enter,
-deleting, cutting and pasting all work that way. A copy has the guides of just the words that are
-wholly in it. Adding or removing a guide leaves those that it doesn't overlap, and no two guides share
-a character. *What a key or a paste puts in, what Backspace and Delete take, and which word and
-reading Ctrl-R offers are only tested.*
+**4. Changing the grid**
+- Proved: It doesn't change the text, its guides or the caret's place in it, and no key changes the
+  text while the grid is being chosen. The columns are always those of the current text and paper.
+- Only tested: The options and Ctrl-P's keys give the grid that they should.
 
-**Guides, on the paper (3).** Each guide begins beside its word's first square, and is written whole
-beside that word and at most one square more. None of it is beside a kanji outside its word. Its
-squares count as one word when columns are broken. *Which characters count as kanji, how a guide is
-shared among its squares, and how many blank squares space its word out are only tested.*
+**5. Every character, and the sheets used**
+- Proved: The columns hold every character once and in order. Those counted end with the last that
+  has anything but spaces and tabs in its squares or its lane, and the sheets counted are the fewest
+  that hold them.
+- Only tested: The screen and both exports draw those columns, and give that count.
 
-**The grid (4).** Changing the grid or the rule doesn't change the text, its guides or the caret's
-place in it, and no key changes the text while the grid is being chosen. Each paragraph's columns
-are always those of its current text on the current paper.
+**6. The caret**
+- Only tested: It goes the way that each key points, and the cursor is on it.
 
-**Every character, and the sheets used (5).** Read in order, the columns hold every character of
-every paragraph once and in order. The columns counted end with the last one that has anything but
-spaces and tabs in its squares or its lane, and the sheets counted are the fewest that hold them.
+**7. Saving and quitting**
+- Proved: A key only quits with unsaved changes if it's Ctrl-D at the question, and a save only
+  overwrites changes made elsewhere after Ctrl-O at its question. The text counts as saved only once a
+  save succeeds, and not after one fails. Each edit of the text comes with a change that exactly
+  undoes it. Changing the title or the author leaves the text and its guides alone, and replacing
+  text or changing a guide or the grid leaves those two alone.
+- Only tested: A saved or rescued file has all of your writing, and opens again as it was. The editor
+  knows when there are unsaved changes, and Ctrl-Z and Ctrl-Y keep the right history.
 
-**Saving and quitting (7, 9).** A key only quits with unsaved changes if it's Ctrl-D at the question.
-A save only overwrites changes made elsewhere if you press Ctrl-O at that question. The text only
-counts as saved once a save has succeeded, and stops counting as saved when one fails. Each edit of
-the text comes with a change that exactly undoes it. *It's only tested that a saved or rescued file
-has all of your writing and opens again as it was. So are knowing that there are unsaved changes, the
-history behind Ctrl-Z and Ctrl-Y, and that an export spares the essay's file.*
+**8. Rescues**
+- Proved: Unsaved text is only drawn once the rescuer has that version, and it takes no more once a
+  rescue has begun. It's only left without a copy if nothing is unsaved or you quit. When the editor
+  ends, a rescue of that copy is tried. One that succeeds has made a new, private file, and only a
+  save or an export writes any other kind.
+- Only tested: A signal or a closed terminal starts a rescue in time, even if the editor is stalled or
+  busy. Each change makes a new version. A rescue goes to the right folder, and succeeds if either can
+  be written.
 
-**Rescues (8).** Unsaved text is only drawn once the rescuer has that version of it, and the rescuer
-takes no more once a rescue has begun. It's only left without a copy if nothing is unsaved or you
-quit. When the editor ends, a rescue of any copy that it holds is tried. One that succeeds has made a
-new, private file, and only a save or an export writes any other kind. *It's only tested that a signal
-or a closed terminal starts a rescue in time while the editor is stalled or busy, and that each change
-gives the text a new version. So are where a rescue goes, and that it succeeds if either folder can be
-written.*
+**9. Exports and the essay's file**
+- Only tested: An export never writes to the essay's file, under any name or through any link.
 
-**The title and the author (7).** Changing them leaves the text and its guides as they were, and
-replacing text or changing a guide or the grid leaves them as they were. *That all three open again
-as they were saved is only tested.*
+**10 and 11. What's on the pages**
+- Only tested: Each letter and guide is where the screen has it, and nothing is taken as markup.
+- Neither: No test uses a browser, so how one draws and prints the pages isn't checked at all.
 
-**Fitting the page (12).** The grid, its lanes and the room for hanging marks are at least 10 mm from
-the edges, and below the heading's space. Squares are as large as fits inside margins of 10.5 mm, up
-to 12 mm, and a page is only portrait if that gives larger ones. On the cover, every character of the
-title and the author has a square, though it isn't proved to be large enough to read. Their squares
-and lanes are at least 10 mm from the edges, and are clear of each other and of the count. *Placing
-each letter within those bounds, writing it out as HTML, and fitting the heading's letters to its
-space are only tested.*
+**12. Fitting the page**
+- Proved: The grid, its lanes and the room for hanging marks are at least 10 mm from the edges, and
+  below the heading's space. Squares are as large as fits inside the margins, up to 12 mm, and a page
+  is only portrait if that gives larger ones. On the cover, every character of the title and the
+  author has a square, though it may be too small to read. Their squares and lanes are at least 10 mm
+  from the edges, and clear of each other and of the count.
+- Only tested: Each letter is placed within those bounds in the HTML, and the heading fits its space.
 
-## What's only tested
+**13. Runs**
+- Proved: A run that fits in a column is never cut, if some column could hold it without breaking
+  beside a forbidden mark, parting a letter from its guide or cutting another run. One that no column
+  could hold with its marks and guides has no effect on where a column ends.
+- Only tested: Which characters make a run.
 
-Besides what's named above, all of the caret (6) is only tested, and so are the screen, the keys'
-other effects, what's on the pages (10, 11) and which letters are drawn as 〓 (14).
+**14. Invisible letters**
+- Only tested: Each is drawn and counted as 〓, in the text, a guide, the title and the author.
 
-- The usual tables are written out a second time, and each of their marks is tried at both edges.
-  Their brackets are checked against Unicode's.
-- The layout, with its runs, is compared with a by-hand model, and generated exports are read back
-  square by square. That includes the count of letters drawn as 〓.
-- Each default ignorable character is exported in the text, a guide, the title and the author, and so
-  are generated texts of nothing but spaces and such characters.
-- The pages of generated texts are read back by where each letter is among the rules, and compared
-  with the screen. They're built as Stet's `Html`, which escapes all text, and markup is tried in the
-  text, a guide, the title and the author. **No test uses a browser,** so how one draws and prints
-  the pages is neither proved nor tested.
-- Each text of up to three lines that look like a title's or an author's is saved and opened again,
-  with and without real ones.
-- Edits are compared with a plain list of characters that are labeled with their guides, for
-  generated actions, and for every selection of a three-paragraph text.
-- The caret's direction is checked on generated texts, and each moving key against the cursor on
-  the screen.
-- The program runs on a simulated machine with a full or failing disk, a power cut, signals, a closed
-  terminal, a second editor and folders that can't be written. Each signal also comes during a key
-  that never finishes, among other keys and during a rescue.
-- Each export is tried under each pair of names, through links of each kind, before and after the
-  first save, and under names of up to 255 bytes.
-- test/long_essay.stet edits and exports a million characters in the built program, and test/links.stet
-  saves, exports and rescues an essay that's reached through links. test/rescue.stet removes the
-  working folder, and test/long_runs.stet exports a million characters of runs. test/stalled.stet sends
-  each signal, and closes the terminal, while the editor is idle, busy and on a frozen terminal.
-  test/long_names.stet exports essays with long names.
+The rest of the screen and of the keys' effects is only tested too.
+
+## Running the checks
+
+`stet prove --thorough` proves the claims, and `stet test --thorough --scripts` runs three kinds of
+tests:
+
+- Those beside each module in src/ compare the layout and the edits with slow models, and read the
+  screen and both exports back square by square, on generated texts.
+- Those in src/main.tests and src/scenes/ run the whole program on a simulated machine, with full or
+  failing disks, power cuts, signals, closed terminals and a second editor.
+- The scripts in test/ run the built program on a real terminal, with a million characters, long
+  names, links, a working folder that's been removed and a terminal that's frozen.

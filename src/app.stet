@@ -23,7 +23,7 @@ pub data App {
   // The version of the text that the file holds, which is none after a save that failed.
   saved_version: Int? = 0,
   mode: Mode = :writing,
-  // Whether the last key was a CR.
+  // Whether the last key was a CR, so that an LF would be part of the same Enter.
   follows_cr: Bool = false,
   typed_reading: Text = "",
   typed_title: Text = "",

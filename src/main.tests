@@ -74,6 +74,25 @@ test "a grid that's out of range is refused" with scenarios {
   })
 }
 
+const example: Str = embed "../examples/essay.txt"
+
+test "the example in README.md has the report and the one page that it shows" with scenarios {
+  with_essay(example, () => {
+    expect run_command("essay.txt --print").stdout.starts_with("""
+      Sheets used: 1
+      Paper: 20 squares x 20 columns (400字詰め)
+      Rule: hang
+      Columns used: 14
+      Characters: 241
+      Marks hanging in the margin: 0
+      Columns ended early to push a mark or keep a word whole: 1
+      Top squares left blank where no break could help: 0
+
+      """)
+    expect read_pages(run_command("essay.txt --pages").stdout).size == 1
+  })
+}
+
 test "--print prints the sheets of the paper that the options describe" with scenarios {
   with_essay(sample, () => {
     print = "essay.txt --print --squares 3 --columns 1"
